@@ -1,0 +1,29 @@
+// Who may do what.
+import error
+import server/http
+import server/members { Member, Members }
+import server/saved_state { Tx }
+
+pub const manager_rank = 2
+pub const admin_rank = 3
+
+// A caller who is a quality manager or an admin.
+pub type Manager = http.Staff<Text>
+
+// The name of whoever is making this change, or none if they aren't signed in.
+pub fn caller_name(tx: Tx) -> Text? { tx.members.get(tx.user_id)?.name }
+
+// The same, for a route that needs a signed-in caller.
+pub fn signed_in_name(tx: Tx) -> Text { caller_name(tx) else panic("the caller has no account") }
+
+// Names ignore case, so record the result's name and not the one that was asked for.
+pub fn person(everyone: Members, name: Str) -> Member {
+  everyone.by_name(name) else fail error.new(404, "nobody has that name", code: "unknown_person")
+}
+
+// Keeps a manager from vouching for themselves.
+pub fn refuse_own_record(tx: Tx, subject: Str) {
+  if caller_name(tx) == subject {
+    fail error.forbidden("another quality manager has to record this", code: "own_record")
+  }
+}

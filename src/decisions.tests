@@ -1,0 +1,34 @@
+import server/scenarios
+import ./scene { admin, decision_body, refusal, sign_up, with_server }
+
+with scenarios
+
+test "a grant records when it applies, and when and by whom it was made" {
+  with_server(() => {
+    _ = sign_up("ann")
+    granted = scene.grant(admin(), "ann", "stress", "2026-01-01")
+    expect granted.status() == 201
+    expect granted.text_at("from") == "2026-01-01T00:00:00.000Z"
+    expect granted.text_at("recorded_at").starts_with("2027-03-01T09:")
+    expect granted.text_at("recorded_by") == "quinn"
+  })
+}
+
+test "only a manager grants authority, and only to someone else" {
+  with_server(() => {
+    (quinn, ann) = (admin(), sign_up("ann"))
+    expect scene.grant(ann, "quinn", "stress").status() == 403
+    expect refusal(scene.grant(quinn, "QUINN", "stress")) == "403 own_record"
+    expect refusal(scene.grant(quinn, "nobody", "stress")) == "404 unknown_person"
+  })
+}
+
+test "a grant needs a well-spelled scope and a period that isn't empty" {
+  with_server(() => {
+    (quinn, _) = (admin(), sign_up("ann"))
+    expect scene.grant(quinn, "ann", "Stress").status() == 400
+    expect scene.grant(quinn, "ann", "").status() == 400
+    empty = decision_body("stress", "2026-01-01").replace("\{", `{"until":"2026-01-01T00:00:00Z",`)
+    expect refusal(quinn.post("/people/ann/grants", empty)) == "400 empty_period"
+  })
+}

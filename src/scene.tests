@@ -1,0 +1,36 @@
+// Helpers for tests that run the whole server. Its clock starts just after 09:00 on 2027-03-01.
+import json
+import server/scenarios { Reply, TestClient, anonymous, as_user }
+import ./main
+
+pub fn with_server(scene: fn()) {
+  scenarios.run(main.main, settings: ["ADMIN_NAME=quinn", "ADMIN_PASSWORD=quinn password"], scene)
+}
+
+pub fn sign_up(name: Str) -> TestClient {
+  as_user(name).with_login(anonymous().post("/join", "name={name}&password={name}+password", :form))
+}
+
+pub fn log_in(name: Str) -> TestClient {
+  as_user(name)
+    .with_login(anonymous().post("/login", "name={name}&password={name}+password", :form))
+}
+
+pub fn admin() -> TestClient { log_in("quinn") }
+
+// A refusal's status and code, such as "403 own_record".
+pub fn refusal(reply: Reply) -> Text { "{reply.status()} {reply.text_at("error")}" }
+
+// A decision about wings, from the start of a day on.
+pub fn decision_body(discipline: Str, from: Str) -> Text {
+  json.object()
+    .put("discipline", discipline)
+    .put("part_family", "wing")
+    .put("from", "{from}T00:00:00Z")
+    .put("reason", "audit")
+    .finish()
+}
+
+pub fn grant(manager: TestClient, name: Str, discipline: Str, from: Str = "2026-01-01") -> Reply {
+  manager.post("/people/{name}/grants", decision_body(discipline, from))
+}

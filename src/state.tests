@@ -1,0 +1,48 @@
+// These tests break each rule in `State.rules` on purpose. The routes never do, so nothing else
+// would notice if a rule were weakened or removed.
+import server/members
+
+const start = Moment.epoch()
+
+// Returns the rule that Max would break by this edit, or "" if it's allowed.
+fn broken_rule(make_edit: fn(edit State), rank: Int = access.manager_rank) -> Text {
+  var before = State {}
+  before.decisions.insert(("ann", "1"), decision())
+
+  var after = copy before, tx = saved_state.fake_tx("", start, rank)
+  caller = members.add_account(edit tx, "max", members.no_password(), database).id
+  saved_state.act_as(edit tx, caller)
+  make_edit(edit after)
+  saved_state.run_rules(before, after, edit tx)
+  tx.broken_rule?.text() else ""
+}
+
+fn decision() -> Decision {
+  Decision {
+    discipline: "stress",
+    part_family: "wing",
+    from: start,
+    until: none,
+    reason: "trained",
+    recorded_by: "max",
+    recorded_at: start,
+  }
+}
+
+test "no record is edited or removed" {
+  rule = "no record is edited or removed"
+  expect broken_rule(state => state.decisions.remove(("ann", "1"))) == rule
+  expect broken_rule(state => state.decisions.put(("ann", "1"), Decision {
+    ..decision(),
+    reason: "other",
+  })) == rule
+}
+
+test "authority is decided by a manager, and never their own" {
+  rule = "authority is decided by a manager, and never their own"
+  forged = Decision { ..decision(), recorded_by: "quinn" }
+  expect broken_rule(state => state.decisions.insert(("ann", "2"), decision())) == ""
+  expect broken_rule(state => state.decisions.insert(("ann", "2"), decision()), rank: 1) == rule
+  expect broken_rule(state => state.decisions.insert(("max", "2"), decision())) == rule
+  expect broken_rule(state => state.decisions.insert(("ann", "2"), forged)) == rule
+}
