@@ -3,9 +3,27 @@ import error
 import server/http
 import server/members { Member, Members }
 import server/saved_state { Tx }
+import server/verbs
 
+const engineer_rank = 1
 pub const manager_rank = 2
 pub const admin_rank = 3
+
+// Each role may do all that those with a lower rank may. An outsider has joined but hasn't been
+// admitted, or has left, and can't see any records.
+pub table Role | rank: Int {
+  outsider     | 0
+  engineer     | engineer_rank
+  manager      | manager_rank
+  admin        | admin_rank
+}
+
+pub fn role_of(member: Member) -> Role {
+  Role.all.first_where(role => role.rank == member.role) else panic("a member's rank has no role")
+}
+
+// A caller who is at least an engineer.
+pub type Insider = verbs.HasRole<Text, engineer_rank>
 
 // A caller who is a quality manager or an admin.
 pub type Manager = http.Staff<Text>

@@ -1,14 +1,27 @@
 // Tests that cover every route, including those that are added later.
+import json
 import server/access_test { Customer }
 import server/request_search
 import server/scenarios
-import ./scene { admin, grant, sign_up, with_server }
+import ./scene { admin, admit, grant, log_in, sign_up, with_server }
 
 // Sends each route a request that works, for the generated tests to vary.
 fn set_up(name: Str) -> Customer {
-  (quinn, engineer) = (admin(), sign_up(name))
-  expect grant(quinn, name, "stress").status() == 201
-  Customer { people: [quinn, engineer], refused: [(engineer, "POST /people/*")] }
+  manager = admit(admin(), "{name}-manager", "manager")
+  same_password = json.object()
+    .put("old_password", "{name} password")
+    .put("new_password", "{name} password")
+    .finish()
+  expect admit(manager, name).put("/me/password", same_password).status() == 200
+  (engineer, outsider) = (log_in(name), sign_up("{name}-outsider"))
+  expect grant(manager, name, "stress").status() == 201
+  Customer {
+    people: [manager, engineer],
+    refused: [
+      (engineer, "POST PUT /people/*"),
+      (outsider, "/* except /join /login /logout /me/password /healthz"),
+    ],
+  }
 }
 
 // Everyone works for one supplier, so the records are shared and only roles restrict them.

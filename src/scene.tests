@@ -18,6 +18,17 @@ pub fn log_in(name: Str) -> TestClient {
 
 pub fn admin() -> TestClient { log_in("quinn") }
 
+pub fn set_role(manager: TestClient, name: Str, role: Str) -> Reply {
+  manager.put("/people/{name}/role", json.object().put("role", role).finish())
+}
+
+// Signs someone up, and has `manager` admit them.
+pub fn admit(manager: TestClient, name: Str, role: Str = "engineer") -> TestClient {
+  client = sign_up(name)
+  expect set_role(manager, name, role).status() == 200
+  client
+}
+
 // A refusal's status and code, such as "403 own_record".
 pub fn refusal(reply: Reply) -> Text { "{reply.status()} {reply.text_at("error")}" }
 
