@@ -13,15 +13,55 @@ pub type Code = Text
 pub type Reason = Text
   where it.size <= 2_000 and not it.is_blank(), "must be 1 to 2,000 bytes, and not blank"
 
+// What one signature vouches for.
+pub data Scope is Json { discipline: Code, part_family: Code }
+
+pub type Kind = grant | withdrawal
+
 // `from` and `until` say when it applies, and `recorded_at` when it became known.
 pub data Decision {
-  discipline: Code,
-  part_family: Code,
+  kind: Kind,
+  discipline: Code?,   // None means every discipline.
+  part_family: Code?,  // None means every part family.
   from: Moment,
   until: Moment?,  // This moment isn't included. None means that there's no end.
   reason: Reason,
   recorded_by: Text,
   recorded_at: Moment,
-}
+} where kind is :withdrawal or (discipline is not none and part_family is not none)
 
 pub Decision is Json { writes_null = true }
+
+fn Decision.is_about(self, scope: Scope) -> Bool {
+  (@discipline is none or @discipline == scope.discipline)
+    and (@part_family is none or @part_family == scope.part_family)
+}
+
+fn Decision.covers(self, scope: Scope, at: Moment) -> Bool {
+  has_ended = @until is some(until) and until <= at
+  @from <= at and not has_ended and @is_about(scope)
+}
+
+// `history` has the decisions about one engineer, in the order that they were recorded. Where
+// several cover the same moment, the last one corrects the others.
+pub fn is_authorized(history: [Decision], scope: Scope, at: Moment) -> Bool {
+  history.last_where(decision => decision.covers(scope, at)) is some(last) and last.kind is :grant
+}
+
+// Every scope that was ever granted, in alphabetical order.
+fn granted_scopes(history: [Decision]) -> List<Scope> {
+  scopes = history.filter_map(decision => {
+    if decision.kind is not :grant { return none }
+    Scope { discipline: try decision.discipline, part_family: try decision.part_family }
+  })
+
+  Set.of(scopes).keys().sorted_by(scope => (scope.discipline[..], scope.part_family[..]))
+}
+
+pub fn held_scopes(history: [Decision], at: Moment) -> List<Scope> {
+  granted_scopes(history).filter(scope => is_authorized(history, scope, at))
+}
+
+pub fn was_ever_granted(history: [Decision], withdrawal: Decision) -> Bool {
+  granted_scopes(history).any(scope => withdrawal.is_about(scope))
+}

@@ -32,3 +32,35 @@ test "a grant needs a well-spelled scope and a period that isn't empty" {
     expect refusal(quinn.post("/people/ann/grants", empty)) == "400 empty_period"
   })
 }
+
+test "a withdrawal narrows authority from a date in the past" {
+  with_server(() => {
+    (quinn, _) = (admin(), sign_up("ann"))
+    for discipline in ["stress", "fatigue"] { _ = scene.grant(quinn, "ann", discipline) }
+    expect scene.withdraw(quinn, "ANN", "stress", "2026-06-01").status() == 201
+
+    expect quinn.get("/people/ann/authority?at=2026-05-31T23:59:59Z").int_at("holds.size") == 2
+    now = quinn.get("/people/ann/authority")
+    expect now.json_at("holds") == `[{"discipline":"fatigue","part_family":"wing"}]`
+    expect now.text_at("decisions.2.kind") == "withdrawal"
+  })
+}
+
+test "a withdrawal may cover everything, but a grant may not" {
+  with_server(() => {
+    (quinn, _) = (admin(), sign_up("ann"))
+    for discipline in ["stress", "fatigue"] { _ = scene.grant(quinn, "ann", discipline) }
+    everything = `{"from":"2026-06-01T00:00:00Z","reason":"audit"}`
+    expect quinn.post("/people/ann/grants", everything).status() == 400
+    expect quinn.post("/people/ann/withdrawals", everything).status() == 201
+    expect quinn.get("/people/ann/authority").json_at("holds") == "[]"
+  })
+}
+
+test "a misspelled withdrawal is refused" {
+  with_server(() => {
+    (quinn, _) = (admin(), sign_up("ann"))
+    _ = scene.grant(quinn, "ann", "stress")
+    expect refusal(scene.withdraw(quinn, "ann", "stres")) == "409 never_granted"
+  })
+}

@@ -3,11 +3,11 @@ import json
 import server/access_test { Customer }
 import server/request_search
 import server/scenarios
-import ./scene { admin, admit, grant, log_in, sign_up, with_server }
+import ./scene { admin, admit, grant, log_in, sign_up, with_server, withdraw }
 
 // Sends each route a request that works, for the generated tests to vary.
 fn set_up(name: Str) -> Customer {
-  manager = admit(admin(), "{name}-manager", "manager")
+  manager = admit(admit(admin(), "{name}-admin", "admin"), "{name}-manager", "manager")
   same_password = json.object()
     .put("old_password", "{name} password")
     .put("new_password", "{name} password")
@@ -15,6 +15,7 @@ fn set_up(name: Str) -> Customer {
   expect admit(manager, name).put("/me/password", same_password).status() == 200
   (engineer, outsider) = (log_in(name), sign_up("{name}-outsider"))
   expect grant(manager, name, "stress").status() == 201
+  expect withdraw(manager, name, "stress").status() == 201
   Customer {
     people: [manager, engineer],
     refused: [

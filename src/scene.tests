@@ -45,3 +45,12 @@ pub fn decision_body(discipline: Str, from: Str) -> Text {
 pub fn grant(manager: TestClient, name: Str, discipline: Str, from: Str = "2026-01-01") -> Reply {
   manager.post("/people/{name}/grants", decision_body(discipline, from))
 }
+
+pub fn withdraw(
+  manager: TestClient,
+  name: Str,
+  discipline: Str,
+  from: Str = "2026-06-01",
+) -> Reply {
+  manager.post("/people/{name}/withdrawals", decision_body(discipline, from))
+}

@@ -14,6 +14,10 @@ pub State is store.Tables
 
 pub const database = saved_state.Database<State>.new()
 
+pub fn State.history(self, engineer: Str) -> List<Decision> {
+  @decisions.all().under(engineer).values()
+}
+
 pub State is saved_state.Stored {
   keeps_members = true
 

@@ -19,6 +19,7 @@ fn broken_rule(make_edit: fn(edit State), rank: Int = access.manager_rank) -> Te
 
 fn decision() -> Decision {
   Decision {
+    kind: :grant,
     discipline: "stress",
     part_family: "wing",
     from: start,
