@@ -5,12 +5,13 @@ import server/http { Created, Reply, Request, Response }
 import server/verbs { Verbs }
 import ./access { Insider, Manager }
 import ./authority { Code, Decision, Kind, Reason, Scope }
+import ./knowledge { AsOfQuery, Knowledge }
 import ./state { database }
 
 pub fn add_routes(edit router: http.Router<Text>) {
   router.write("POST /people/:name/grants", grant)
   router.write("POST /people/:name/withdrawals", withdraw)
-  router.read("GET /people/:name/authority", show)
+  router.write("GET /people/:name/authority", show)
 }
 
 data NewDecision is Json {
@@ -47,11 +48,12 @@ fn decide(manager: Manager, request: Request, name: Str, kind: Kind, new: NewDec
       until: new.until,
       reason: new.reason,
       recorded_by: access.signed_in_name(tx),
-      recorded_at: tx.now,
+      recorded_at: state.advance_clock(tx.now),
     }
 
     // Otherwise a misspelled withdrawal would seem to work, and leave the authority in place.
-    if kind is :withdrawal and not authority.was_ever_granted(state.history(engineer), decision) {
+    history = Knowledge(state).history(engineer)
+    if kind is :withdrawal and not authority.was_ever_granted(history, decision) {
       fail error.conflict("they were never granted that authority", code: "never_granted")
     }
 
@@ -62,20 +64,36 @@ fn decide(manager: Manager, request: Request, name: Str, kind: Kind, new: NewDec
 
 data AuthorityQuery is http.Query { at: Moment? }
 
-data AuthorityReply is Json {
+data AuthorityReply {
   name: Text,
+  as_of: Moment?,
   at: Moment,
   holds: List<Scope>,
   decisions: List<Decision>,
 }
 
-fn show(_: Insider, request: Request, name: Str, query: AuthorityQuery) -> AuthorityReply {
-  engineer = access.person(database.members(), name).name
-  at = query.at else Clock.now()
+AuthorityReply is Json { writes_null = true }
+
+fn show(
+  insider: Insider,
+  request: Request,
+  name: Str,
+  query: AuthorityQuery,
+  asked: AsOfQuery,
+) -> AuthorityReply {
+  as_of = asked.settle(insider)
+
+  // An unknown name gets the same answer as one with no decisions, so that joining can't change it.
+  no_decisions = error.new(404, "no authority is recorded under that name", code: "no_decisions")
+  engineer = database.members().by_name(name)?.name else fail no_decisions
+  machine_time = Clock.now()
   database.read(request, state => {
-    history = state.history(engineer)
+    history = Knowledge(state, as_of).history(engineer)
+    if history.is_empty() { fail no_decisions }
+    at = query.at else as_of else state.now(machine_time)
     AuthorityReply {
       name: engineer,
+      as_of,
       at,
       holds: authority.held_scopes(history, at),
       decisions: history,

@@ -8,27 +8,41 @@ import ./authority { Decision }
 pub type State {
   // By engineer, and then in the order that they were recorded.
   pub decisions: store.Table<(Text, Text), Decision> = store.Table(),
+  // No record will ever be stamped earlier than this. Unlike the machine's clock, it can't go back.
+  pub readonly clock: Moment = Moment.epoch(),
 }
 
 pub State is store.Tables
 
 pub const database = saved_state.Database<State>.new()
 
-pub fn State.history(self, engineer: Str) -> List<Decision> {
-  @decisions.all().under(engineer).values()
+// The time by the records' own clock.
+pub fn State.now(self, machine_time: Moment) -> Moment { max(@clock, machine_time) }
+
+// Returns the time to stamp a new record with.
+pub fn State.advance_clock(edit self, machine_time: Moment) -> Moment {
+  @clock = @now(machine_time)
+  @clock
 }
+
+// Whether all that will ever be stamped with this moment, or an earlier one, is already here.
+pub fn State.is_settled(self, moment: Moment) -> Bool { moment < @clock }
 
 pub State is saved_state.Stored {
   keeps_members = true
 
   fn rules(before: State, after: State, edit tx: Tx) {
     // A new table won't compile until it's listed here.
-    State { decisions } = after
+    State { decisions, clock } = after
     caller = access.caller_name(tx)
     is_manager = tx.role >= access.manager_rank
 
     is_append_only = decisions.all_old_rows(before.decisions, _ => false)
     tx.guard_rule("no record is edited or removed", is_append_only)
+
+    leaves_the_past = clock >= before.clock
+      and decisions.all_new_values(before.decisions, it => it.recorded_at, at => at == clock)
+    tx.guard_rule("nothing is recorded in the past", leaves_the_past)
 
     by_another_manager = decisions.all_changes(before.decisions, ((engineer, _), _, decision) => {
       is_manager and caller != engineer and decision?.recorded_by == caller

@@ -2,11 +2,12 @@
 // would notice if a rule were weakened or removed.
 import server/members
 
-const start = Moment.epoch()
+const start = Moment.epoch() + 24h
 
 // Returns the rule that Max would break by this edit, or "" if it's allowed.
 fn broken_rule(make_edit: fn(edit State), rank: Int = access.manager_rank) -> Text {
   var before = State {}
+  _ = before.advance_clock(start)
   before.decisions.insert(("ann", "1"), decision())
 
   var after = copy before, tx = saved_state.fake_tx("", start, rank)
@@ -37,6 +38,13 @@ test "no record is edited or removed" {
     ..decision(),
     reason: "other",
   })) == rule
+}
+
+test "nothing is recorded in the past" {
+  rule = "nothing is recorded in the past"
+  backdated = Decision { ..decision(), recorded_at: start - 1ms }
+  expect broken_rule(state => state.clock = start - 1ms) == rule
+  expect broken_rule(state => state.decisions.insert(("ann", "2"), backdated)) == rule
 }
 
 test "authority is decided by a manager, and never their own" {
