@@ -45,3 +45,13 @@ pub fn refuse_own_record(tx: Tx, subject: Str) {
     fail error.forbidden("another quality manager has to record this", code: "own_record")
   }
 }
+
+// Keeps an engineer from leaving their own name off a report, so as to sign it.
+pub fn require_author_or_manager(tx: Tx, authors: [Text]) {
+  if tx.role < manager_rank and not authors.has(signed_in_name(tx)) {
+    fail error.forbidden(
+      "only its author or a quality manager may register a report",
+      code: "not_author",
+    )
+  }
+}

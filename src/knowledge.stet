@@ -2,9 +2,11 @@
 import error
 import time
 import server/http
+import server/store
 import ./access { Insider }
 import ./authority { Decision }
 import ./state { database, State }
+import ./support { Report }
 
 // The records that had been made by `as_of`, or all of them if that's none.
 pub type Knowledge { state: read State, as_of: Moment? }
@@ -25,6 +27,17 @@ pub fn Knowledge.history(self, engineer: Str) -> List<Decision> {
     .under(engineer)
     .values()
     .filter(decision => @includes(decision.recorded_at))
+}
+
+pub fn Knowledge.report(self, number: Str) -> Report? {
+  report = try @state.reports.get(number)
+  if @includes(report.recorded_at) { report } else { none }
+}
+
+pub fn Knowledge.page_of_reports(self, cursor: Str, limit: Int) -> store.Page<(Text, Report)> {
+  @state.reports.all().page<(Text, Report)>(cursor, limit, (number, report) => {
+    if @includes(report.recorded_at) { (number, report) } else { none }
+  })
 }
 
 // An empty `as_of` is refused, since its sender meant to ask about the past.

@@ -12,11 +12,13 @@ import server/saved_state
 import ./access
 import ./accounts
 import ./decisions
+import ./reports
 import ./state { database }
 
 fn add_routes(edit router: http.Router<Text>) {
   accounts.add_routes(edit router)
   decisions.add_routes(edit router)
+  reports.add_routes(edit router)
   router.health("/healthz", () => true)
 }
 

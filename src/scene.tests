@@ -54,3 +54,22 @@ pub fn withdraw(
 ) -> Reply {
   manager.post("/people/{name}/withdrawals", decision_body(discipline, from))
 }
+
+// Registers a report about a wing.
+pub fn register(
+  client: TestClient,
+  number: Str,
+  disciplines: List<Text> = ["stress"],
+  cites: List<Text> = [],
+  authors: List<Text> = ["wes"],
+) -> Reply {
+  body = json.object()
+    .put("number", number)
+    .put("title", "Load test")
+    .put("part_family", "wing")
+    .put("disciplines", disciplines)
+    .put("authors", authors)
+    .put("cites", cites)
+    .finish()
+  client.post("/reports", body)
+}

@@ -3,11 +3,13 @@ import server/saved_state { Tx }
 import server/store
 import ./access
 import ./authority { Decision }
+import ./support { Report }
 
 // People are recorded by their account's name, so an account must never be renamed or removed.
 pub type State {
   // By engineer, and then in the order that they were recorded.
   pub decisions: store.Table<(Text, Text), Decision> = store.Table(),
+  pub reports: store.Table<Text, Report> = store.Table(),  // By number.
   // No record will ever be stamped earlier than this. Unlike the machine's clock, it can't go back.
   pub readonly clock: Moment = Moment.epoch(),
 }
@@ -33,15 +35,17 @@ pub State is saved_state.Stored {
 
   fn rules(before: State, after: State, edit tx: Tx) {
     // A new table won't compile until it's listed here.
-    State { decisions, clock } = after
+    State { decisions, reports, clock } = after
     caller = access.caller_name(tx)
     is_manager = tx.role >= access.manager_rank
 
     is_append_only = decisions.all_old_rows(before.decisions, _ => false)
+      and reports.all_old_rows(before.reports, _ => false)
     tx.guard_rule("no record is edited or removed", is_append_only)
 
     leaves_the_past = clock >= before.clock
       and decisions.all_new_values(before.decisions, it => it.recorded_at, at => at == clock)
+      and reports.all_new_values(before.reports, it => it.recorded_at, at => at == clock)
     tx.guard_rule("nothing is recorded in the past", leaves_the_past)
 
     by_another_manager = decisions.all_changes(before.decisions, ((engineer, _), _, decision) => {
@@ -49,5 +53,16 @@ pub State is saved_state.Stored {
     })
 
     tx.guard_rule("authority is decided by a manager, and never their own", by_another_manager)
+
+    cites_earlier = reports.all_new_values(
+      before.reports,
+      it => it,
+      report => {
+        report.cites.all(
+          number => before.reports.get(number) is some(cited) and cited.depth < report.depth
+        )
+      },
+    )
+    tx.guard_rule("a report comes after those that it cites", cites_earlier)
   }
 }

@@ -9,6 +9,7 @@ fn broken_rule(make_edit: fn(edit State), rank: Int = access.manager_rank) -> Te
   var before = State {}
   _ = before.advance_clock(start)
   before.decisions.insert(("ann", "1"), decision())
+  before.reports.insert("TR-1", report())
 
   var after = copy before, tx = saved_state.fake_tx("", start, rank)
   caller = members.add_account(edit tx, "max", members.no_password(), database).id
@@ -31,8 +32,22 @@ fn decision() -> Decision {
   }
 }
 
+fn report() -> Report {
+  Report {
+    title: "Load test",
+    part_family: "wing",
+    disciplines: ["stress"],
+    authors: ["wes"],
+    cites: [],
+    depth: 0,
+    recorded_by: "max",
+    recorded_at: start,
+  }
+}
+
 test "no record is edited or removed" {
   rule = "no record is edited or removed"
+  expect broken_rule(state => state.reports.remove("TR-1")) == rule
   expect broken_rule(state => state.decisions.remove(("ann", "1"))) == rule
   expect broken_rule(state => state.decisions.put(("ann", "1"), Decision {
     ..decision(),
@@ -45,6 +60,8 @@ test "nothing is recorded in the past" {
   backdated = Decision { ..decision(), recorded_at: start - 1ms }
   expect broken_rule(state => state.clock = start - 1ms) == rule
   expect broken_rule(state => state.decisions.insert(("ann", "2"), backdated)) == rule
+  backdated_report = Report { ..report(), recorded_at: start - 1ms }
+  expect broken_rule(state => state.reports.insert("TR-2", backdated_report)) == rule
 }
 
 test "authority is decided by a manager, and never their own" {
@@ -54,4 +71,13 @@ test "authority is decided by a manager, and never their own" {
   expect broken_rule(state => state.decisions.insert(("ann", "2"), decision()), rank: 1) == rule
   expect broken_rule(state => state.decisions.insert(("max", "2"), decision())) == rule
   expect broken_rule(state => state.decisions.insert(("ann", "2"), forged)) == rule
+}
+
+test "a report comes after those that it cites" {
+  rule = "a report comes after those that it cites"
+  citing = Report { ..report(), cites: ["TR-1"], depth: 1 }
+  expect broken_rule(state => state.reports.insert("TR-2", citing)) == ""
+  for wrong in [Report { ..citing, depth: 0 }, Report { ..citing, cites: ["TR-2"] }] {
+    expect broken_rule(state => state.reports.insert("TR-2", wrong)) == rule
+  }
 }

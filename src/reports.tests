@@ -1,0 +1,65 @@
+import tasks
+import server/scenarios { move_clock }
+import ./scene { admin, admit, refusal, with_server }
+
+with scenarios
+
+test "a report keeps each author, discipline and citation once" {
+  with_server(() => {
+    wes = admit(admin(), "wes")
+    expect scene.register(wes, "TR-1").status() == 201
+    _ = scene.register(wes, "TR-2", ["stress", "stress"], ["TR-1", "TR-1"], ["WES", "wes"])
+    shown = wes.get("/reports/TR-2")
+    expect shown.json_at("authors") == `["wes"]`
+    expect shown.json_at("disciplines") == `["stress"]`
+    expect shown.json_at("cites") == `["TR-1"]`
+  })
+}
+
+test "a report needs a discipline, known authors and registered citations" {
+  with_server(() => {
+    wes = admit(admin(), "wes")
+    expect scene.register(wes, "..").status() == 400
+    expect scene.register(wes, "TR-1", disciplines: []).status() == 400
+    expect scene.register(wes, "TR-1", authors: []).status() == 400
+    expect refusal(scene.register(wes, "TR-1", authors: ["wes", "nobody"])) == "404 unknown_person"
+    expect refusal(scene.register(wes, "TR-1", cites: ["TR-1"])) == "404 unknown_citation"
+    expect wes.get("/reports/TR-1").status() == 404
+  })
+}
+
+test "only a manager registers a report that others wrote" {
+  with_server(() => {
+    quinn = admin()
+    (ann, _) = (admit(quinn, "ann"), admit(quinn, "wes"))
+    expect refusal(scene.register(ann, "TR-1")) == "403 not_author"
+    expect scene.register(quinn, "TR-1").status() == 201
+  })
+}
+
+test "when two requests register the same number, only one succeeds" {
+  with_server(() => {
+    wes = admit(admin(), "wes")
+    statuses =
+      simulate(only: [], () => tasks.map_index(2, _ => scene.register(wes, "TR-1").status()))
+    expect statuses.sorted() == [201, 409]
+  })
+}
+
+test "pages of a past date leave out later reports" {
+  with_server(() => {
+    wes = admit(admin(), "wes")
+    for number in ["TR-2", "TR-4"] { _ = scene.register(wes, number) }
+    move_clock(24h)
+    first_path = "/reports?as_of=2027-03-01&limit=1"
+    first = wes.get(first_path)
+    second_path = "{first_path}&cursor={first.text_at("next")}"
+    second = wes.get(second_path)
+    expect second.text_at("reports.0.number") == "TR-4" and second.json_at("next") == "null"
+
+    for number in ["TR-1", "TR-3", "TR-5"] { _ = scene.register(wes, number) }
+    expect wes.get(first_path).body == first.body and wes.get(second_path).body == second.body
+    expect wes.get("/reports/TR-1?as_of=2027-03-01").status() == 404
+    expect wes.get("/reports").int_at("reports.size") == 5
+  })
+}

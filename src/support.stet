@@ -1,0 +1,27 @@
+// Test reports, and whether their signatures support them.
+import ./authority { Code }
+
+const number_characters =
+  ascii_set_where(c => c is 'A'..='Z' | 'a'..='z' | '0'..='9' | '-' | '_' | '.')
+
+// The supplier's own number for a report, such as TR-1042. It has to work as part of a path.
+pub type ReportNumber = Text
+  where 1 <= it.size <= 64
+      and not it.starts_with(".")
+      and it.bytes.all(byte => number_characters.has(byte)),
+    "must be 1 to 64 letters, digits, hyphens, underscores or dots, and not begin with a dot"
+
+pub type Title = Text
+  where it.size <= 500 and not it.is_blank(), "must be 1 to 500 bytes, and not blank"
+
+pub data Report {
+  title: Title,
+  part_family: Code,
+  disciplines: List<Code>,  // Each of these needs a signature.
+  authors: List<Text>,
+  cites: List<ReportNumber>,
+  // The length of its longest chain of citations. Sorting by it puts a report after those it cites.
+  depth: Int,
+  recorded_by: Text,
+  recorded_at: Moment,
+} where not disciplines.is_empty()
