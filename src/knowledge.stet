@@ -6,7 +6,7 @@ import server/store
 import ./access { Insider }
 import ./authority { Decision }
 import ./state { database, State }
-import ./support { Report }
+import ./support { Report, Signature }
 
 // The records that had been made by `as_of`, or all of them if that's none.
 pub type Knowledge { state: read State, as_of: Moment? }
@@ -38,6 +38,13 @@ pub fn Knowledge.page_of_reports(self, cursor: Str, limit: Int) -> store.Page<(T
   @state.reports.all().page<(Text, Report)>(cursor, limit, (number, report) => {
     if @includes(report.recorded_at) { (number, report) } else { none }
   })
+}
+
+pub fn Knowledge.signatures(self, number: Str) -> List<Signature> {
+  @state.signatures.all()
+    .under(number)
+    .values()
+    .filter(signature => @includes(signature.recorded_at))
 }
 
 // An empty `as_of` is refused, since its sender meant to ask about the past.

@@ -13,12 +13,14 @@ import ./access
 import ./accounts
 import ./decisions
 import ./reports
+import ./signing
 import ./state { database }
 
 fn add_routes(edit router: http.Router<Text>) {
   accounts.add_routes(edit router)
   decisions.add_routes(edit router)
   reports.add_routes(edit router)
+  signing.add_routes(edit router)
   router.health("/healthz", () => true)
 }
 

@@ -3,7 +3,9 @@ import json
 import server/access_test { Customer }
 import server/request_search
 import server/scenarios
-import ./scene { admin, admit, grant, log_in, register, sign_up, with_server, withdraw }
+import ./scene {
+  admin, admit, grant, log_in, register, sign, sign_on_paper, sign_up, with_server, withdraw,
+}
 
 // Sends each route a request that works, for the generated tests to vary.
 fn set_up(name: Str) -> Customer {
@@ -15,8 +17,10 @@ fn set_up(name: Str) -> Customer {
   expect admit(manager, name).put("/me/password", same_password).status() == 200
   (engineer, outsider) = (log_in(name), sign_up("{name}-outsider"))
   expect grant(manager, name, "stress").status() == 201
-  expect register(manager, "{name}-1", authors: [manager.name]).status() == 201
+  expect register(manager, "{name}-1", authors: [manager.name, outsider.name]).status() == 201
   expect register(engineer, "{name}-2", cites: ["{name}-1"], authors: [name]).status() == 201
+  expect sign(engineer, "{name}-1").status() == 201
+  expect sign_on_paper(manager, name, "{name}-1").status() == 201
   as_of = withdraw(manager, name, "stress").text_at("recorded_at")
   for path in ["/people/{name}/authority", "/reports", "/reports/{name}-1"] {
     expect engineer.get("{path}?as_of={as_of}").status() == 200
@@ -26,6 +30,7 @@ fn set_up(name: Str) -> Customer {
     people: [manager, engineer],
     refused: [
       (engineer, "POST PUT /people/*"),
+      (engineer, "/reports/:number/paper-signatures"),
       (outsider, "/* except /join /login /logout /me/password /healthz"),
     ],
   }

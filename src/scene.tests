@@ -73,3 +73,36 @@ pub fn register(
     .finish()
   client.post("/reports", body)
 }
+
+// Admits an engineer who may sign for wings from the start of 2026.
+pub fn qualified(
+  manager: TestClient,
+  name: Str,
+  disciplines: List<Text> = ["stress"],
+) -> TestClient {
+  client = admit(manager, name)
+  for discipline in disciplines { expect grant(manager, name, discipline).status() == 201 }
+  client
+}
+
+pub fn sign(engineer: TestClient, number: Str, discipline: Str = "stress") -> Reply {
+  engineer.post(
+    "/reports/{number}/signatures",
+    json.object().put("discipline", discipline).finish(),
+  )
+}
+
+pub fn sign_on_paper(
+  manager: TestClient,
+  signer: Str,
+  number: Str,
+  discipline: Str = "stress",
+  on: Str = "2026-09-01",
+) -> Reply {
+  body = json.object()
+    .put("signer", signer)
+    .put("discipline", discipline)
+    .put("signed_at", "{on}T00:00:00Z")
+    .finish()
+  manager.post("/reports/{number}/paper-signatures", body)
+}

@@ -3,13 +3,15 @@ import server/saved_state { Tx }
 import server/store
 import ./access
 import ./authority { Decision }
-import ./support { Report }
+import ./support { Report, Signature }
 
 // People are recorded by their account's name, so an account must never be renamed or removed.
 pub type State {
   // By engineer, and then in the order that they were recorded.
   pub decisions: store.Table<(Text, Text), Decision> = store.Table(),
   pub reports: store.Table<Text, Report> = store.Table(),  // By number.
+  // By report, and then in the order that they were recorded.
+  pub signatures: store.Table<(Text, Text), Signature> = store.Table(),
   // No record will ever be stamped earlier than this. Unlike the machine's clock, it can't go back.
   pub readonly clock: Moment = Moment.epoch(),
 }
@@ -35,17 +37,19 @@ pub State is saved_state.Stored {
 
   fn rules(before: State, after: State, edit tx: Tx) {
     // A new table won't compile until it's listed here.
-    State { decisions, reports, clock } = after
+    State { decisions, reports, signatures, clock } = after
     caller = access.caller_name(tx)
     is_manager = tx.role >= access.manager_rank
 
     is_append_only = decisions.all_old_rows(before.decisions, _ => false)
       and reports.all_old_rows(before.reports, _ => false)
+      and signatures.all_old_rows(before.signatures, _ => false)
     tx.guard_rule("no record is edited or removed", is_append_only)
 
     leaves_the_past = clock >= before.clock
       and decisions.all_new_values(before.decisions, it => it.recorded_at, at => at == clock)
       and reports.all_new_values(before.reports, it => it.recorded_at, at => at == clock)
+      and signatures.all_new_values(before.signatures, it => it.recorded_at, at => at == clock)
     tx.guard_rule("nothing is recorded in the past", leaves_the_past)
 
     by_another_manager = decisions.all_changes(before.decisions, ((engineer, _), _, decision) => {
@@ -64,5 +68,23 @@ pub State is saved_state.Stored {
       },
     )
     tx.guard_rule("a report comes after those that it cites", cites_earlier)
+
+    is_genuine = signatures.all_new_values(
+      before.signatures,
+      it => it,
+      signature => {
+        caller == signature.recorded_by
+          and if caller == signature.signer { signature.signed_at == clock } else { is_manager }
+      },
+    )
+    tx.guard_rule("a signature is made now by its signer, or recorded by a manager", is_genuine)
+
+    is_independent = signatures.all_changes(before.signatures, ((number, _), _, row) => {
+      row is some(signature)
+        and reports.get(number) is some(report)
+        and not report.authors.has(signature.signer)
+    })
+
+    tx.guard_rule("nobody signs a report that they wrote", is_independent)
   }
 }

@@ -10,6 +10,7 @@ fn broken_rule(make_edit: fn(edit State), rank: Int = access.manager_rank) -> Te
   _ = before.advance_clock(start)
   before.decisions.insert(("ann", "1"), decision())
   before.reports.insert("TR-1", report())
+  before.signatures.insert(("TR-1", "1"), signature())
 
   var after = copy before, tx = saved_state.fake_tx("", start, rank)
   caller = members.add_account(edit tx, "max", members.no_password(), database).id
@@ -45,9 +46,24 @@ fn report() -> Report {
   }
 }
 
+fn signature() -> Signature {
+  Signature {
+    signer: "ann",
+    discipline: "stress",
+    signed_at: start - 1h,
+    recorded_by: "max",
+    recorded_at: start,
+  }
+}
+
+fn rule_broken_by(new: Signature, rank: Int = access.manager_rank) -> Text {
+  broken_rule(state => state.signatures.insert(("TR-1", "2"), new), rank)
+}
+
 test "no record is edited or removed" {
   rule = "no record is edited or removed"
   expect broken_rule(state => state.reports.remove("TR-1")) == rule
+  expect broken_rule(state => state.signatures.remove(("TR-1", "1"))) == rule
   expect broken_rule(state => state.decisions.remove(("ann", "1"))) == rule
   expect broken_rule(state => state.decisions.put(("ann", "1"), Decision {
     ..decision(),
@@ -62,6 +78,7 @@ test "nothing is recorded in the past" {
   expect broken_rule(state => state.decisions.insert(("ann", "2"), backdated)) == rule
   backdated_report = Report { ..report(), recorded_at: start - 1ms }
   expect broken_rule(state => state.reports.insert("TR-2", backdated_report)) == rule
+  expect rule_broken_by(Signature { ..signature(), recorded_at: start - 1ms }) == rule
 }
 
 test "authority is decided by a manager, and never their own" {
@@ -80,4 +97,18 @@ test "a report comes after those that it cites" {
   for wrong in [Report { ..citing, depth: 0 }, Report { ..citing, cites: ["TR-2"] }] {
     expect broken_rule(state => state.reports.insert("TR-2", wrong)) == rule
   }
+}
+
+test "a signature is made now by its signer, or recorded by a manager" {
+  rule = "a signature is made now by its signer, or recorded by a manager"
+  expect rule_broken_by(signature()) == ""
+  expect rule_broken_by(Signature { ..signature(), signer: "max", signed_at: start }, rank: 1) == ""
+  expect rule_broken_by(signature(), rank: 1) == rule
+  expect rule_broken_by(Signature { ..signature(), signer: "max" }) == rule
+  expect rule_broken_by(Signature { ..signature(), recorded_by: "ann" }) == rule
+}
+
+test "nobody signs a report that they wrote" {
+  rule = "nobody signs a report that they wrote"
+  expect rule_broken_by(Signature { ..signature(), signer: "wes" }) == rule
 }

@@ -1,5 +1,6 @@
 // Test reports, and whether their signatures support them.
-import ./authority { Code }
+import json { Json }
+import ./authority { Code, Scope }
 
 const number_characters =
   ascii_set_where(c => c is 'A'..='Z' | 'a'..='z' | '0'..='9' | '-' | '_' | '.')
@@ -25,3 +26,17 @@ pub data Report {
   recorded_by: Text,
   recorded_at: Moment,
 } where not disciplines.is_empty()
+
+// The authority that it takes to sign this report for a discipline.
+pub fn Report.scope(self, discipline: Code) -> Scope {
+  Scope { discipline, part_family: @part_family }
+}
+
+// One that was made on paper is recorded afterward, by someone other than its signer.
+pub data Signature is Json {
+  signer: Text,
+  discipline: Code,
+  signed_at: Moment,
+  recorded_by: Text,
+  recorded_at: Moment,
+} where signed_at <= recorded_at

@@ -1,0 +1,103 @@
+// The routes that record signatures.
+import error
+import json { Json }
+import server/http { Created, Reply, Request, Response }
+import server/verbs { Verbs }
+import ./access { Insider, Manager }
+import ./authority { Code }
+import ./knowledge { Knowledge }
+import ./state { database }
+import ./support { Report, ReportNumber, Signature }
+
+pub fn add_routes(edit router: http.Router<Text>) {
+  router.write("POST /reports/:number/signatures", sign)
+  router.write("POST /reports/:number/paper-signatures", record_paper)
+}
+
+data NewSignature is Json { discipline: Code }
+
+// The signer can't choose the time, or they could date it before a withdrawal.
+fn sign(insider: Insider, request: Request, number: ReportNumber, new: NewSignature) -> Response {
+  database.write(request, insider.caller, (state, tx) => {
+    (signer, now) = (access.signed_in_name(tx), state.advance_clock(tx.now))
+    signature = Signature {
+      signer,
+      discipline: new.discipline,
+      signed_at: now,
+      recorded_by: signer,
+      recorded_at: now,
+    }
+
+    known = Knowledge(state)
+    scope = report_to_sign(known, number, signature).scope(new.discipline)
+    history = known.history(signer)
+    if not authority.is_authorized(history, scope, now) {
+      fail error.forbidden("you have no authority to sign that", code: "no_authority")
+    }
+
+    if earlier_times(known, number, signature)
+        .any(at => authority.is_authorized(history, scope, at)) {
+      fail error.conflict("your earlier signature is still valid", code: "already_signed")
+    }
+
+    state.signatures.insert((number, tx.new_id()), signature)
+    Created(signature).respond()
+  })
+}
+
+data PaperSignature is Json { signer: Text, discipline: Code, signed_at: Moment }
+
+// This records something that has already happened, so it doesn't ask for authority. If the signer
+// had none, the signature shows as unsupported.
+fn record_paper(
+  manager: Manager,
+  request: Request,
+  number: ReportNumber,
+  paper: PaperSignature,
+) -> Response {
+  database.write(request, manager, (state, tx) => {
+    signer = access.person(tx.members, paper.signer).name
+    access.refuse_own_record(tx, signer)
+    now = state.advance_clock(tx.now)
+    error.check(paper.signed_at <= now, "signed_at must be in the past", code: "not_past")
+    signature = Signature {
+      signer,
+      discipline: paper.discipline,
+      signed_at: paper.signed_at,
+      recorded_by: access.signed_in_name(tx),
+      recorded_at: now,
+    }
+
+    known = Knowledge(state)
+    _ = report_to_sign(known, number, signature)
+    if earlier_times(known, number, signature).has(paper.signed_at) {
+      fail error.conflict("that signature is already recorded", code: "already_signed")
+    }
+
+    state.signatures.insert((number, tx.new_id()), signature)
+    Created(signature).respond()
+  })
+}
+
+// Fails unless the report exists and can take this signature.
+fn report_to_sign(known: Knowledge, number: Str, signature: Signature) -> Report {
+  report = error.found(known.report(number))
+  if report.authors.has(signature.signer) {
+    fail error.forbidden("nobody may approve a report that they wrote", code: "own_report")
+  }
+
+  if not report.disciplines.has(signature.discipline) {
+    fail error.conflict("the report doesn't require that discipline", code: "not_required")
+  }
+
+  report
+}
+
+// When the same person has signed this report for the same discipline before.
+fn earlier_times(known: Knowledge, number: Str, signature: Signature) -> List<Moment> {
+  known.signatures(number)
+    .filter(
+      earlier => earlier.signer == signature.signer and earlier.discipline == signature.discipline
+    )
+    .map(earlier => earlier.signed_at)
+}
