@@ -48,6 +48,13 @@ pub fn is_authorized(history: [Decision], scope: Scope, at: Moment) -> Bool {
   history.last_where(decision => decision.covers(scope, at)) is some(last) and last.kind is :grant
 }
 
+// The histories of several engineers, by name.
+pub data Authorities { histories: Map<Text, List<Decision>> = Map() }
+
+pub fn Authorities.allow(self, engineer: Str, scope: Scope, at: Moment) -> Bool {
+  @histories.get(engineer) is some(history) and is_authorized(history, scope, at)
+}
+
 // Every scope that was ever granted, in alphabetical order.
 fn granted_scopes(history: [Decision]) -> List<Scope> {
   scopes = history.filter_map(decision => {

@@ -4,9 +4,9 @@ import time
 import server/http
 import server/store
 import ./access { Insider }
-import ./authority { Decision }
+import ./authority { Authorities, Decision }
 import ./state { database, State }
-import ./support { Report, Signature }
+import ./support { Assessment, Report, Signature }
 
 // The records that had been made by `as_of`, or all of them if that's none.
 pub type Knowledge { state: read State, as_of: Moment? }
@@ -45,6 +45,21 @@ pub fn Knowledge.signatures(self, number: Str) -> List<Signature> {
     .under(number)
     .values()
     .filter(signature => @includes(signature.recorded_at))
+}
+
+// Assesses each of the reports, which are given with their numbers.
+pub fn Knowledge.assess(self, take reports: List<(Text, Report)>) -> List<Assessment> {
+  var signers = Authorities {}, assessments = List<Assessment>()
+  for (number, report) in take reports {
+    signatures = @signatures(number)
+    for signature in signatures {
+      _ = signers.histories.get_or_insert_by(signature.signer, () => @history(signature.signer))
+    }
+
+    assessments.push(support.assess(number, report, signatures, signers))
+  }
+
+  assessments
 }
 
 // An empty `as_of` is refused, since its sender meant to ask about the past.

@@ -7,12 +7,33 @@ import ./access { Insider }
 import ./authority { Code }
 import ./knowledge { AsOfQuery, Knowledge }
 import ./state { database, State }
-import ./support { Report, ReportNumber, Title }
+import ./support { Assessment, Report, ReportNumber, Status, Title, Verdict }
 
 pub fn add_routes(edit router: http.Router<Text>) {
   router.write("POST /reports", register)
   router.write("GET /reports", list)
   router.write("GET /reports/:number", show)
+}
+
+data SignatureReply is Json {
+  signer: Text,
+  discipline: Code,
+  signed_at: Moment,
+  recorded_by: Text,
+  recorded_at: Moment,
+  is_valid: Bool,
+}
+
+fn SignatureReply.of(verdict: Verdict) -> SignatureReply {
+  support.Signature { signer, discipline, signed_at, recorded_by, recorded_at } = verdict.signature
+  SignatureReply {
+    signer,
+    discipline,
+    signed_at,
+    recorded_by,
+    recorded_at,
+    is_valid: verdict.is_valid,
+  }
 }
 
 data ReportReply is Json {
@@ -24,11 +45,33 @@ data ReportReply is Json {
   cites: List<ReportNumber>,
   recorded_by: Text,
   recorded_at: Moment,
+  status: Status,
+  lost: List<Code>,
+  unsigned: List<Code>,
+  signatures: List<SignatureReply>,
 }
 
-fn describe(number: Str, report: Report) -> ReportReply {
-  Report { title, part_family, disciplines, authors, cites, recorded_by, recorded_at, .. } = report
-  ReportReply { number, title, part_family, disciplines, authors, cites, recorded_by, recorded_at }
+fn ReportReply.of(assessment: Assessment) -> ReportReply {
+  Assessment { number, report, verdicts, status, lost, unsigned } = assessment
+  ReportReply {
+    number,
+    title: report.title,
+    part_family: report.part_family,
+    disciplines: report.disciplines,
+    authors: report.authors,
+    cites: report.cites,
+    recorded_by: report.recorded_by,
+    recorded_at: report.recorded_at,
+    status,
+    lost,
+    unsigned,
+    signatures: verdicts.map(SignatureReply.of),
+  }
+}
+
+fn describe(known: Knowledge, number: Str) -> ReportReply {
+  report = error.found(known.report(number))
+  ReportReply.of(known.assess([(number, report)])[0])
 }
 
 type Disciplines = List<Code> where 1 <= it.size <= 32, "must have 1 to 32 disciplines"
@@ -64,7 +107,7 @@ fn register(insider: Insider, request: Request, new: NewReport) -> Response {
     }
 
     state.reports.insert(new.number, report)
-    Created(describe(new.number, report)).respond()
+    Created(describe(Knowledge(state), new.number)).respond()
   })
 }
 
@@ -82,10 +125,7 @@ fn depth_above(state: State, cites: [ReportNumber]) -> Int {
 
 fn show(insider: Insider, request: Request, number: ReportNumber, asked: AsOfQuery) -> ReportReply {
   as_of = asked.settle(insider)
-  database.read(request, state => {
-    known = Knowledge(state, as_of)
-    describe(number, error.found(known.report(number)))
-  })
+  database.read(request, state => describe(Knowledge(state, as_of), number))
 }
 
 type PageSize = Int where 1 <= it <= 200
@@ -99,7 +139,6 @@ fn list(insider: Insider, request: Request, query: PageQuery, asked: AsOfQuery) 
   database.read(request, state => {
     known = Knowledge(state, as_of)
     page = known.page_of_reports(query.cursor, query.limit)
-    reports = page.items.map(((number, report)) => describe(number, report))
-    ReportsReply { reports, next: page.next }
+    ReportsReply { reports: known.assess(page.items).map(ReportReply.of), next: page.next }
   })
 }

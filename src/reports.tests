@@ -1,6 +1,8 @@
 import tasks
 import server/scenarios { move_clock }
-import ./scene { admin, admit, refusal, with_server }
+import ./scene {
+  admin, admit, grant, qualified, refusal, sign, sign_on_paper, with_server, withdraw,
+}
 
 with scenarios
 
@@ -61,5 +63,51 @@ test "pages of a past date leave out later reports" {
     expect wes.get(first_path).body == first.body and wes.get(second_path).body == second.body
     expect wes.get("/reports/TR-1?as_of=2027-03-01").status() == 404
     expect wes.get("/reports").int_at("reports.size") == 5
+  })
+}
+
+test "a report stays supported while its remaining signatures cover every discipline" {
+  with_server(() => {
+    quinn = admin()
+    (ann, bo) = (qualified(quinn, "ann", ["stress", "fatigue"]), qualified(quinn, "bo"))
+    _ = scene.register(admit(quinn, "wes"), "TR-1", ["stress", "fatigue"])
+    for engineer in [ann, bo] { _ = sign(engineer, "TR-1", "stress") }
+    waiting = quinn.get("/reports/TR-1")
+    expect waiting.text_at("status") == "awaiting_signatures"
+    expect waiting.json_at("unsigned") == `["fatigue"]`
+
+    _ = sign(ann, "TR-1", "fatigue")
+    _ = withdraw(quinn, "ann", "stress")
+    covered = quinn.get("/reports/TR-1")
+    expect covered.text_at("status") == "supported"
+    expect covered.json_at("signatures.0.is_valid") == "false"
+
+    move_clock(24h)
+    _ = withdraw(quinn, "ann", "fatigue")
+    uncovered = quinn.get("/reports/TR-1")
+    expect uncovered.text_at("status") == "unsupported"
+      and uncovered.json_at("lost") == `["fatigue"]`
+    expect quinn.get("/reports/TR-1?as_of=2027-03-01").body == covered.body
+  })
+}
+
+test "a signature is judged by its signer's authority when it was made" {
+  with_server(() => {
+    quinn = admin()
+    (_, wes) = (qualified(quinn, "ann"), admit(quinn, "wes"))
+    for (number, on) in [("TR-1", "2026-05-31"), ("TR-2", "2026-06-01")] {
+      _ = scene.register(wes, number)
+      _ = sign_on_paper(quinn, "ann", number, on: on)
+    }
+
+    _ = withdraw(quinn, "ann", "stress", "2026-06-01")
+    expect quinn.get("/reports/TR-1").text_at("status") == "supported"
+    expect quinn.get("/reports/TR-2").text_at("status") == "unsupported"
+
+    // Qualifying again doesn't mend an old signature, but reversing the withdrawal does.
+    _ = grant(quinn, "ann", "stress", "2027-01-01")
+    expect quinn.get("/reports/TR-2").text_at("status") == "unsupported"
+    _ = grant(quinn, "ann", "stress", "2026-06-01")
+    expect quinn.get("/reports/TR-2").text_at("status") == "supported"
   })
 }

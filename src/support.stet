@@ -1,6 +1,6 @@
 // Test reports, and whether their signatures support them.
 import json { Json }
-import ./authority { Code, Scope }
+import ./authority { Authorities, Code, Scope }
 
 const number_characters =
   ascii_set_where(c => c is 'A'..='Z' | 'a'..='z' | '0'..='9' | '-' | '_' | '.')
@@ -40,3 +40,50 @@ pub data Signature is Json {
   recorded_by: Text,
   recorded_at: Moment,
 } where signed_at <= recorded_at
+
+pub data Verdict { signature: Signature, is_valid: Bool }
+
+pub type Status = supported | unsupported | awaiting_signatures
+
+// How far a report's own signatures support it.
+pub data Assessment {
+  number: Text,
+  report: Report,
+  verdicts: List<Verdict>,
+  status: Status,
+  lost: List<Code>,      // The required disciplines that were signed, but have no valid signature.
+  unsigned: List<Code>,  // Those that nobody has signed yet.
+}
+
+// `authorities` has to include every signer.
+pub fn assess(
+  number: Str,
+  take report: Report,
+  signatures: [Signature],
+  authorities: Authorities,
+) -> Assessment {
+  verdicts = signatures.map(signature => {
+    scope = report.scope(signature.discipline)
+    Verdict { signature, is_valid: authorities.allow(signature.signer, scope, signature.signed_at) }
+  })
+
+  uncovered = report.disciplines.filter(discipline => {
+    not verdicts.any(verdict => verdict.is_valid and verdict.signature.discipline == discipline)
+  })
+
+  lost = uncovered.filter(discipline => is_signed(signatures, discipline))
+  unsigned = uncovered.filter(discipline => not is_signed(signatures, discipline))
+  status: Status = if uncovered.is_empty() {
+    :supported
+  } else if lost.is_empty() {
+    :awaiting_signatures
+  } else {
+    :unsupported
+  }
+
+  Assessment { number, report, verdicts, status, lost, unsigned }
+}
+
+fn is_signed(signatures: [Signature], discipline: Str) -> Bool {
+  signatures.any(signature => signature.discipline == discipline)
+}
