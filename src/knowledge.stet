@@ -62,6 +62,14 @@ pub fn Knowledge.assess(self, take reports: List<(Text, Report)>) -> List<Assess
   assessments
 }
 
+// Assesses every report. Each comes after those that it cites.
+pub fn Knowledge.assess_all(self) -> List<Assessment> {
+  var reports = @state.reports.all().to_list()
+  reports.retain(((_, report)) => @includes(report.recorded_at))
+  reports.sort_by_int(((_, report)) => report.depth)
+  @assess(reports)
+}
+
 // An empty `as_of` is refused, since its sender meant to ask about the past.
 pub data AsOfQuery { as_of: Text? }
 pub AsOfQuery is http.Query { null_is_none = false }

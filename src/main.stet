@@ -11,6 +11,7 @@ import server/members
 import server/saved_state
 import ./access
 import ./accounts
+import ./audit
 import ./decisions
 import ./reports
 import ./signing
@@ -21,6 +22,7 @@ fn add_routes(edit router: http.Router<Text>) {
   decisions.add_routes(edit router)
   reports.add_routes(edit router)
   signing.add_routes(edit router)
+  audit.add_routes(edit router)
   router.health("/healthz", () => true)
 }
 

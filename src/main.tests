@@ -22,7 +22,7 @@ fn set_up(name: Str) -> Customer {
   expect sign(engineer, "{name}-1").status() == 201
   expect sign_on_paper(manager, name, "{name}-1").status() == 201
   as_of = withdraw(manager, name, "stress").text_at("recorded_at")
-  for path in ["/people/{name}/authority", "/reports", "/reports/{name}-1"] {
+  for path in ["/people/{name}/authority", "/reports", "/reports/{name}-1", "/lookback"] {
     expect engineer.get("{path}?as_of={as_of}").status() == 200
   }
 

@@ -1,0 +1,46 @@
+// Traces unsupported signatures to the reports that carry them, and on through citations.
+import json { Json }
+import ./authority { Code }
+import ./support { Assessment, ReportNumber, Signature, Status }
+
+pub data Finding is Json {
+  report: Text,
+  status: Status,
+  lost: List<Code>,
+  unsupported_signatures: List<Signature>,
+  affected_citations: List<ReportNumber>,
+}
+
+// Returns a finding for each report that has an unsupported signature, or cites an affected report.
+// `assessments` has every report, each after those that it cites.
+pub fn findings(assessments: [Assessment]) -> List<Finding> {
+  affected = affected_reports(assessments)
+  assessments.filter_map(assessment => finding(assessment, affected))
+}
+
+// A report is affected if it's unsupported, or cites one that is affected.
+fn affected_reports(assessments: [Assessment]) -> Set<Text> {
+  var affected = Set<Text>()
+  for assessment in assessments {
+    if assessment.status is :unsupported
+        or assessment.report.cites.any(cited => affected.has(cited)) {
+      affected.add(assessment.number)
+    }
+  }
+
+  affected
+}
+
+fn finding(assessment: Assessment, affected: Set<Text>) -> Finding? {
+  unsupported_signatures =
+    assessment.verdicts.filter(verdict => not verdict.is_valid).map(verdict => verdict.signature)
+  affected_citations = assessment.report.cites.filter(cited => affected.has(cited))
+  if unsupported_signatures.is_empty() and affected_citations.is_empty() { return none }
+  Finding {
+    report: assessment.number,
+    status: assessment.status,
+    lost: assessment.lost,
+    unsupported_signatures,
+    affected_citations,
+  }
+}
