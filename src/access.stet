@@ -39,6 +39,11 @@ pub fn person(everyone: Members, name: Str) -> Member {
   everyone.by_name(name) else fail error.new(404, "nobody has that name", code: "unknown_person")
 }
 
+// Everyone whose role lets them sign, which leaves out those who have left.
+pub fn insider_names(everyone: Members) -> List<Text> {
+  everyone.list().items.filter(member => member.role >= engineer_rank).map(member => member.name)
+}
+
 // Keeps a manager from vouching for themselves.
 pub fn refuse_own_record(tx: Tx, subject: Str) {
   if caller_name(tx) == subject {

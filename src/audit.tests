@@ -1,3 +1,4 @@
+import tasks
 import server/scenarios { TestClient, move_clock }
 import ./scene { admin, admit, qualified, register, sign, sign_on_paper, with_server, withdraw }
 
@@ -61,5 +62,59 @@ test "signing again clears the reports that cite it, but not the lookback of an 
       == ["BOLT supported [ann] []", "COUPON supported [ann] []", "WING supported [ann] []"]
     expect quinn.get("/lookback?as_of=2027-03-01").json_at("findings") == "[]"
     expect quinn.get("/lookback?as_of=2027-03-02").json_at("findings") == found
+  })
+}
+
+// Each step's report, discipline and engineer.
+fn planned(client: TestClient) -> List<Text> {
+  json.decode<PlanReply>(client.get("/plan").body).steps.map(step => {
+    "{step.report} {step.discipline} {step.engineer else "nobody"}"
+  })
+}
+
+test "the plan puts cited reports first, and shares the work" {
+  with_server(() => {
+    quinn = admin()
+    set_up_archive(quinn)
+    _ = qualified(quinn, "cy")
+    _ = register(quinn, "AIRFRAME", cites: ["CERT"])
+    _ = sign_on_paper(quinn, "ann", "AIRFRAME")
+    expect planned(quinn) == []
+    _ = withdraw(quinn, "ann", "stress")
+    expect planned(quinn) == ["COUPON stress bo", "WING stress cy", "AIRFRAME stress bo"]
+    expect quinn.get("/plan?as_of=2027-02-01").status() == 400
+  })
+}
+
+test "nobody is proposed rather than an author, someone who has left or someone not yet qualified" {
+  with_server(() => {
+    quinn = admin()
+    for name in ["ann", "bo", "wes"] { _ = qualified(quinn, name) }
+    _ = admit(quinn, "cy")
+    _ = scene.grant(quinn, "cy", "stress", from: "2027-03-02")
+    _ = register(quinn, "TR-1", ["stress", "fatigue"])
+    _ = sign_on_paper(quinn, "ann", "TR-1")
+    _ = withdraw(quinn, "ann", "stress")
+    _ = scene.set_role(quinn, "bo", "outsider")
+    expect planned(quinn) == ["TR-1 stress nobody"]
+    move_clock(24h)
+    expect planned(quinn) == ["TR-1 stress cy"]
+  })
+}
+
+test "a signature that races a withdrawal is either refused or found" {
+  with_server(() => {
+    quinn = admin()
+    ann = qualified(quinn, "ann")
+    _ = register(admit(quinn, "wes"), "TR-1")
+    (signed, _) = simulate(only: [], () => {
+      tasks.all(() => sign(ann, "TR-1"), () => withdraw(quinn, "ann", "stress"))
+    })
+
+    if signed.status() == 201 {
+      expect summary(quinn) == ["TR-1 unsupported [ann] []"]
+    } else {
+      expect scene.refusal(signed) == "403 no_authority" and summary(quinn) == []
+    }
   })
 }

@@ -55,6 +55,11 @@ pub fn Authorities.allow(self, engineer: Str, scope: Scope, at: Moment) -> Bool 
   @histories.get(engineer) is some(history) and is_authorized(history, scope, at)
 }
 
+// Those who may sign for a scope, in the order of their names.
+pub fn Authorities.holders(self, scope: Scope, at: Moment) -> List<Text> {
+  @histories.keys().filter(engineer => @allow(engineer, scope, at)).sorted()
+}
+
 // Every scope that was ever granted, in alphabetical order.
 fn granted_scopes(history: [Decision]) -> List<Scope> {
   scopes = history.filter_map(decision => {

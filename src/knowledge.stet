@@ -29,6 +29,10 @@ pub fn Knowledge.history(self, engineer: Str) -> List<Decision> {
     .filter(decision => @includes(decision.recorded_at))
 }
 
+pub fn Knowledge.authorities(self, engineers: [Text]) -> Authorities {
+  Authorities { histories: Map.of(engineers, engineer => (engineer, @history(engineer))) }
+}
+
 pub fn Knowledge.report(self, number: Str) -> Report? {
   report = try @state.reports.get(number)
   if @includes(report.recorded_at) { report } else { none }
