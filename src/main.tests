@@ -1,8 +1,9 @@
 // Tests that cover every route, including those that are added later.
 import json
+import tasks
 import server/access_test { Customer }
 import server/request_search
-import server/scenarios
+import server/scenarios { Reply, TestClient, checkpoint }
 import ./scene {
   admin, admit, grant, log_in, register, sign, sign_on_paper, sign_up, with_server, withdraw,
 }
@@ -44,4 +45,27 @@ test "each route refuses those who lack its role" with scenarios {
 
 test "no sequence of requests breaks a rule" (seed: request_search.Seed) with scenarios {
   request_search.run(with_server, seed, set_up)
+}
+
+fn withdraw_once(manager: TestClient, attempt: Int) -> Reply {
+  withdraw(manager.with_header("idempotency-key", "key-{attempt}"), "ann", "stress")
+}
+
+test "whatever fails, an acknowledged withdrawal is kept, and a past answer stands" with scenarios {
+  with_server(() => {
+    quinn = admin()
+    _ = scene.qualified(quinn, "ann")
+    question = "/people/ann/authority?as_of={Moment.from_ms(checkpoint().at)}"
+    (withdrawals, believed) = simulate(() => {
+      tasks.all(() => tasks.map_index(2, i => withdraw_once(quinn, i)), () => quinn.get(question))
+    })
+
+    acknowledged = withdrawals.count(reply => reply.end is :status(201))
+    expect quinn.get("/people/ann/authority").int_at("decisions.size") >= 1 + acknowledged
+
+    // A client that got no reply can't tell if its withdrawal was saved, so it tries again.
+    for i in 0..2 { expect withdraw_once(quinn, i).status() == 201 }
+    expect quinn.get("/people/ann/authority").int_at("decisions.size") == 3
+    if believed.end is :status(200) { expect quinn.get(question).body == believed.body }
+  })
 }
