@@ -113,6 +113,12 @@ fn register(insider: Insider, request: Request, new: NewReport) -> Response {
 
 // Fails unless each cited report is already registered, which also rules out a cycle.
 fn depth_above(state: State, cites: [ReportNumber]) -> Int {
+  claim if succeeds {
+    every number in cites {
+      state.reports.row(number) is some(cited) and cited.depth < result
+    }
+  }
+
   var depth = 0
   for number in cites {
     cited = state.reports.get(number)

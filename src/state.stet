@@ -44,13 +44,15 @@ pub State is saved_state.Stored {
     is_append_only = decisions.all_old_rows(before.decisions, _ => false)
       and reports.all_old_rows(before.reports, _ => false)
       and signatures.all_old_rows(before.signatures, _ => false)
-    tx.guard_rule("no record is edited or removed", is_append_only)
+    kept_is_append_only = tx.keeps_rule("no record is edited or removed", is_append_only)
+    proved require kept_is_append_only
 
     leaves_the_past = clock >= before.clock
       and decisions.all_new_values(before.decisions, it => it.recorded_at, at => at == clock)
       and reports.all_new_values(before.reports, it => it.recorded_at, at => at == clock)
       and signatures.all_new_values(before.signatures, it => it.recorded_at, at => at == clock)
-    tx.guard_rule("nothing is recorded in the past", leaves_the_past)
+    kept_leaves_the_past = tx.keeps_rule("nothing is recorded in the past", leaves_the_past)
+    proved require kept_leaves_the_past
 
     by_another_manager = decisions.all_changes(before.decisions, ((engineer, _), _, decision) => {
       is_manager and caller != engineer and decision?.recorded_by == caller
@@ -58,25 +60,21 @@ pub State is saved_state.Stored {
 
     tx.guard_rule("authority is decided by a manager, and never their own", by_another_manager)
 
-    cites_earlier = reports.all_new_values(
-      before.reports,
-      it => it,
-      report => {
-        report.cites.all(
-          number => before.reports.get(number) is some(cited) and cited.depth < report.depth
-        )
-      },
-    )
-    tx.guard_rule("a report comes after those that it cites", cites_earlier)
+    cites_earlier = reports.all_changes(before.reports, (_, _, row) => {
+      row is some(report) and report.cites.all(number => {
+        before.reports.get(number) is some(cited) and cited.depth < report.depth
+      })
+    })
 
-    is_genuine = signatures.all_new_values(
-      before.signatures,
-      it => it,
-      signature => {
-        caller == signature.recorded_by
-          and if caller == signature.signer { signature.signed_at == clock } else { is_manager }
-      },
-    )
+    kept_cites_earlier = tx.keeps_rule("a report comes after those that it cites", cites_earlier)
+    proved require kept_cites_earlier
+
+    is_genuine = signatures.all_changes(before.signatures, (_, _, row) => {
+      row is some(signature)
+        and caller == signature.recorded_by
+        and if caller == signature.signer { signature.signed_at == clock } else { is_manager }
+    })
+
     tx.guard_rule("a signature is made now by its signer, or recorded by a manager", is_genuine)
 
     is_independent = signatures.all_changes(before.signatures, ((number, _), _, row) => {
@@ -85,6 +83,7 @@ pub State is saved_state.Stored {
         and not report.authors.has(signature.signer)
     })
 
-    tx.guard_rule("nobody signs a report that they wrote", is_independent)
+    kept_is_independent = tx.keeps_rule("nobody signs a report that they wrote", is_independent)
+    proved require kept_is_independent
   }
 }
