@@ -45,13 +45,34 @@ fn Decision.covers(self, scope: Scope, at: Moment) -> Bool {
 // `history` has the decisions about one engineer, in the order that they were recorded. Where
 // several cover the same moment, the last one corrects the others.
 pub fn is_authorized(history: [Decision], scope: Scope, at: Moment) -> Bool {
+  claim result == has_standing_grant(history, scope, at)
+
   history.last_where(decision => decision.covers(scope, at)) is some(last) and last.kind is :grant
+}
+
+// The authority was granted, and hasn't been withdrawn since.
+pub spec fn has_standing_grant(history: [Decision], scope: Scope, at: Moment) -> Bool {
+  any i in 0..history.size {
+    decides(history[i], :grant, scope, at)
+      and every later in i + 1..history.size { not decides(history[later], :withdrawal, scope, at) }
+  }
+}
+
+// This checks `covers`, so it mustn't call it.
+spec fn decides(decision: Decision, kind: Kind, scope: Scope, at: Moment) -> Bool {
+  decision.kind == kind
+    and decision.from <= at
+    and (if decision.until is some(until) { at < until } else { true })
+    and (decision.discipline else scope.discipline) == scope.discipline
+    and (decision.part_family else scope.part_family) == scope.part_family
 }
 
 // The histories of several engineers, by name.
 pub data Authorities { histories: Map<Text, List<Decision>> = Map() }
 
 pub fn Authorities.allow(self, engineer: Str, scope: Scope, at: Moment) -> Bool {
+  claim result == (@histories.get(engineer) is some(own) and has_standing_grant(own, scope, at))
+
   @histories.get(engineer) is some(history) and is_authorized(history, scope, at)
 }
 

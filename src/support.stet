@@ -62,6 +62,25 @@ pub fn assess(
   signatures: [Signature],
   authorities: Authorities,
 ) -> Assessment {
+  claim result.number == number and result.report == old report
+  claim result.verdicts.size == signatures.size
+  claim every i, verdict in result.verdicts {
+    verdict.signature == signatures[i]
+      and verdict.is_valid == counts(signatures[i], result.report, authorities)
+  }
+
+  claim (result.status is :supported) == every discipline in result.report.disciplines {
+    is_covered(discipline, result.report, signatures, authorities)
+  }
+
+  claim (result.status is :unsupported) == not result.lost.is_empty()
+  claim every discipline: Code {
+    result.lost.has(discipline)
+      == (result.report.disciplines.has(discipline)
+        and signatures.any(signature => signature.discipline == discipline)
+        and not is_covered(discipline, result.report, signatures, authorities))
+  }
+
   verdicts = signatures.map(signature => {
     scope = report.scope(signature.discipline)
     Verdict { signature, is_valid: authorities.allow(signature.signer, scope, signature.signed_at) }
@@ -86,4 +105,22 @@ pub fn assess(
 
 fn is_signed(signatures: [Signature], discipline: Str) -> Bool {
   signatures.any(signature => signature.discipline == discipline)
+}
+
+// Its signer had authority for its discipline and the report's part family when they signed.
+spec fn counts(signature: Signature, report: Report, authorities: Authorities) -> Bool {
+  scope = Scope { discipline: signature.discipline, part_family: report.part_family }
+  authorities.histories.get(signature.signer) is some(history)
+    and authority.has_standing_grant(history, scope, signature.signed_at)
+}
+
+spec fn is_covered(
+  discipline: Code,
+  report: Report,
+  signatures: [Signature],
+  authorities: Authorities,
+) -> Bool {
+  any signature in signatures {
+    signature.discipline == discipline and counts(signature, report, authorities)
+  }
 }
