@@ -78,6 +78,8 @@ pub fn Authorities.allow(self, engineer: Str, scope: Scope, at: Moment) -> Bool 
 
 // Those who may sign for a scope, in the order of their names.
 pub fn Authorities.holders(self, scope: Scope, at: Moment) -> List<Text> {
+  claim every name: Text { result.has(name) == @allow(name, scope, at) }
+
   @histories.keys().filter(engineer => @allow(engineer, scope, at)).sorted()
 }
 

@@ -14,14 +14,51 @@ pub data Finding is Json {
 // Returns a finding for each report that has an unsupported signature, or cites an affected report.
 // `assessments` has every report, each after those that it cites.
 pub fn findings(assessments: [Assessment]) -> List<Finding> {
+  // No unsupported signature is missed.
+  claim every assessment in assessments {
+    every verdict in assessment.verdicts {
+      verdict.is_valid or any found in result {
+        found.report == assessment.number and found.unsupported_signatures.has(verdict.signature)
+      }
+    }
+  }
+
+  // Nor is a citation that leads to an unsupported report, however long the chain.
+  claim every citing in assessments {
+    every at, cited in assessments {
+      if citing.report.cites.has(cited.number) and is_affected(assessments, at) {
+        any found in result {
+          found.report == citing.number and found.affected_citations.has(cited.number)
+        }
+      }
+    }
+  }
+
   affected = affected_reports(assessments)
   assessments.filter_map(assessment => finding(assessment, affected))
 }
 
 // A report is affected if it's unsupported, or cites one that is affected.
+spec fn is_affected(assessments: [Assessment], at: Int) -> Bool {
+  decreases max(at, 0)
+
+  assessment = assessments.get(at) else return false
+  assessment.status is :unsupported or any earlier in 0..at {
+    assessment.report.cites.has(assessments[earlier].number) and is_affected(assessments, earlier)
+  }
+}
+
 fn affected_reports(assessments: [Assessment]) -> Set<Text> {
+  claim every at, assessment in assessments {
+    if is_affected(assessments, at) { result.has(assessment.number) }
+  }
+
   var affected = Set<Text>()
-  for assessment in assessments {
+  for done, assessment in assessments {
+    invariant every at in 0..done {
+      if is_affected(assessments, at) { affected.has(assessments[at].number) }
+    }
+
     if assessment.status is :unsupported
         or assessment.report.cites.any(cited => affected.has(cited)) {
       affected.add(assessment.number)

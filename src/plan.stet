@@ -1,7 +1,7 @@
 // Proposes an order for signing again, and an engineer for each signature.
 import json { Json }
 import ./authority { Authorities, Code, Scope }
-import ./support { Assessment }
+import ./support { Assessment, Report }
 
 pub data Step {
   report: Text,
@@ -15,22 +15,111 @@ pub Step is Json { writes_null = true }
 // Returns a step for each approval that was lost, in the order of `assessments`. `staff` has the
 // people who can be asked to sign.
 pub fn propose(assessments: [Assessment], staff: Authorities, now: Moment) -> List<Step> {
-  var steps = List<Step>(), workload = Map<Text, Int>(), holders = Map<Scope, List<Text>>()
-  for assessment in assessments {
-    report = assessment.report
-    for discipline in assessment.lost {
-      scope = report.scope(discipline)
-      qualified = holders.get_or_insert_by(scope, () => staff.holders(scope, now))
-      engineer = choose(qualified, report.authors, workload)
-      if engineer is some(name) { workload.increment(name) }
-      steps.push(Step { report: assessment.number, depth: report.depth, discipline, engineer })
+  // Each step is for an approval that was lost, and names an eligible engineer unless there's none.
+  claim every step in result {
+    any assessment in assessments { is_step_for(step, assessment, staff, now) }
+  }
+
+  // No lost approval is left out.
+  claim every assessment in assessments {
+    every discipline in assessment.lost { has_step(result, assessment.number, discipline) }
+  }
+
+  // Steps keep the reports' order.
+  claim if is_by_depth(assessments) {
+    every i in 1..result.size { result[i - 1].depth <= result[i].depth }
+  }
+
+  var steps = List<Step>(), rota = Rota { staff, now }
+  for at, assessment in assessments {
+    invariant if is_by_depth(assessments) {
+      every step in steps {
+        every later in at..assessments.size { step.depth <= assessments[later].report.depth }
+      }
     }
+
+    steps.append(rota.steps_for(assessment))
   }
 
   steps
 }
 
-// Picks whoever has the fewest steps so far, and the first of those in a tie.
-fn choose(qualified: [Text], authors: [Text], workload: Map<Text, Int>) -> Text? {
-  qualified.filter(name => not authors.has(name)).min_by(name => workload.get(name) else 0)
+// Shares out the steps of one plan.
+type Rota {
+  staff: Authorities,
+  now: Moment,
+  workload: Map<Text, Int> = Map(),
+  holders: Map<Scope, List<Text>> = Map(),  // A cache, since many reports share a scope.
+}
+  claim every scope, names in @holders {
+    every name: Text { names.has(name) == @staff.allow(name, scope, @now) }
+  }
+
+fn Rota.steps_for(edit self, assessment: Assessment) -> List<Step> {
+  claim identical(@staff, old @staff) and @now == old @now
+  claim every step in result { is_step_for(step, assessment, @staff, @now) }
+  claim every discipline in assessment.lost { has_step(result, assessment.number, discipline) }
+
+  var steps = List<Step>()
+  for discipline in assessment.lost {
+    engineer = @assign(assessment.report.scope(discipline), assessment.report.authors)
+    steps.push(Step {
+      report: assessment.number,
+      depth: assessment.report.depth,
+      discipline,
+      engineer,
+    })
+  }
+
+  steps
+}
+
+// Picks whoever has the fewest steps so far, and the first of those by name.
+fn Rota.assign(edit self, scope: Scope, authors: [Text]) -> Text? {
+  claim identical(@staff, old @staff) and @now == old @now
+  claim is_fit_choice(result, scope, authors, @staff, @now)
+
+  qualified = @holders.get_or_insert_by(scope, () => @staff.holders(scope, @now))
+  eligible = qualified.filter(name => not authors.has(name))
+  chosen = try eligible.min_by(name => @workload.get(name) else 0)
+  @workload.increment(chosen)
+  chosen
+}
+
+spec fn has_step(steps: [Step], report: Str, discipline: Str) -> Bool {
+  any step in steps { step.report == report and step.discipline == discipline }
+}
+
+spec fn is_step_for(step: Step, assessment: Assessment, staff: Authorities, now: Moment) -> Bool {
+  report = assessment.report
+  scope = Scope { discipline: step.discipline, part_family: report.part_family }
+  step.report == assessment.number
+    and step.depth == report.depth
+    and assessment.lost.has(step.discipline)
+    and is_fit_choice(step.engineer, scope, report.authors, staff, now)
+}
+
+// Someone who is qualified and isn't an author, or none if there's no such person.
+spec fn is_fit_choice(
+  engineer: Text?,
+  scope: Scope,
+  authors: [Text],
+  staff: Authorities,
+  now: Moment,
+) -> Bool {
+  if engineer is some(chosen) {
+    staff.allow(chosen, scope, now) and not authors.has(chosen)
+  } else {
+    every name: Text {
+      if staff.allow(name, scope, now) { authors.has(name) }
+    }
+  }
+}
+
+spec fn is_by_depth(assessments: [Assessment]) -> Bool {
+  every i in 0..assessments.size {
+    every later in i..assessments.size {
+      assessments[i].report.depth <= assessments[later].report.depth
+    }
+  }
 }

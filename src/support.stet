@@ -47,7 +47,7 @@ pub type Status = supported | unsupported | awaiting_signatures
 
 // How far a report's own signatures support it.
 pub data Assessment {
-  number: Text,
+  number: ReportNumber,
   report: Report,
   verdicts: List<Verdict>,
   status: Status,
@@ -57,7 +57,7 @@ pub data Assessment {
 
 // `authorities` has to include every signer.
 pub fn assess(
-  number: Str,
+  number: ReportNumber,
   take report: Report,
   signatures: [Signature],
   authorities: Authorities,
