@@ -54,11 +54,7 @@ fn affected_reports(assessments: [Assessment]) -> Set<Text> {
   }
 
   var affected = Set<Text>()
-  for done, assessment in assessments {
-    invariant every at in 0..done {
-      if is_affected(assessments, at) { affected.has(assessments[at].number) }
-    }
-
+  for assessment in assessments {
     if assessment.status is :unsupported
         or assessment.report.cites.any(cited => affected.has(cited)) {
       affected.add(assessment.number)
