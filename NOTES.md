@@ -6,6 +6,12 @@
   lists it, however long the chain of citations, but the plan has no step for it.
 - **May an author sign their own report?** The spec only says that they aren't proposed. We refuse
   the signature too.
+- **How should a mistaken report or paper signature be corrected?** Neither can be edited or voided
+  yet. A revised report gets a new number. A signature can be made invalid only by withdrawing its
+  signer's authority for that moment.
+- **Who confirms that an account is the person it names, and their only one?** We assume that the
+  manager who admits them does. The rules about authors and one's own authority go by account. Nobody
+  can reset a forgotten password, since they could then sign as its owner.
 
 ## Rules that must always hold
 1. Asking what was believed at a past time always gives the same answer, whatever follows.
@@ -16,3 +22,29 @@
 5. Nobody is proposed to approve a report they wrote, or one that they have no authority to sign.
 6. The plan has a step for every approval that was lost, and a report comes after those it cites.
 7. Only a quality manager changes authority, and nobody grants it to themselves.
+
+## Other rules
+- The service is for one supplier, and everyone who's admitted sees every record.
+- Accounts are never renamed or removed. A name ignores case, and can't be an email address.
+- Someone who leaves is made an outsider. They can't sign and aren't proposed, but their signatures stand.
+- A period includes its `from`, but not its `until`. Either may be in the past or the future.
+- Where decisions overlap, the one recorded last wins. So a withdrawal cancels a grant that hasn't
+  begun, and a backdated grant reverses a withdrawal and makes that period's signatures valid again.
+- A withdrawal that matches no discipline and part family ever granted to that person is refused, as a
+  likely misspelling.
+- A manager can't record a grant, a withdrawal or a paper signature of their own.
+- Disciplines and part families are lower-case codes, and needn't be declared. Report numbers keep their case.
+- An engineer can register only a report that names them as an author. A manager can register any.
+- A signature is for one discipline that the report requires. One person may sign for several.
+- Signing is refused without authority, or while the signer's own earlier signature is valid. A paper
+  signature is recorded even without authority, and then shows as unsupported.
+- An unsupported signature stays in the lookback after its report is signed again.
+- A report that's only awaiting signatures doesn't affect those that cite it, and the plan leaves out
+  disciplines that were never signed.
+- The plan picks the eligible person with the fewest steps so far, and then goes by name. It's only a
+  proposal, so it isn't stored, has no `as_of`, and doesn't limit who signs or in what order.
+- An `as_of` that isn't over yet, such as today's date, is refused. Asking about a recent time may save
+  a marker, so that nothing can be recorded at or before it.
+- Asking for the authority of someone who had no decisions yet gets 404.
+- The records' clock never goes back. If the machine's does, new records keep the latest time so far
+  until it catches up.

@@ -1,5 +1,9 @@
 // Signature Authority Lookback records who may sign which test reports, and traces what has to be
 // signed again when that authority is withdrawn retroactively. NOTES.md lists its rules.
+//
+// authority, support, lookback and plan have the logic, as pure functions. state stores the
+// records, knowledge reads them as of a time, and access says who may do what. The other modules
+// are routes.
 
 import cores
 import settings
