@@ -1,37 +1,77 @@
 // Compares the whole server with a slow model, over random histories. The model is written from the
-// spec and calls none of the server's code. It keeps no decisions, but marks each month on a
-// calendar.
+// spec and calls none of the server's code. It doesn't weigh one decision against another, but
+// marks each day on a calendar.
 import json
 import random { Rng }
 import server/scenarios { TestClient, checkpoint, move_clock, power_loss, start }
 import ./scene { admin, admit, sign, sign_on_paper, with_server }
 
-const engineers: List<Text> = ["ann", "bo", "cy"]
+const engineers: List<Text> = ["ann", "bo", "cy", "di"]
 const disciplines: List<Text> = ["stress", "fatigue"]
 const families: List<Text> = ["wing", "gear"]
 
-// Months are those of 2026, and this last one stands for all the time since.
-const this_month = 5
+// Days count from 0. The server starts on `first_day`, and `last_day` stands for all later time
+// too.
+const first_day = 4
+const last_day = 8
 
-fn first_day(month: Int) -> Text { "2026-0{month}-01" }
+fn date(day: Int) -> Text {
+  if day < first_day { "2027-02-{29 + day - first_day}" } else { "2027-03-0{1 + day - first_day}" }
+}
 
-data Signed { signer: Text, discipline: Text, month: Int }
+fn midnight(day: Int) -> Text { "{date(day)}T00:00:00.000Z" }
+
+// A discipline or a family that's none means all of them. The period includes its `last` day.
+data Ruling {
+  is_grant: Bool,
+  engineer: Text,
+  discipline: Text?,
+  family: Text?,
+  from: Int,
+  last: Int,
+}
+
+fn Ruling.scopes(self) -> List<(Text, Text)> {
+  disciplines.filter(it => @discipline is none or @discipline == it).flat_map(discipline => {
+    families.filter(it => @family is none or @family == it).map(family => (discipline, family))
+  })
+}
+
+data Signed { signer: Text, discipline: Text, day: Int, is_on_paper: Bool }
 
 data Paper {
   family: Text,
   needs: List<Text>,
-  author: Text,
+  authors: List<Text>,
   cites: List<Text>,
   signatures: List<Signed> = [],
 }
 
 data Model {
-  calendar: Set<(Text, Text, Text, Int)> = Set(),  // Engineer, discipline, family and month.
+  today: Int = first_day,
+  staff: List<Text> = engineers,                   // Those who haven't left.
+  calendar: Set<(Text, Text, Text, Int)> = Set(),  // Engineer, discipline, family and day.
+  ever_granted: Set<(Text, Text, Text)> = Set(),
   papers: Map<Text, Paper> = Map(),
 }
 
+// Returns false if the ruling should be refused.
+fn Model.apply(edit self, ruling: Ruling) -> Bool {
+  var is_accepted = false
+  for (discipline, family) in ruling.scopes() {
+    if ruling.is_grant { @ever_granted.add((ruling.engineer, discipline, family)) }
+    if @ever_granted.has((ruling.engineer, discipline, family)) { is_accepted = true }
+    for day in ruling.from..=ruling.last {
+      entry: (Text, Text, Text, Int) = (ruling.engineer, discipline, family, day)
+      if ruling.is_grant { @calendar.add(entry) } else { @calendar.retain(other => other != entry) }
+    }
+  }
+
+  is_accepted
+}
+
 fn Model.counts(self, paper: Paper, signed: Signed) -> Bool {
-  @calendar.has((signed.signer, signed.discipline, paper.family, signed.month))
+  @calendar.has((signed.signer, signed.discipline, paper.family, signed.day))
 }
 
 fn Model.is_covered(self, paper: Paper, discipline: Str) -> Bool {
@@ -60,8 +100,20 @@ fn Model.sources(self, number: Str) -> List<Text> {
 }
 
 fn Model.may_sign(self, paper: Paper, engineer: Str, discipline: Str) -> Bool {
-  engineer != paper.author
-    and @counts(paper, Signed { signer: engineer, discipline, month: this_month })
+  @staff.has(engineer)
+    and not paper.authors.has(engineer)
+    and @calendar.has((engineer, discipline, paper.family, @today))
+}
+
+fn Model.accepts(self, paper: Paper, signed: Signed) -> Bool {
+  Signed { signer, discipline, .. } = signed
+  if signed.is_on_paper {
+    return not paper.authors.has(signer) and not paper.signatures.has(signed)
+  }
+
+  @may_sign(paper, signer, discipline) and not paper.signatures.any(earlier => {
+    earlier.signer == signer and earlier.discipline == discipline and @counts(paper, earlier)
+  })
 }
 
 // The server's clients, and the model that's kept in step with it.
@@ -70,40 +122,38 @@ data World { rng: Rng, quinn: TestClient, clients: List<TestClient>, model: Mode
 fn World.pick(edit self, choices: [Text]) -> Text { choices[@rng.below(choices.size)] }
 
 fn World.decide(edit self) {
-  (engineer, discipline, family) = (@pick(engineers), @pick(disciplines), @pick(families))
   is_grant = @rng.below(2) == 0
-  is_every_family = not is_grant and @rng.below(2) == 0
-  from = 1 + @rng.below(this_month)
-  last = from + @rng.below(this_month - from + 1)
-  @record(is_grant, engineer, discipline, if is_every_family { none } else { family }, from, last)
+  from = @rng.below(last_day + 1)
+  @record(Ruling {
+    is_grant,
+    engineer: @pick(engineers),
+    discipline: if is_grant or @rng.below(2) == 0 { @pick(disciplines) } else { none },
+    family: if is_grant or @rng.below(2) == 0 { @pick(families) } else { none },
+    from,
+    last: from + @rng.below(last_day - from + 1),
+  })
 }
 
-fn World.record(
-  edit self,
-  is_grant: Bool,
-  engineer: Str,
-  discipline: Str,
-  family: Text?,
-  from: Int,
-  last: Int,
-) {
-  var body = json.object()
-    .put("reason", "audit")
-    .put("discipline", discipline)
-    .put("from", "{first_day(from)}T00:00:00Z")
-  if family is some(only) { body = body.put("part_family", only) }
-  if last < this_month { body = body.put("until", "{first_day(last + 1)}T00:00:00Z") }
-  kind = if is_grant { "grants" } else { "withdrawals" }
-  expect @quinn.post("/people/{engineer}/{kind}", body.finish()).status() == 201
-  for covered in families.filter(other => family is none or family == other) {
-    for month in from..=last {
-      entry: (Text, Text, Text, Int) = (engineer, discipline, covered, month)
-      if is_grant {
-        @model.calendar.add(entry)
-      } else {
-        @model.calendar.retain(other => other != entry)
-      }
-    }
+fn World.record(edit self, ruling: Ruling) {
+  var body = json.object().put("reason", "audit").put("from", midnight(ruling.from))
+  if ruling.discipline is some(only) { body = body.put("discipline", only) }
+  if ruling.family is some(only) { body = body.put("part_family", only) }
+  if ruling.last < last_day { body = body.put("until", midnight(ruling.last + 1)) }
+  kind = if ruling.is_grant { "grant" } else { "withdrawal" }
+  reply = @quinn.post("/people/{ruling.engineer}/{kind}s", body.finish())
+  is_accepted = @model.apply(ruling)
+  expect reply.status() == if is_accepted { 201 } else { 409 }
+}
+
+fn World.leave_or_return(edit self) {
+  engineer = @pick(engineers)
+  is_leaving = @model.staff.has(engineer)
+  role = if is_leaving { "outsider" } else { "engineer" }
+  expect scene.set_role(@quinn, engineer, role).status() == 200
+  if is_leaving {
+    @model.staff.retain(name => name != engineer)
+  } else {
+    @model.staff.push(engineer)
   }
 }
 
@@ -112,8 +162,9 @@ fn World.register(edit self) {
   number = "TR-{@rng.below(10)}-{@model.papers.size}"
   needs: List<Text> = if @rng.below(2) == 0 { disciplines } else { [@pick(disciplines)] }
   cites = @model.papers.keys().filter(_ => @rng.below(3) == 0)
-  paper = Paper { family: @pick(families), needs, author: @pick(engineers), cites }
-  authors: List<Text> = [paper.author]
+  var authors: List<Text> = [@pick(engineers)]
+  if @rng.below(2) == 0 { authors.push_unique(@pick(engineers)) }
+  paper = Paper { family: @pick(families), needs, authors, cites }
   body = json.object()
     .put("number", number)
     .put("title", "Load test")
@@ -128,45 +179,39 @@ fn World.register(edit self) {
 
 fn World.add_signature(edit self, number: Str, signed: Signed) {
   paper = @model.paper(number)
-  Signed { signer, discipline, month } = signed
-  (reply, is_allowed) = if month == this_month {
-    client = @clients.first_where(it => it.name == signer) else panic("no such engineer")
-    has_valid_signature = paper.signatures.any(earlier => {
-      earlier.signer == signer
-        and earlier.discipline == discipline
-        and @model.counts(paper, earlier)
-    })
-
-    (
-      sign(client, number, discipline),
-      @model.may_sign(paper, signer, discipline) and not has_valid_signature,
-    )
+  reply = if signed.is_on_paper {
+    sign_on_paper(@quinn, signed.signer, number, signed.discipline, date(signed.day))
   } else {
-    (
-      sign_on_paper(@quinn, signer, number, discipline, first_day(month)),
-      signer != paper.author and not paper.signatures.has(signed),
-    )
+    client = @clients.first_where(it => it.name == signed.signer) else panic("no such engineer")
+    sign(client, number, signed.discipline)
   }
 
-  expect (reply.status() == 201) == is_allowed
-  if is_allowed {
+  is_accepted = @model.accepts(paper, signed)
+  expect if is_accepted { reply.status() == 201 } else { reply.status() is 403 | 409 }
+  if is_accepted {
     @model.papers[number] = Paper { ..paper, signatures: paper.signatures + [signed] }
   }
 }
 
 fn World.take_random_step(edit self) {
-  match @rng.below(16) {
+  match @rng.below(24) {
     0 => {
       power_loss()
       start([])
     }
-    1..=3 => @register()
-    4..=8 => @decide()
+    1..=2 => @leave_or_return()
+    3..=4 if @model.today < last_day => {
+      move_clock(24h)
+      @model.today += 1
+    }
+    5..=7 => @register()
+    8..=13 => @decide()
     else => {
       number = @pick(@model.papers.keys())
       discipline = @pick(@model.paper(number).needs)
-      signed = Signed { signer: @pick(engineers), discipline, month: 1 + @rng.below(this_month) }
-      @add_signature(number, signed)
+      is_on_paper = @rng.below(3) != 0
+      day = if is_on_paper { @rng.below(@model.today + 1) } else { @model.today }
+      @add_signature(number, Signed { signer: @pick(engineers), discipline, day, is_on_paper })
     }
   }
 }
@@ -217,7 +262,8 @@ fn World.checked_plan(self) -> List<StepSeen> {
   for at, step in steps {
     paper = @model.paper(step.report)
     eligible = engineers.filter(engineer => @model.may_sign(paper, engineer, step.discipline))
-    expect if step.engineer is some(name) { eligible.has(name) } else { eligible.is_empty() }
+    least_busy = eligible.min_by(name => steps[..at].count(earlier => earlier.engineer == name))
+    expect step.engineer == least_busy
     cited = paper.cites.flat_map(number => @model.sources(number))
     expect not steps[at..].any(later => cited.has(later.report))
   }
@@ -236,10 +282,18 @@ test "the server agrees with the model, and never changes a past answer" with sc
       clients: engineers.map(name => admit(quinn, name)),
     }
 
-    for engineer in engineers {
+    // Di starts with no authority.
+    for engineer in engineers.filter(name => name != "di") {
       for discipline in disciplines {
         for family in families {
-          world.record(true, engineer, discipline, family, 2, this_month)
+          world.record(Ruling {
+            is_grant: true,
+            engineer,
+            discipline,
+            family,
+            from: 1,
+            last: last_day,
+          })
         }
       }
     }
@@ -248,7 +302,7 @@ test "the server agrees with the model, and never changes a past answer" with sc
 
     // Each question about the past, a field of its answer, and what that was at the time.
     var beliefs = List<(Text, Text, Text)>()
-    for _ in 0..50 {
+    for _ in 0..75 {
       world.take_random_step()
       world.check_statuses()
       world.check_lookback()
@@ -272,7 +326,8 @@ test "the server agrees with the model, and never changes a past answer" with sc
       world.add_signature(step.report, Signed {
         signer,
         discipline: step.discipline,
-        month: this_month,
+        day: world.model.today,
+        is_on_paper: false,
       })
     }
 
