@@ -1,9 +1,10 @@
 // Compares the whole server with a slow model, over random histories. The model is written from the
 // spec and calls none of the server's code. It doesn't weigh one decision against another, but
 // marks each day on a calendar.
-import json
+import json { Json }
 import random { Rng }
-import server/scenarios { TestClient, checkpoint, move_clock, power_loss, start }
+import time
+import server/scenarios { Reply, TestClient, checkpoint, move_clock, power_loss, start }
 import ./scene { admin, admit, sign, sign_on_paper, with_server }
 
 const engineers: List<Text> = ["ann", "bo", "cy", "di"]
@@ -29,6 +30,7 @@ data Ruling {
   family: Text?,
   from: Int,
   last: Int,
+  recorded_at: Text = "",
 }
 
 fn Ruling.scopes(self) -> List<(Text, Text)> {
@@ -37,7 +39,7 @@ fn Ruling.scopes(self) -> List<(Text, Text)> {
   })
 }
 
-data Signed { signer: Text, discipline: Text, day: Int, is_on_paper: Bool }
+data Signed { signer: Text, discipline: Text, day: Int, is_on_paper: Bool, recorded_at: Text = "" }
 
 data Paper {
   family: Text,
@@ -45,6 +47,7 @@ data Paper {
   authors: List<Text>,
   cites: List<Text>,
   signatures: List<Signed> = [],
+  recorded_at: Text = "",
 }
 
 data Model {
@@ -52,6 +55,7 @@ data Model {
   staff: List<Text> = engineers,                   // Those who haven't left.
   calendar: Set<(Text, Text, Text, Int)> = Set(),  // Engineer, discipline, family and day.
   ever_granted: Set<(Text, Text, Text)> = Set(),
+  rulings: List<Ruling> = [],
   papers: Map<Text, Paper> = Map(),
 }
 
@@ -99,6 +103,10 @@ fn Model.sources(self, number: Str) -> List<Text> {
   found
 }
 
+fn Model.depth(self, number: Str) -> Int {
+  @paper(number).cites.map(cited => @depth(cited) + 1).max() else 0
+}
+
 fn Model.may_sign(self, paper: Paper, engineer: Str, discipline: Str) -> Bool {
   @staff.has(engineer)
     and not paper.authors.has(engineer)
@@ -108,7 +116,8 @@ fn Model.may_sign(self, paper: Paper, engineer: Str, discipline: Str) -> Bool {
 fn Model.accepts(self, paper: Paper, signed: Signed) -> Bool {
   Signed { signer, discipline, .. } = signed
   if signed.is_on_paper {
-    return not paper.authors.has(signer) and not paper.signatures.has(signed)
+    return not paper.authors.has(signer)
+      and not paper.signatures.any(earlier => Signed { ..earlier, recorded_at: "" } == signed)
   }
 
   @may_sign(paper, signer, discipline) and not paper.signatures.any(earlier => {
@@ -120,6 +129,13 @@ fn Model.accepts(self, paper: Paper, signed: Signed) -> Bool {
 data World { rng: Rng, quinn: TestClient, clients: List<TestClient>, model: Model = Model {} }
 
 fn World.pick(edit self, choices: [Text]) -> Text { choices[@rng.below(choices.size)] }
+
+// When a new record says that it was made, which has to be just now.
+fn stamp(reply: Reply) -> Text {
+  (recorded_at, now) = (reply.text_at("recorded_at"), Moment.from_ms(checkpoint().at))
+  expect time.parse_moment(recorded_at) is some(at) and now - 1s < at <= now
+  recorded_at
+}
 
 fn World.decide(edit self) {
   is_grant = @rng.below(2) == 0
@@ -143,6 +159,9 @@ fn World.record(edit self, ruling: Ruling) {
   reply = @quinn.post("/people/{ruling.engineer}/{kind}s", body.finish())
   is_accepted = @model.apply(ruling)
   expect reply.status() == if is_accepted { 201 } else { 409 }
+  if is_accepted {
+    @model.rulings.push(Ruling { ..ruling, recorded_at: stamp(reply) })
+  }
 }
 
 fn World.leave_or_return(edit self) {
@@ -173,8 +192,9 @@ fn World.register(edit self) {
     .put("authors", authors)
     .put("cites", cites)
     .finish()
-  expect @quinn.post("/reports", body).status() == 201
-  @model.papers[number] = paper
+  reply = @quinn.post("/reports", body)
+  expect reply.status() == 201
+  @model.papers[number] = Paper { ..paper, recorded_at: stamp(reply) }
 }
 
 fn World.add_signature(edit self, number: Str, signed: Signed) {
@@ -189,7 +209,8 @@ fn World.add_signature(edit self, number: Str, signed: Signed) {
   is_accepted = @model.accepts(paper, signed)
   expect if is_accepted { reply.status() == 201 } else { reply.status() is 403 | 409 }
   if is_accepted {
-    @model.papers[number] = Paper { ..paper, signatures: paper.signatures + [signed] }
+    stamped = Signed { ..signed, recorded_at: stamp(reply) }
+    @model.papers[number] = Paper { ..paper, signatures: paper.signatures + [stamped] }
   }
 }
 
@@ -216,44 +237,189 @@ fn World.take_random_step(edit self) {
   }
 }
 
-data SignatureSeen is json.Json { signer: Text }
+// These have every field of the replies. They're read strictly, so a new one has to be added here.
+data ScopeSeen is Json { discipline: Text, part_family: Text }
 
-data FindingSeen is json.Json {
+data DecisionSeen is Json {
+  kind: Text,
+  discipline: Text?,
+  part_family: Text?,
+  from: Text,
+  until: Text?,
+  reason: Text,
+  recorded_by: Text,
+  recorded_at: Text,
+}
+
+data AuthoritySeen is Json {
+  name: Text,
+  as_of: Moment?,
+  at: Moment,
+  holds: List<ScopeSeen>,
+  decisions: List<DecisionSeen>,
+}
+
+data SignatureSeen is Json {
+  signer: Text,
+  discipline: Text,
+  signed_at: Text,
+  recorded_by: Text,
+  recorded_at: Text,
+  is_valid: Bool? = none,  // The lookback leaves this out.
+}
+
+data ReportSeen is Json {
+  number: Text,
+  title: Text,
+  part_family: Text,
+  disciplines: List<Text>,
+  authors: List<Text>,
+  cites: List<Text>,
+  recorded_by: Text,
+  recorded_at: Text,
+  status: Text,
+  lost: List<Text>,
+  unsigned: List<Text>,
+  signatures: List<SignatureSeen>,
+}
+
+data FindingSeen is Json {
   report: Text,
+  status: Text,
+  lost: List<Text>,
   unsupported_signatures: List<SignatureSeen>,
   affected_citations: List<Text>,
 }
 
-data ReportSeen is json.Json { number: Text, status: Text }
-data StepSeen is json.Json { report: Text, discipline: Text, engineer: Text? }
+data PageSeen is Json { reports: List<ReportSeen>, next: Text? }
+data LookbackSeen is Json { as_of: Moment?, findings: List<FindingSeen> }
+data StepSeen is Json { report: Text, depth: Int, discipline: Text, engineer: Text? }
 
-fn World.check_statuses(self) {
-  seen = json.decode<List<ReportSeen>>(@quinn.get("/reports").json_at("reports"))
-  expected =
-    @model.papers.map((number, paper) => ReportSeen { number, status: @model.status(paper) })
-  expect seen == expected.sorted_by(report => report.number[..])
+fn Ruling.seen(self) -> DecisionSeen {
+  DecisionSeen {
+    kind: if @is_grant { "grant" } else { "withdrawal" },
+    discipline: @discipline,
+    part_family: @family,
+    from: midnight(@from),
+    until: if @last < last_day { midnight(@last + 1) } else { none },
+    reason: "audit",
+    recorded_by: "quinn",
+    recorded_at: @recorded_at,
+  }
 }
 
-fn World.check_lookback(self) {
-  seen = json.decode<List<FindingSeen>>(@quinn.get("/lookback").json_at("findings"))
-  for number, paper in @model.papers {
-    invalid = paper.signatures.filter(signed => not @model.counts(paper, signed))
-    affected_citations = paper.cites.filter(cited => {
-      @model.sources(cited).any(source => @model.status(@model.paper(source)) == "unsupported")
+fn Signed.seen(self) -> SignatureSeen {
+  SignatureSeen {
+    signer: @signer,
+    discipline: @discipline,
+    signed_at: if @is_on_paper { midnight(@day) } else { @recorded_at },
+    recorded_by: if @is_on_paper { "quinn" } else { @signer },
+    recorded_at: @recorded_at,
+  }
+}
+
+fn Model.report(self, number: Str) -> ReportSeen {
+  paper = @paper(number)
+  ReportSeen {
+    number,
+    title: "Load test",
+    part_family: paper.family,
+    disciplines: paper.needs,
+    authors: paper.authors,
+    cites: paper.cites,
+    recorded_by: "quinn",
+    recorded_at: paper.recorded_at,
+    status: @status(paper),
+    lost: @lost(paper),
+    unsigned: paper.needs.filter(need => paper.signatures.all(signed => signed.discipline != need)),
+    signatures: paper.signatures.map(signed => {
+      SignatureSeen { ..signed.seen(), is_valid: @counts(paper, signed) }
+    }),
+  }
+}
+
+fn Model.finding(self, number: Str) -> FindingSeen? {
+  paper = @paper(number)
+  invalid = paper.signatures.filter(signed => not @counts(paper, signed))
+  affected_citations = paper.cites.filter(cited => {
+    @sources(cited).any(source => @status(@paper(source)) == "unsupported")
+  })
+
+  if invalid.is_empty() and affected_citations.is_empty() { return none }
+  FindingSeen {
+    report: number,
+    status: @status(paper),
+    lost: @lost(paper),
+    unsupported_signatures: invalid.map(signed => signed.seen()),
+    affected_citations,
+  }
+}
+
+// Asks every question about one time, or about the present if `as_of` is none, and keeps the
+// answers.
+data Auditor { client: TestClient, as_of: Moment?, answers: List<Text> = [] }
+
+// Compares each answer with the model as it was at that time, and returns their exact text.
+fn checked_answers(client: TestClient, model: Model, as_of: Moment?) -> List<Text> {
+  var auditor = Auditor { client, as_of }
+  for engineer in engineers { auditor.check_authority(model, engineer) }
+  for number in model.papers.keys() {
+    expect auditor.ask<ReportSeen>("/reports/{number}") == model.report(number)
+  }
+
+  auditor.check_pages(model)
+  in_order = model.papers.keys().sorted_by(number => (model.depth(number), number[..]))
+  findings = in_order.filter_map(number => model.finding(number))
+  expect auditor.ask<LookbackSeen>("/lookback") == LookbackSeen { as_of, findings }
+  auditor.answers
+}
+
+// Returns none for a 404.
+fn Auditor.ask<T: Json + Owned>(edit self, path: Str, query: Str = "") -> T? {
+  past = @as_of.map(moment => "&as_of={moment}") else ""
+  reply = @client.get("{path}?{query}{past}")
+  @answers.push(reply.body)
+  if reply.status() == 404 { none } else { json.decode_strict<T>(reply.body) }
+}
+
+fn Auditor.check_authority(edit self, model: Model, name: Str) {
+  path = "/people/{name}/authority"
+  decisions = model.rulings.filter(ruling => ruling.engineer == name).map(ruling => ruling.seen())
+  if decisions.is_empty() {
+    expect @ask<AuthoritySeen>(path) is none
+    return
+  }
+
+  other_day = model.rulings.size % (last_day + 1)
+  for (day, query) in [(model.today, Text("")), (other_day, "at={midnight(other_day)}")] {
+    holds = disciplines.sorted().flat_map(discipline => {
+      families.sorted()
+        .filter(family => model.calendar.has((name, discipline, family, day)))
+        .map(part_family => ScopeSeen { discipline, part_family })
     })
 
-    found = seen.filter(finding => finding.report == number)
-    if invalid.is_empty() and affected_citations.is_empty() {
-      expect found == []
-    } else {
-      unsupported_signatures = invalid.map(signed => SignatureSeen { signer: signed.signer })
-      expect found == [FindingSeen { report: number, unsupported_signatures, affected_citations }]
-    }
+    seen = @ask<AuthoritySeen>(path, query) else panic("their decisions are missing")
+    expect seen == AuthoritySeen { name, as_of: @as_of, at: seen.at, holds, decisions }
+    expect "{seen.at}".starts_with(date(day))
+  }
+}
+
+const page_size = 3
+
+fn Auditor.check_pages(edit self, model: Model) {
+  reports = model.papers.keys().sorted().map(number => model.report(number))
+  var cursor = ""
+  for first in 0..reports.size by page_size {
+    page = @ask<PageSeen>("/reports", "limit={page_size}&cursor={cursor}")
+      else panic("a page is missing")
+    expect page.reports == reports[first..].first_items(page_size)
+    expect (page.next is none) == (first + page_size >= reports.size)
+    cursor = page.next else ""
   }
 }
 
 fn World.checked_plan(self) -> List<StepSeen> {
-  steps = json.decode<List<StepSeen>>(@quinn.get("/plan").json_at("steps"))
+  steps = json.decode_strict<List<StepSeen>>(@quinn.get("/plan").json_at("steps"))
   for number, paper in @model.papers {
     expect steps.filter(step => step.report == number).map(step => step.discipline)
       == @model.lost(paper)
@@ -263,13 +429,16 @@ fn World.checked_plan(self) -> List<StepSeen> {
     paper = @model.paper(step.report)
     eligible = engineers.filter(engineer => @model.may_sign(paper, engineer, step.discipline))
     least_busy = eligible.min_by(name => steps[..at].count(earlier => earlier.engineer == name))
-    expect step.engineer == least_busy
+    expect step.engineer == least_busy and step.depth == @model.depth(step.report)
     cited = paper.cites.flat_map(number => @model.sources(number))
     expect not steps[at..].any(later => cited.has(later.report))
   }
 
   steps
 }
+
+// The model as it was at a past time, and what the server answered if it was asked then.
+data Belief { as_of: Moment, model: Model, answers: List<Text>? }
 
 test "the server agrees with the model, and never changes a past answer" with scenarios {
   set_time_limit(5m)
@@ -300,22 +469,22 @@ test "the server agrees with the model, and never changes a past answer" with sc
 
     world.register()
 
-    // Each question about the past, a field of its answer, and what that was at the time.
-    var beliefs = List<(Text, Text, Text)>()
+    var beliefs = List<Belief>()
     for _ in 0..75 {
       world.take_random_step()
-      world.check_statuses()
-      world.check_lookback()
+      _ = checked_answers(quinn, world.model, none)
       _ = world.checked_plan()
+
+      // Asking about a moment closes it to new records, so leave some unasked until the end.
       as_of = Moment.from_ms(checkpoint().at)
-      for (path, field) in [
-        ("/lookback", "findings"),
-        ("/reports", "reports"),
-        ("/people/ann/authority", "holds"),
-      ] {
-        beliefs.push(("{path}?as_of={as_of}", field, quinn.get(path).json_at(field)))
+      is_asked = world.rng.below(2) == 0
+      answers: List<Text>? = if is_asked {
+        checked_answers(quinn, world.model, as_of)
+      } else {
+        none
       }
 
+      beliefs.push(Belief { as_of, model: world.model, answers })
       move_clock(1s)
     }
 
@@ -332,8 +501,12 @@ test "the server agrees with the model, and never changes a past answer" with sc
     }
 
     expect world.checked_plan() == steps.filter(step => step.engineer is none)
-    for (question, field, believed) in beliefs {
-      expect quinn.get(question).json_at(field) == believed
+    for belief in beliefs {
+      answers = checked_answers(quinn, belief.model, belief.as_of)
+      if belief.answers is some(earlier) { expect answers == earlier }
+      for later in world.model.papers.keys().filter(number => not belief.model.papers.has(number)) {
+        expect quinn.get("/reports/{later}?as_of={belief.as_of}").status() == 404
+      }
     }
   })
 }
