@@ -85,6 +85,14 @@ pub fn Authorities.holders(self, scope: Scope, at: Moment) -> List<Text> {
 
 // Every scope that was ever granted, in alphabetical order.
 fn granted_scopes(history: [Decision]) -> List<Scope> {
+  claim every scope: Scope {
+    every decision in history {
+      if decision.kind is :grant and decision.is_about(scope) { result.has(scope) }
+    }
+  }
+
+  claim result.all_distinct(scope => scope)
+
   scopes = history.filter_map(decision => {
     if decision.kind is not :grant { return none }
     Scope { discipline: try decision.discipline, part_family: try decision.part_family }
@@ -94,9 +102,21 @@ fn granted_scopes(history: [Decision]) -> List<Scope> {
 }
 
 pub fn held_scopes(history: [Decision], at: Moment) -> List<Scope> {
+  claim every scope: Scope { result.has(scope) == has_standing_grant(history, scope, at) }
+  claim result.all_distinct(scope => scope)
+
   granted_scopes(history).filter(scope => is_authorized(history, scope, at))
 }
 
 pub fn was_ever_granted(history: [Decision], withdrawal: Decision) -> Bool {
+  // A withdrawal that would take any authority away is never mistaken for a misspelling.
+  claim every scope: Scope {
+    every at: Moment {
+      if has_standing_grant(history, scope, at) and decides(withdrawal, :withdrawal, scope, at) {
+        result
+      }
+    }
+  }
+
   granted_scopes(history).any(scope => withdrawal.is_about(scope))
 }

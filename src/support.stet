@@ -55,6 +55,24 @@ pub data Assessment {
   unsigned: List<Code>,  // Those that nobody has signed yet.
 }
 
+// Its report and its verdicts decide the rest, down to the order of each list.
+pub spec fn Assessment.follows_from_verdicts(self) -> Bool {
+  @lost == @report.disciplines.filter(it => has_any(@verdicts, it) and not has_valid(@verdicts, it))
+    and @unsigned == @report.disciplines.filter(it => not has_any(@verdicts, it))
+    and (@status is :supported) == @report.disciplines.all(it => has_valid(@verdicts, it))
+    and (@status is :unsupported) == not @lost.is_empty()
+}
+
+spec fn has_any(verdicts: [Verdict], discipline: Code) -> Bool {
+  any verdict in verdicts { verdict.signature.discipline == discipline }
+}
+
+spec fn has_valid(verdicts: [Verdict], discipline: Code) -> Bool {
+  any verdict in verdicts {
+    verdict.is_valid and verdict.signature.discipline == discipline
+  }
+}
+
 // `authorities` has to include every signer.
 pub fn assess(
   number: ReportNumber,
@@ -81,30 +99,51 @@ pub fn assess(
         and not is_covered(discipline, result.report, signatures, authorities))
   }
 
+  claim every discipline: Code {
+    result.unsigned.has(discipline)
+      == (result.report.disciplines.has(discipline)
+        and every signature in signatures { signature.discipline != discipline })
+  }
+
+  claim result.follows_from_verdicts()
+
   verdicts = signatures.map(signature => {
     scope = report.scope(signature.discipline)
     Verdict { signature, is_valid: authorities.allow(signature.signer, scope, signature.signed_at) }
   })
 
-  uncovered = report.disciplines.filter(discipline => {
-    not verdicts.any(verdict => verdict.is_valid and verdict.signature.discipline == discipline)
+  lost = report.disciplines.filter(discipline => {
+    is_signed(signatures, discipline) and not is_approved(verdicts, discipline)
   })
 
-  lost = uncovered.filter(discipline => is_signed(signatures, discipline))
-  unsigned = uncovered.filter(discipline => not is_signed(signatures, discipline))
-  status: Status = if uncovered.is_empty() {
-    :supported
-  } else if lost.is_empty() {
-    :awaiting_signatures
-  } else {
+  unsigned = report.disciplines.filter(discipline => not is_signed(signatures, discipline))
+  status: Status = if not lost.is_empty() {
     :unsupported
+  } else if unsigned.is_empty() {
+    :supported
+  } else {
+    :awaiting_signatures
   }
 
+  proof filter_same(
+    report.disciplines,
+    it => not is_signed(signatures, it),
+    it => not has_any(verdicts, it),
+  )
+  proof filter_same(
+    report.disciplines,
+    it => is_signed(signatures, it) and not is_approved(verdicts, it),
+    it => has_any(verdicts, it) and not has_valid(verdicts, it),
+  )
   Assessment { number, report, verdicts, status, lost, unsigned }
 }
 
 fn is_signed(signatures: [Signature], discipline: Str) -> Bool {
   signatures.any(signature => signature.discipline == discipline)
+}
+
+fn is_approved(verdicts: [Verdict], discipline: Str) -> Bool {
+  verdicts.any(verdict => verdict.is_valid and verdict.signature.discipline == discipline)
 }
 
 // Its signer had authority for its discipline and the report's part family when they signed.
