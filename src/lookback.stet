@@ -4,7 +4,7 @@ import ./authority { Code }
 import ./support { Assessment, ReportNumber, Signature, Status }
 
 pub data Finding is Json {
-  report: Text,
+  report: ReportNumber,
   status: Status,
   lost: List<Code>,
   unsupported_signatures: List<Signature>,
@@ -34,8 +34,48 @@ pub fn findings(assessments: [Assessment]) -> List<Finding> {
     }
   }
 
+  // Each finding is true of its report, and none is listed twice.
+  claim every found in result {
+    any assessment in assessments { is_finding_for(found, assessment, assessments) }
+  }
+
+  claim if assessments.all_distinct(assessment => assessment.number) {
+    result.all_distinct(found => found.report)
+  }
+
+  // Whatever cites a report that's listed as unsupported, or as resting on one, is listed too.
+  claim if support.has_cited_first(assessments) {
+    every cited in result {
+      every citing in assessments {
+        if citing.report.cites.has(cited.report)
+            and (cited.status is :unsupported or not cited.affected_citations.is_empty()) {
+          any found in result {
+            found.report == citing.number and found.affected_citations.has(cited.report)
+          }
+        }
+      }
+    }
+  }
+
   affected = affected_reports(assessments)
   assessments.filter_map(assessment => finding(assessment, affected))
+}
+
+// It says just what's wrong with the report, and something is.
+spec fn is_finding_for(found: Finding, assessment: Assessment, assessments: [Assessment]) -> Bool {
+  invalid = assessment.verdicts.filter(verdict => not verdict.is_valid)
+  found.report == assessment.number
+    and found.status == assessment.status
+    and found.lost == assessment.lost
+    and found.unsupported_signatures == invalid.map(verdict => verdict.signature)
+    and not (found.unsupported_signatures.is_empty() and found.affected_citations.is_empty())
+    and every cited in found.affected_citations {
+      assessment.report.cites.has(cited) and names_affected(assessments, cited)
+    }
+}
+
+spec fn names_affected(assessments: [Assessment], number: Str) -> Bool {
+  any at, assessment in assessments { assessment.number == number and is_affected(assessments, at) }
 }
 
 // A report is affected if it's unsupported, or cites one that is affected.
@@ -53,8 +93,16 @@ fn affected_reports(assessments: [Assessment]) -> Set<Text> {
     if is_affected(assessments, at) { result.has(assessment.number) }
   }
 
+  claim every number in result { names_affected(assessments, number) }
+
   var affected = Set<Text>()
-  for assessment in assessments {
+  for done, assessment in assessments {
+    invariant every number in affected {
+      any at in 0..done {
+        assessments[at].number == number and is_affected(assessments, at)
+      }
+    }
+
     if assessment.status is :unsupported
         or assessment.report.cites.any(cited => affected.has(cited)) {
       affected.add(assessment.number)

@@ -73,6 +73,13 @@ spec fn has_valid(verdicts: [Verdict], discipline: Code) -> Bool {
   }
 }
 
+// No report cites itself, or one that comes later.
+pub spec fn has_cited_first(assessments: [Assessment]) -> Bool {
+  every at, citing in assessments {
+    every later in at..assessments.size { not citing.report.cites.has(assessments[later].number) }
+  }
+}
+
 // `authorities` has to include every signer.
 pub fn assess(
   number: ReportNumber,
