@@ -1,10 +1,10 @@
 // Proposes an order for signing again, and an engineer for each signature.
 import json { Json }
 import ./authority { Authorities, Code, Scope }
-import ./support { Assessment, Report }
+import ./support { Assessment, Report, ReportNumber }
 
 pub data Step {
-  report: Text,
+  report: ReportNumber,
   depth: Int,  // The report's. Steps of the same depth don't depend on each other.
   discipline: Code,
   engineer: Text?,  // None means that only its authors are qualified, or nobody is.
@@ -30,12 +30,29 @@ pub fn propose(assessments: [Assessment], staff: Authorities, now: Moment) -> Li
     every i in 1..result.size { result[i - 1].depth <= result[i].depth }
   }
 
+  // Nobody is asked to sign a report while one that it cites is still to be signed.
+  claim if support.has_cited_first(assessments) and support.has_no_repeats(assessments) {
+    signs_cited_first(result, assessments)
+  }
+
+  // No approval is asked for twice.
+  claim if support.has_no_repeats(assessments) { has_each_once(result) }
+
   var steps = List<Step>(), rota = Rota { staff, now }
   for at, assessment in assessments {
     invariant if is_by_depth(assessments) {
       every step in steps {
         every later in at..assessments.size { step.depth <= assessments[later].report.depth }
       }
+    }
+
+    invariant every step in steps {
+      any done in 0..at { assessments[done].number == step.report }
+    }
+
+    invariant if support.has_no_repeats(assessments) { has_each_once(steps) }
+    invariant if support.has_cited_first(assessments) and support.has_no_repeats(assessments) {
+      signs_cited_first(steps, assessments)
     }
 
     steps.append(rota.steps_for(assessment))
@@ -59,9 +76,12 @@ fn Rota.steps_for(edit self, assessment: Assessment) -> List<Step> {
   claim identical(@staff, old @staff) and @now == old @now
   claim every step in result { is_step_for(step, assessment, @staff, @now) }
   claim every discipline in assessment.lost { has_step(result, assessment.number, discipline) }
+  claim if assessment.lost.all_distinct(discipline => discipline) { has_each_once(result) }
 
   var steps = List<Step>()
-  for discipline in assessment.lost {
+  for at, discipline in assessment.lost {
+    invariant steps.size == at and every i, step in steps { step.discipline == assessment.lost[i] }
+
     engineer = @assign(assessment.report.scope(discipline), assessment.report.authors)
     steps.push(Step {
       report: assessment.number,
@@ -84,6 +104,20 @@ fn Rota.assign(edit self, scope: Scope, authors: [Text]) -> Text? {
   chosen = try eligible.min_by(name => @workload.get(name) else 0)
   @workload.increment(chosen)
   chosen
+}
+
+pub spec fn signs_cited_first(steps: [Step], assessments: [Assessment]) -> Bool {
+  every at, step in steps {
+    every citing in assessments {
+      if citing.number == step.report {
+        every later in at..steps.size { not citing.report.cites.has(steps[later].report) }
+      }
+    }
+  }
+}
+
+pub spec fn has_each_once(steps: [Step]) -> Bool {
+  steps.all_distinct(step => (step.report, step.discipline))
 }
 
 spec fn has_step(steps: [Step], report: Str, discipline: Str) -> Bool {

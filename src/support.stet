@@ -80,6 +80,12 @@ pub spec fn has_cited_first(assessments: [Assessment]) -> Bool {
   }
 }
 
+// No report comes twice, and none has lost the same discipline twice.
+pub spec fn has_no_repeats(assessments: [Assessment]) -> Bool {
+  assessments.all_distinct(assessment => assessment.number)
+    and every assessment in assessments { assessment.lost.all_distinct(discipline => discipline) }
+}
+
 // `authorities` has to include every signer.
 pub fn assess(
   number: ReportNumber,
