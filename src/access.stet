@@ -44,8 +44,10 @@ pub fn insider_names(everyone: Members) -> List<Text> {
   everyone.list().items.filter(member => member.role >= engineer_rank).map(member => member.name)
 }
 
-// Keeps a manager from vouching for themselves.
-pub fn refuse_own_record(tx: Tx, subject: Str) {
+// Keeps a manager from vouching for themselves. It tests their role inside the change, so that the
+// store's rules are proved whichever callers a route lets in.
+pub fn require_other_manager(tx: Tx, subject: Str) {
+  if tx.role < manager_rank { fail error.forbidden() }
   if caller_name(tx) == subject {
     fail error.forbidden("another quality manager has to record this", code: "own_record")
   }

@@ -64,3 +64,17 @@ test "a misspelled withdrawal is refused" {
     expect refusal(scene.withdraw(quinn, "ann", "stres")) == "409 never_granted"
   })
 }
+
+test "a manager can't slip in a grant while their demotion is being saved" {
+  with_server(() => {
+    quinn = admin()
+    (max, _) = (scene.admit(quinn, "max", "manager"), sign_up("ann"))
+    granted = scene.while_saving(
+      () => scene.set_role(quinn, "max", "engineer"),
+      () => scene.grant(max, "ann", "stress"),
+    )
+
+    expect refusal(granted) == "403 right_ended"
+    expect refusal(quinn.get("/people/ann/authority")) == "404 no_decisions"
+  })
+}

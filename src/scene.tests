@@ -1,6 +1,7 @@
 // Helpers for tests that run the whole server. Its clock starts just after 09:00 on 2027-03-01.
 import json
-import server/scenarios { Reply, TestClient, anonymous, as_user }
+import tasks
+import server/scenarios { Reply, TestClient, anonymous, as_user, set_disk_fault, wait }
 import ./main
 
 pub fn with_server(scene: fn()) {
@@ -27,6 +28,22 @@ pub fn admit(manager: TestClient, name: Str, role: Str = "engineer") -> TestClie
   client = sign_up(name)
   expect set_role(manager, name, role).status() == 200
   client
+}
+
+// Sends the second request after the first has made its change, but before that's on the disk.
+// Returns the second's reply.
+pub fn while_saving(first: fn() -> Reply, second: fn() -> Reply) -> Reply {
+  set_disk_fault(:slow(5s))
+  (_, reply) = tasks.all(
+    () => first(),
+    () => {
+      wait(1s)
+      second()
+    },
+  )
+
+  set_disk_fault(:ok)
+  reply
 }
 
 // A refusal's status and code, such as "403 own_record".

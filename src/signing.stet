@@ -57,7 +57,7 @@ fn record_paper(
 ) -> Response {
   database.write(request, manager, (state, tx) => {
     signer = access.person(tx.members, paper.signer).name
-    access.refuse_own_record(tx, signer)
+    access.require_other_manager(tx, signer)
     now = state.advance_clock(tx.now)
     error.check(paper.signed_at <= now, "signed_at must be in the past", code: "not_past")
     signature = Signature {

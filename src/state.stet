@@ -58,7 +58,9 @@ pub State is saved_state.Stored {
       is_manager and caller != engineer and decision?.recorded_by == caller
     })
 
-    tx.guard_rule("authority is decided by a manager, and never their own", by_another_manager)
+    kept_by_another_manager =
+      tx.keeps_rule("authority is decided by a manager, and never their own", by_another_manager)
+    proved require kept_by_another_manager
 
     cites_earlier = reports.all_changes(before.reports, (_, _, row) => {
       row is some(report) and report.cites.all(number => {
@@ -75,7 +77,9 @@ pub State is saved_state.Stored {
         and if caller == signature.signer { signature.signed_at == clock } else { is_manager }
     })
 
-    tx.guard_rule("a signature is made now by its signer, or recorded by a manager", is_genuine)
+    kept_is_genuine =
+      tx.keeps_rule("a signature is made now by its signer, or recorded by a manager", is_genuine)
+    proved require kept_is_genuine
 
     is_independent = signatures.all_changes(before.signatures, ((number, _), _, row) => {
       row is some(signature)
