@@ -5,7 +5,8 @@ import server/http
 import server/store
 import ./access { Insider }
 import ./authority { Authorities, Decision }
-import ./state { database, State }
+import ./records { Records }
+import ./state { database, values_under, State }
 import ./support { Assessment, Report, Signature }
 
 // The records that had been made by `as_of`, or all of them if that's none.
@@ -17,38 +18,48 @@ pub fn Knowledge.new(state: State, as_of: Moment? = none) -> Knowledge {
   Knowledge { state, as_of }
 }
 
+pub spec fn Knowledge.records(self) -> Records { records.made_by(@state, @as_of) }
+
 fn Knowledge.includes(self, recorded_at: Moment) -> Bool {
   if @as_of is some(moment) { recorded_at <= moment } else { true }
 }
 
 // The decisions about an engineer, in the order that they were recorded.
 pub fn Knowledge.history(self, engineer: Str) -> List<Decision> {
-  @state.decisions.all()
-    .under(engineer)
-    .values()
-    .filter(decision => @includes(decision.recorded_at))
+  claim result == @records().history(engineer)
+
+  values_under(@state.decisions, engineer, decision => @includes(decision.recorded_at))
 }
 
 pub fn Knowledge.authorities(self, engineers: [Text]) -> Authorities {
+  claim every name: Text { result.histories.has(name) == engineers.has(name) }
+  claim every name, history in result.histories { history == @records().history(name) }
+
   Authorities { histories: Map.of(engineers, engineer => (engineer, @history(engineer))) }
 }
 
 pub fn Knowledge.report(self, number: Str) -> Report? {
+  claim every report: Report {
+    (result == report) == @records().reports.has((number, report))
+  }
+
   report = try @state.reports.get(number)
   if @includes(report.recorded_at) { report } else { none }
 }
 
 pub fn Knowledge.page_of_reports(self, cursor: Str, limit: Int) -> store.Page<(Text, Report)> {
+  // Which of them are on which page is only tested.
+  claim every item in result.items { @records().reports.has(item) }
+
   @state.reports.all().page<(Text, Report)>(cursor, limit, (number, report) => {
     if @includes(report.recorded_at) { (number, report) } else { none }
   })
 }
 
 pub fn Knowledge.signatures(self, number: Str) -> List<Signature> {
-  @state.signatures.all()
-    .under(number)
-    .values()
-    .filter(signature => @includes(signature.recorded_at))
+  claim result == @records().signatures_on(number)
+
+  values_under(@state.signatures, number, signature => @includes(signature.recorded_at))
 }
 
 // Assesses each of the reports, which are given with their numbers.

@@ -32,6 +32,33 @@ pub fn State.advance_clock(edit self, machine_time: Moment) -> Moment {
 // Whether all that will ever be stamped with this moment, or an earlier one, is already here.
 pub fn State.is_settled(self, moment: Moment) -> Bool { moment < @clock }
 
+// The decisions about one engineer, or the signatures on one report, that `keep` is true of.
+pub fn values_under<V: Copy + Owned>(
+  table: store.Table<(Text, Text), V>,
+  owner: Str,
+  keep: pure fn(V) -> Bool,
+) -> List<V> {
+  spec kept = table.entries().filter(row => keep(row.1))
+  claim identical(result, kept.filter(row => row.0.0 == owner).map(row => row.1))
+
+  rows = table.all().under(owner).to_list()
+  prove every row in rows { row.0.0 == owner }
+  proof same_members_sorted(
+    rows,
+    table.entries().filter(row => row.0.0 == owner),
+    (a, b) => a.0 < b.0,
+  )
+  proof filters_commute(table.entries(), owner, keep)
+  rows.filter_map(row => if keep(row.1) { row.1 } else { none })
+}
+
+proof fn filters_commute<V: Exact>(rows: [((Text, Text), V)], owner: Str, keep: fn(V) -> Bool) {
+  claim identical(
+    rows.filter(row => row.0.0 == owner).filter_map(row => if keep(row.1) { row.1 } else { none }),
+    rows.filter(row => keep(row.1)).filter(row => row.0.0 == owner).map(row => row.1),
+  )
+}
+
 pub State is saved_state.Stored {
   keeps_members = true
 
