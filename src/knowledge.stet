@@ -64,25 +64,78 @@ pub fn Knowledge.signatures(self, number: Str) -> List<Signature> {
 
 // Assesses each of the reports, which are given with their numbers.
 pub fn Knowledge.assess(self, take reports: List<(Text, Report)>) -> List<Assessment> {
+  claim result.size == (old reports).size
+  claim every i, assessment in result {
+    assessment.number == (old reports)[i].0 and assessment.report == (old reports)[i].1
+  }
+
+  claim every assessment in result { @records().bear_out(assessment) }
+
   var signers = Authorities {}, assessments = List<Assessment>()
   for (number, report) in take reports {
-    signatures = @signatures(number)
-    for signature in signatures {
-      _ = signers.histories.get_or_insert_by(signature.signer, () => @history(signature.signer))
-    }
+    invariant @agrees_with(signers)
 
-    assessments.push(support.assess(number, report, signatures, signers))
+    assessments.push(@assess_one(number, report, edit signers))
   }
 
   assessments
 }
 
+// `signers` is a cache of the histories that have been fetched so far.
+fn Knowledge.assess_one(
+  self,
+  number: Str,
+  take report: Report,
+  edit signers: Authorities,
+) -> Assessment {
+  proved require @agrees_with(signers)
+  claim @agrees_with(signers)
+  claim result.number == number and result.report == old report
+  claim @records().bear_out(result)
+
+  signatures = @signatures(number)
+  for at, signature in signatures {
+    invariant @agrees_with(signers)
+    invariant every done in 0..at { signers.histories.has(signatures[done].signer) }
+
+    _ = signers.histories.get_or_insert_by(signature.signer, () => @history(signature.signer))
+  }
+
+  support.assess(number, report, signatures, signers)
+}
+
+spec fn Knowledge.agrees_with(self, authorities: Authorities) -> Bool {
+  every name, history in authorities.histories { history == @records().history(name) }
+}
+
 // Assesses every report. Each comes after those that it cites.
 pub fn Knowledge.assess_all(self) -> List<Assessment> {
+  claim every assessment in result {
+    @records().reports.has((assessment.number, assessment.report))
+      and @records().bear_out(assessment)
+  }
+
+  claim every (number, report) in @records().reports {
+    any assessment in result { assessment.number == number and assessment.report == report }
+  }
+
+  claim result.strictly_sorted((a, b) => (a.report.depth, a.number) < (b.report.depth, b.number))
+  claim result.all_distinct(assessment => assessment.number)
+
+  @assess(@reports_by_depth())
+}
+
+fn Knowledge.reports_by_depth(self) -> List<(Text, Report)> {
+  claim is_permutation(result, @records().reports)
+  claim result.all_distinct(row => row.0)
+  claim result.strictly_sorted((a, b) => (a.1.depth, a.0) < (b.1.depth, b.0))
+
   var reports = @state.reports.all().to_list()
   reports.retain(((_, report)) => @includes(report.recorded_at))
+  prove reports == @records().reports
+  prove reports.strictly_sorted((a, b) => a.0 < b.0)
   reports.sort_by_int(((_, report)) => report.depth)
-  @assess(reports)
+  reports
 }
 
 // An empty `as_of` is refused, since its sender meant to ask about the past.

@@ -1,8 +1,8 @@
 // What claims mean by "the records that had been made by a time", and what follows from them.
 // Nothing here runs. It checks `Knowledge`, so it mustn't call it.
-import ./authority { Decision }
+import ./authority { Decision, Scope }
 import ./state { State }
-import ./support { Report, Signature }
+import ./support { Assessment, Report, Signature }
 
 // The rows of each table, in the order of their keys.
 pub spec data Records {
@@ -30,4 +30,20 @@ pub spec fn Records.history(self, engineer: Str) -> [Decision] {
 
 pub spec fn Records.signatures_on(self, number: Str) -> [Signature] {
   @signatures.filter(row => row.0.0 == number).map(row => row.1)
+}
+
+// The assessment has all of the report's signatures, each judged by its signer's whole history.
+pub spec fn Records.bear_out(self, assessment: Assessment) -> Bool {
+  signatures = @signatures_on(assessment.number)
+  assessment.follows_from_verdicts()
+    and assessment.verdicts.size == signatures.size
+    and every i, verdict in assessment.verdicts {
+      verdict.signature == signatures[i]
+        and verdict.is_valid == @authorize(signatures[i], assessment.report)
+    }
+}
+
+pub spec fn Records.authorize(self, signature: Signature, report: Report) -> Bool {
+  scope = Scope { discipline: signature.discipline, part_family: report.part_family }
+  authority.has_standing_grant(@history(signature.signer), scope, signature.signed_at)
 }
