@@ -20,6 +20,8 @@ pub fn Knowledge.new(state: State, as_of: Moment? = none) -> Knowledge {
 
 pub spec fn Knowledge.records(self) -> Records { records.made_by(@state, @as_of) }
 
+pub spec fn Knowledge.is_of_valid_state(self) -> Bool { @state.is_valid() }
+
 fn Knowledge.includes(self, recorded_at: Moment) -> Bool {
   if @as_of is some(moment) { recorded_at <= moment } else { true }
 }
@@ -121,6 +123,9 @@ pub fn Knowledge.assess_all(self) -> List<Assessment> {
 
   claim result.strictly_sorted((a, b) => (a.report.depth, a.number) < (b.report.depth, b.number))
   claim result.all_distinct(assessment => assessment.number)
+  claim if @is_of_valid_state() {
+    support.has_cited_first(result) and support.has_no_repeats(result)
+  }
 
   @assess(@reports_by_depth())
 }

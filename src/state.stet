@@ -59,6 +59,19 @@ proof fn filters_commute<V: Exact>(rows: [((Text, Text), V)], owner: Str, keep: 
   )
 }
 
+// This is true of a new store, and `State.rules` proves that every change keeps it so.
+pub spec fn State.is_valid(self) -> Bool {
+  every number: Text {
+    if @reports.row(number) is some(report) {
+      report.disciplines.all_distinct(discipline => discipline) and every citation in report.cites {
+        @reports.row(citation) is some(cited) and cited.depth < report.depth
+      }
+    }
+  }
+}
+
+pub proof fn new_state_is_valid() { claim State {}.is_valid() }
+
 pub State is saved_state.Stored {
   keeps_members = true
 
@@ -116,5 +129,10 @@ pub State is saved_state.Stored {
 
     kept_is_independent = tx.keeps_rule("nobody signs a report that they wrote", is_independent)
     proved require kept_is_independent
+
+    // Only tests can skip a proof, since package.stet forbids it.
+    if not tx.skips_proof {
+      proved require if before.is_valid() { after.is_valid() }
+    }
   }
 }
