@@ -65,3 +65,23 @@ test "two requests at once make one signature" {
     expect statuses.sorted() == [201, 409]
   })
 }
+
+test "nobody can slip in a signature while their withdrawal or departure is being saved" {
+  has_left = each(false, true)
+  with_server(() => {
+    quinn = admin()
+    ann = qualified(quinn, "ann")
+    _ = register(admit(quinn, "wes"), "TR-1")
+    signed = scene.while_saving(
+      () => if has_left {
+        scene.set_role(quinn, "ann", "outsider")
+      } else {
+        withdraw(quinn, "ann", "stress")
+      },
+      () => scene.sign(ann, "TR-1"),
+    )
+
+    expect refusal(signed) == if has_left { "403 right_ended" } else { "403 no_authority" }
+    expect quinn.get("/reports/TR-1").json_at("signatures") == "[]"
+  })
+}

@@ -130,6 +130,18 @@ pub State is saved_state.Stored {
     kept_is_independent = tx.keeps_rule("nobody signs a report that they wrote", is_independent)
     proved require kept_is_independent
 
+    // A paper signature has already been made, so it's recorded even without authority.
+    has_authority = signatures.all_changes(before.signatures, ((number, _), _, row) => {
+      signature = row else return false
+      if caller != signature.signer { return true }
+      history = values_under(decisions, signature.signer, _ => true)
+      reports.get(number) is some(report)
+        and authority.is_authorized(history, report.scope(signature.discipline), clock)
+    })
+
+    kept_has_authority = tx.keeps_rule("whoever signs now has authority now", has_authority)
+    proved require kept_has_authority
+
     // Only tests can skip a proof, since package.stet forbids it.
     if not tx.skips_proof {
       proved require if before.is_valid() { after.is_valid() }

@@ -8,7 +8,7 @@ const start = Moment.epoch() + 24h
 fn broken_rule(make_edit: fn(edit State), rank: Int = access.manager_rank) -> Text {
   var before = State {}
   _ = before.advance_clock(start)
-  before.decisions.insert(("ann", "1"), decision())
+  for engineer in ["ann", "max"] { before.decisions.insert((engineer, "1"), decision()) }
   before.reports.insert("TR-1", report())
   before.signatures.insert(("TR-1", "1"), signature())
 
@@ -26,7 +26,7 @@ fn decision() -> Decision {
     discipline: "stress",
     part_family: "wing",
     from: start,
-    until: none,
+    until: start + 24h,
     reason: "trained",
     recorded_by: "max",
     recorded_at: start,
@@ -111,4 +111,23 @@ test "a signature is made now by its signer, or recorded by a manager" {
 test "nobody signs a report that they wrote" {
   rule = "nobody signs a report that they wrote"
   expect rule_broken_by(Signature { ..signature(), signer: "wes" }) == rule
+}
+
+test "whoever signs now has authority now" {
+  rule = "whoever signs now has authority now"
+  own = Signature { ..signature(), signer: "max", signed_at: start }
+  expect rule_broken_by(own) == ""
+  expect rule_broken_by(Signature { ..own, discipline: "fatigue" }) == rule
+  expect rule_broken_by(Signature { ..signature(), signer: "bo" }) == ""
+  expect broken_rule(state => {
+    state.reports.insert("TR-2", Report { ..report(), part_family: "gear" })
+    state.signatures.insert(("TR-2", "1"), own)
+  }) == rule
+
+  for (delay, expected) in [(24h - 1ms, ""), (24h, rule)] {
+    expect broken_rule(state => {
+      now = state.advance_clock(start + delay)
+      state.signatures.insert(("TR-1", "2"), Signature { ..own, signed_at: now, recorded_at: now })
+    }) == expected
+  }
 }
