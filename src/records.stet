@@ -1,7 +1,8 @@
 // What claims mean by "the records that had been made by a time", and what follows from them.
 // Nothing here runs. It checks `Knowledge`, so it mustn't call it.
+import server/store
 import ./authority { Decision, Scope }
-import ./state { State }
+import ./state { only_adds, State }
 import ./support { Assessment, Report, Signature }
 
 // The rows of each table, in the order of their keys.
@@ -20,7 +21,7 @@ pub spec fn made_by(state: State, as_of: Moment?) -> Records {
   }
 }
 
-pub spec fn is_by(recorded_at: Moment, as_of: Moment?) -> Bool {
+spec fn is_by(recorded_at: Moment, as_of: Moment?) -> Bool {
   not (as_of is some(moment) and moment < recorded_at)
 }
 
@@ -46,4 +47,28 @@ pub spec fn Records.bear_out(self, assessment: Assessment) -> Bool {
 pub spec fn Records.authorize(self, signature: Signature, report: Report) -> Bool {
   scope = Scope { discipline: signature.discipline, part_family: report.part_family }
   authority.has_standing_grant(@history(signature.signer), scope, signature.signed_at)
+}
+
+// Once a moment is settled, no run of changes alters which records had been made by then.
+pub proof fn past_is_fixed(earlier: State, later: State, moment: Moment) {
+  require earlier.is_settled(moment), later.follows(earlier)
+  claim identical(made_by(later, moment), made_by(earlier, moment))
+
+  same_rows(earlier.decisions, later.decisions, it => is_by(it.recorded_at, moment))
+  same_rows(earlier.reports, later.reports, it => is_by(it.recorded_at, moment))
+  same_rows(earlier.signatures, later.signatures, it => is_by(it.recorded_at, moment))
+}
+
+proof fn same_rows<K: store.SavedKey, V: Copy + Owned>(
+  earlier: store.Table<K, V>,
+  later: store.Table<K, V>,
+  is_past: fn(V) -> Bool,
+) {
+  require only_adds(later, earlier, it => not is_past(it))
+
+  spec were = earlier.entries().filter(row => is_past(row.1))
+  spec are = later.entries().filter(row => is_past(row.1))
+  claim identical(are, were)
+
+  same_members_sorted(are, were, (a, b) => a.0 < b.0)
 }

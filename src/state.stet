@@ -72,6 +72,31 @@ pub spec fn State.is_valid(self) -> Bool {
 
 pub proof fn new_state_is_valid() { claim State {}.is_valid() }
 
+// This is true of a state and any earlier one. `State.rules` proves it for one change, and
+// `follows_in_turn` for any number of them.
+pub spec fn State.follows(self, earlier: State) -> Bool {
+  @clock >= earlier.clock
+    and only_adds(@decisions, earlier.decisions, it => it.recorded_at >= earlier.clock)
+    and only_adds(@reports, earlier.reports, it => it.recorded_at >= earlier.clock)
+    and only_adds(@signatures, earlier.signatures, it => it.recorded_at >= earlier.clock)
+}
+
+pub spec fn only_adds<K: store.SavedKey, V: Copy + Owned>(
+  table: store.Table<K, V>,
+  earlier: store.Table<K, V>,
+  is_new: fn(V) -> Bool,
+) -> Bool {
+  every key: K {
+    identical(table.row(key), earlier.row(key))
+      or (earlier.row(key) is none and table.row(key) is some(added) and is_new(added))
+  }
+}
+
+pub proof fn follows_in_turn(first: State, second: State, third: State) {
+  require second.follows(first), third.follows(second)
+  claim third.follows(first)
+}
+
 pub State is saved_state.Stored {
   keeps_members = true
 
@@ -145,6 +170,7 @@ pub State is saved_state.Stored {
     // Only tests can skip a proof, since package.stet forbids it.
     if not tx.skips_proof {
       proved require if before.is_valid() { after.is_valid() }
+      proved require after.follows(before)
     }
   }
 }
