@@ -8,7 +8,8 @@ import ./access { Insider }
 import ./knowledge { AsOfQuery, Knowledge }
 import ./lookback { Finding }
 import ./plan { Step }
-import ./state { database }
+import ./records
+import ./state { database, State }
 
 const whole_archive = http.Options { cpu: 30s, time_limit: 60s, memory: 1 << 30 }
 
@@ -24,10 +25,24 @@ LookbackReply is Json { writes_null = true }
 
 fn show_lookback(insider: Insider, request: Request, asked: AsOfQuery) -> Response {
   as_of = asked.settle(insider)
-  database.read(request, state => {
-    findings = lookback.findings(Knowledge(state, as_of).assess_all())
-    http.json_of(200, LookbackReply { as_of, findings })
-  })
+  database.read(request, state => http.json_of(200, look_back(state, as_of)))
+}
+
+fn look_back(state: State, as_of: Moment?) -> LookbackReply {
+  LookbackReply { as_of, findings: lookback.findings(Knowledge(state, as_of).assess_all()) }
+}
+
+pub proof fn past_lookback_stands(earlier: State, later: State, as_of: Moment) {
+  require earlier.is_settled(as_of), later.follows(earlier)
+  claim if look_back(earlier, as_of) returns first and look_back(later, as_of) returns second {
+    first == second
+  }
+
+  records.past_is_fixed(earlier, later, as_of)
+  if Knowledge(earlier, as_of).assess_all() returns were
+      and Knowledge(later, as_of).assess_all() returns are {
+    records.same_assessments(records.made_by(earlier, as_of), were, are)
+  }
 }
 
 data PlanReply is Json { steps: List<Step> }

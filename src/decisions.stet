@@ -6,7 +6,8 @@ import server/verbs { Verbs }
 import ./access { Insider, Manager }
 import ./authority { Code, Decision, Kind, Reason, Scope }
 import ./knowledge { AsOfQuery, Knowledge }
-import ./state { database }
+import ./records
+import ./state { database, State }
 
 pub fn add_routes(edit router: http.Router<Text>) {
   router.write("POST /people/:name/grants", grant)
@@ -87,16 +88,46 @@ fn show(
   no_decisions = error.new(404, "no authority is recorded under that name", code: "no_decisions")
   engineer = database.members().by_name(name)?.name else fail no_decisions
   machine_time = Clock.now()
-  database.read(request, state => {
-    history = Knowledge(state, as_of).history(engineer)
-    if history.is_empty() { fail no_decisions }
-    at = query.at else as_of else state.now(machine_time)
-    AuthorityReply {
-      name: engineer,
-      as_of,
-      at,
-      holds: authority.held_scopes(history, at),
-      decisions: history,
+  database.read(request, state => authority_of(state, engineer, query.at, as_of, machine_time))
+    else fail no_decisions
+}
+
+// Returns none if nothing had been decided about them.
+fn authority_of(
+  state: State,
+  name: Str,
+  asked_at: Moment?,
+  as_of: Moment?,
+  machine_time: Moment,
+) -> AuthorityReply? {
+  spec known = records.made_by(state, as_of).history(name)
+  claim (result is none) == known.is_empty()
+  claim if result is some(reply) {
+    reply.decisions == known and every scope: Scope {
+      reply.holds.has(scope) == authority.has_standing_grant(known, scope, reply.at)
     }
-  })
+  }
+
+  history = Knowledge(state, as_of).history(name)
+  if history.is_empty() { return none }
+  at = asked_at else as_of else state.now(machine_time)
+  AuthorityReply { name, as_of, at, holds: authority.held_scopes(history, at), decisions: history }
+}
+
+pub proof fn past_authority_stands(
+  earlier: State,
+  later: State,
+  name: Str,
+  at: Moment?,
+  as_of: Moment,
+  then: Moment,
+  now: Moment,
+) {
+  require earlier.is_settled(as_of), later.follows(earlier)
+  claim if authority_of(earlier, name, at, as_of, then) returns first
+      and authority_of(later, name, at, as_of, now) returns second {
+    first == second
+  }
+
+  records.past_is_fixed(earlier, later, as_of)
 }

@@ -64,6 +64,14 @@ pub fn Knowledge.signatures(self, number: Str) -> List<Signature> {
   values_under(@state.signatures, number, signature => @includes(signature.recorded_at))
 }
 
+pub fn Knowledge.assessment(self, number: Str) -> Assessment? {
+  claim result?.report == @report(number)
+  claim if result is some(found) { found.number == number and @records().bear_out(found) }
+
+  var signers = Authorities {}
+  @assess_one(number, try @report(number), edit signers)
+}
+
 // Assesses each of the reports, which are given with their numbers.
 pub fn Knowledge.assess(self, take reports: List<(Text, Report)>) -> List<Assessment> {
   claim result.size == (old reports).size
@@ -112,17 +120,7 @@ spec fn Knowledge.agrees_with(self, authorities: Authorities) -> Bool {
 
 // Assesses every report. Each comes after those that it cites.
 pub fn Knowledge.assess_all(self) -> List<Assessment> {
-  claim every assessment in result {
-    @records().reports.has((assessment.number, assessment.report))
-      and @records().bear_out(assessment)
-  }
-
-  claim every (number, report) in @records().reports {
-    any assessment in result { assessment.number == number and assessment.report == report }
-  }
-
-  claim result.strictly_sorted((a, b) => (a.report.depth, a.number) < (b.report.depth, b.number))
-  claim result.all_distinct(assessment => assessment.number)
+  claim @records().are_assessed_in(result)
   claim if @is_of_valid_state() {
     support.has_cited_first(result) and support.has_no_repeats(result)
   }

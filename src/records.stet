@@ -49,6 +49,45 @@ pub spec fn Records.authorize(self, signature: Signature, report: Report) -> Boo
   authority.has_standing_grant(@history(signature.signer), scope, signature.signed_at)
 }
 
+// Each report is assessed once, in the order of their depths and then their numbers.
+pub spec fn Records.are_assessed_in(self, assessments: [Assessment]) -> Bool {
+  assessments.all_distinct(assessment => assessment.number)
+    and assessments.strictly_sorted((a, b) => comes_before(a, b))
+    and every assessment in assessments {
+      @reports.has((assessment.number, assessment.report)) and @bear_out(assessment)
+    }
+    and every (number, report) in @reports {
+      any assessment in assessments { assessment.number == number and assessment.report == report }
+    }
+}
+
+spec fn comes_before(a: Assessment, b: Assessment) -> Bool {
+  (a.report.depth, a.number) < (b.report.depth, b.number)
+}
+
+// The records leave only one way to assess a report.
+pub proof fn same_assessment(records: Records, a: Assessment, b: Assessment) {
+  require a.number == b.number, a.report == b.report, records.bear_out(a), records.bear_out(b)
+  claim a == b
+
+  prove a.verdicts == b.verdicts
+}
+
+pub proof fn same_assessments(records: Records, first: [Assessment], second: [Assessment]) {
+  require records.are_assessed_in(first), records.are_assessed_in(second)
+  claim first == second
+
+  prove every a in first {
+    every b in second {
+      if a.number == b.number and a.report == b.report { a == b }
+    }
+  } by {
+    same_assessment(records, a, b)
+  }
+
+  same_members_sorted(first, second, (a, b) => comes_before(a, b))
+}
+
 // Once a moment is settled, no run of changes alters which records had been made by then.
 pub proof fn past_is_fixed(earlier: State, later: State, moment: Moment) {
   require earlier.is_settled(moment), later.follows(earlier)

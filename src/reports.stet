@@ -6,6 +6,7 @@ import server/verbs { Verbs }
 import ./access { Insider }
 import ./authority { Code }
 import ./knowledge { AsOfQuery, Knowledge }
+import ./records
 import ./state { database, State }
 import ./support { Assessment, Report, ReportNumber, Status, Title, Verdict }
 
@@ -69,9 +70,22 @@ fn ReportReply.of(assessment: Assessment) -> ReportReply {
   }
 }
 
-fn describe(known: Knowledge, number: Str) -> ReportReply {
-  report = error.found(known.report(number))
-  ReportReply.of(known.assess([(number, report)])[0])
+fn describe(state: State, number: Str, as_of: Moment? = none) -> ReportReply? {
+  Knowledge(state, as_of).assessment(number).map(ReportReply.of)
+}
+
+pub proof fn past_report_stands(earlier: State, later: State, number: Str, as_of: Moment) {
+  require earlier.is_settled(as_of), later.follows(earlier)
+  claim if describe(earlier, number, as_of) returns first
+      and describe(later, number, as_of) returns second {
+    first == second
+  }
+
+  records.past_is_fixed(earlier, later, as_of)
+  if Knowledge(earlier, as_of).assessment(number) returns some(was)
+      and Knowledge(later, as_of).assessment(number) returns some(now) {
+    records.same_assessment(records.made_by(earlier, as_of), was, now)
+  }
 }
 
 type Disciplines = List<Code> where 1 <= it.size <= 32, "must have 1 to 32 disciplines"
@@ -107,7 +121,7 @@ fn register(insider: Insider, request: Request, new: NewReport) -> Response {
     }
 
     state.reports.insert(new.number, report)
-    Created(describe(Knowledge(state), new.number)).respond()
+    Created(error.found(describe(state, new.number))).respond()
   })
 }
 
@@ -131,7 +145,7 @@ fn depth_above(state: State, cites: [ReportNumber]) -> Int {
 
 fn show(insider: Insider, request: Request, number: ReportNumber, asked: AsOfQuery) -> ReportReply {
   as_of = asked.settle(insider)
-  database.read(request, state => describe(Knowledge(state, as_of), number))
+  error.found(database.read(request, state => describe(state, number, as_of)))
 }
 
 type PageSize = Int where 1 <= it <= 200
