@@ -29,7 +29,69 @@ fn show_lookback(insider: Insider, request: Request, asked: AsOfQuery) -> Respon
 }
 
 fn look_back(state: State, as_of: Moment?) -> LookbackReply {
-  LookbackReply { as_of, findings: lookback.findings(Knowledge(state, as_of).assess_all()) }
+  spec known = records.made_by(state, as_of)
+
+  // No signature that was made without authority goes unreported.
+  claim every (number, report) in known.reports {
+    every signature in known.signatures_on(number) {
+      known.authorize(signature, report) or any found in result.findings {
+        found.report == number and found.unsupported_signatures.has(signature)
+      }
+    }
+  }
+
+  // No report is given the wrong status, and nobody's signature is wrongly called unsupported.
+  claim every found in result.findings {
+    any (number, report) in known.reports {
+      found.report == number
+        and known.give_status(number, report, found.status)
+        and every signature in found.unsupported_signatures {
+          known.signatures_on(number).has(signature) and not known.authorize(signature, report)
+        }
+    }
+  }
+
+  // Whatever cites a report that's unsupported, or that rests on one, is listed too.
+  claim if state.is_valid() {
+    every cited in result.findings {
+      every (number, report) in known.reports {
+        if report.cites.has(cited.report)
+            and (cited.status is :unsupported or not cited.affected_citations.is_empty()) {
+          any found in result.findings {
+            found.report == number and found.affected_citations.has(cited.report)
+          }
+        }
+      }
+    }
+  }
+
+  claim result.findings.all_distinct(found => found.report)
+
+  assessments = Knowledge(state, as_of).assess_all()
+  prove every it in assessments { known.give_status(it.number, it.report, it.status) } by {
+    records.status_is_right(known, it)
+  }
+
+  findings = lookback.findings(assessments)
+  prove every it in assessments {
+    every verdict in it.verdicts {
+      known.signatures_on(it.number).has(verdict.signature)
+        and verdict.is_valid == known.authorize(verdict.signature, it.report)
+    }
+  }
+
+  prove every found in findings {
+    any it in assessments {
+      found.report == it.number
+        and found.status == it.status
+        and every signature in found.unsupported_signatures {
+          known.signatures_on(it.number).has(signature)
+            and not known.authorize(signature, it.report)
+        }
+    }
+  }
+
+  LookbackReply { as_of, findings }
 }
 
 pub proof fn past_lookback_stands(earlier: State, later: State, as_of: Moment) {

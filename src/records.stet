@@ -1,9 +1,9 @@
 // What claims mean by "the records that had been made by a time", and what follows from them.
 // Nothing here runs. It checks `Knowledge`, so it mustn't call it.
 import server/store
-import ./authority { Decision, Scope }
+import ./authority { Code, Decision, Scope }
 import ./state { only_adds, State }
-import ./support { Assessment, Report, Signature }
+import ./support { Assessment, Report, Signature, Status }
 
 // The rows of each table, in the order of their keys.
 pub spec data Records {
@@ -47,6 +47,49 @@ pub spec fn Records.bear_out(self, assessment: Assessment) -> Bool {
 pub spec fn Records.authorize(self, signature: Signature, report: Report) -> Bool {
   scope = Scope { discipline: signature.discipline, part_family: report.part_family }
   authority.has_standing_grant(@history(signature.signer), scope, signature.signed_at)
+}
+
+pub spec fn Records.cover(self, number: Str, report: Report, discipline: Code) -> Bool {
+  any signature in @signatures_on(number) {
+    signature.discipline == discipline and @authorize(signature, report)
+  }
+}
+
+// The report requires the discipline and was signed for it, but by nobody who had the authority.
+pub spec fn Records.show_lost(self, number: Str, report: Report, discipline: Code) -> Bool {
+  report.disciplines.has(discipline)
+    and not @cover(number, report, discipline)
+    and any signature in @signatures_on(number) { signature.discipline == discipline }
+}
+
+// This is the status that the report deserves.
+pub spec fn Records.give_status(self, number: Str, report: Report, status: Status) -> Bool {
+  (status is :supported) == report.disciplines.all(it => @cover(number, report, it))
+    and (status is :unsupported) == report.disciplines.any(it => @show_lost(number, report, it))
+}
+
+pub proof fn status_is_right(records: Records, assessment: Assessment) {
+  require records.bear_out(assessment)
+
+  spec number = assessment.number
+  spec report = assessment.report
+  claim records.give_status(number, report, assessment.status)
+  claim every it: Code {
+    assessment.lost.has(it) == records.show_lost(number, report, it)
+  }
+
+  prove every it: Code {
+    support.has_valid(assessment.verdicts, it) == records.cover(number, report, it)
+  }
+
+  prove every it: Code {
+    support.has_any(assessment.verdicts, it)
+      == any signature in records.signatures_on(number) { signature.discipline == it }
+  }
+
+  prove every it: Code {
+    assessment.lost.has(it) == records.show_lost(number, report, it)
+  }
 }
 
 // Each report is assessed once, in the order of their depths and then their numbers.

@@ -6,7 +6,7 @@ import server/verbs { Verbs }
 import ./access { Insider }
 import ./authority { Code }
 import ./knowledge { AsOfQuery, Knowledge }
-import ./records
+import ./records { Records }
 import ./state { database, State }
 import ./support { Assessment, Report, ReportNumber, Status, Title, Verdict }
 
@@ -70,8 +70,37 @@ fn ReportReply.of(assessment: Assessment) -> ReportReply {
   }
 }
 
+// It's of a known report, has all of its signatures and no others, and judges them and it rightly.
+spec fn ReportReply.is_true_to(self, known: Records) -> Bool {
+  signatures = known.signatures_on(@number)
+  any (number, report) in known.reports {
+    @number == number
+      and known.give_status(number, report, @status)
+      and @signatures.size == signatures.size
+      and every i, shown in @signatures {
+        shown.signer == signatures[i].signer
+          and shown.discipline == signatures[i].discipline
+          and shown.signed_at == signatures[i].signed_at
+          and shown.is_valid == known.authorize(signatures[i], report)
+      }
+  }
+}
+
+proof fn reply_is_true(known: Records, assessment: Assessment) {
+  require known.reports.has((assessment.number, assessment.report)), known.bear_out(assessment)
+  claim if ReportReply.of(assessment) returns reply { reply.is_true_to(known) }
+
+  records.status_is_right(known, assessment)
+}
+
 fn describe(state: State, number: Str, as_of: Moment? = none) -> ReportReply? {
-  Knowledge(state, as_of).assessment(number).map(ReportReply.of)
+  spec known = records.made_by(state, as_of)
+  claim (result is none) == every row in known.reports { row.0 != number }
+  claim if result is some(reply) { reply.number == number and reply.is_true_to(known) }
+
+  assessment = try Knowledge(state, as_of).assessment(number)
+  proof reply_is_true(known, assessment)
+  ReportReply.of(assessment)
 }
 
 pub proof fn past_report_stands(earlier: State, later: State, number: Str, as_of: Moment) {
@@ -156,9 +185,20 @@ ReportsReply is Json { writes_null = true }
 
 fn list(insider: Insider, request: Request, query: PageQuery, asked: AsOfQuery) -> ReportsReply {
   as_of = asked.settle(insider)
-  database.read(request, state => {
-    known = Knowledge(state, as_of)
-    page = known.page_of_reports(query.cursor, query.limit)
-    ReportsReply { reports: known.assess(page.items).map(ReportReply.of), next: page.next }
-  })
+  database.read(request, state => describe_page(state, query, as_of))
+}
+
+fn describe_page(state: State, query: PageQuery, as_of: Moment?) -> ReportsReply {
+  claim every reply in result.reports { reply.is_true_to(records.made_by(state, as_of)) }
+
+  known = Knowledge(state, as_of)
+  page = known.page_of_reports(query.cursor, query.limit)
+  assessments = known.assess(page.items)
+  prove every it in assessments {
+    if ReportReply.of(it) returns reply { reply.is_true_to(known.records()) }
+  } by {
+    reply_is_true(known.records(), it)
+  }
+
+  ReportsReply { reports: assessments.map(ReportReply.of), next: page.next }
 }

@@ -63,11 +63,11 @@ pub spec fn Assessment.follows_from_verdicts(self) -> Bool {
     and (@status is :unsupported) == not @lost.is_empty()
 }
 
-spec fn has_any(verdicts: [Verdict], discipline: Code) -> Bool {
+pub spec fn has_any(verdicts: [Verdict], discipline: Code) -> Bool {
   any verdict in verdicts { verdict.signature.discipline == discipline }
 }
 
-spec fn has_valid(verdicts: [Verdict], discipline: Code) -> Bool {
+pub spec fn has_valid(verdicts: [Verdict], discipline: Code) -> Bool {
   any verdict in verdicts {
     verdict.is_valid and verdict.signature.discipline == discipline
   }
