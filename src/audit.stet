@@ -5,11 +5,13 @@ import json { Json }
 import server/http { Request, Response }
 import server/verbs { Verbs }
 import ./access { Insider }
+import ./authority { Authorities, Code, Scope }
 import ./knowledge { AsOfQuery, Knowledge }
 import ./lookback { Finding }
 import ./plan { Step }
-import ./records
-import ./state { database, State }
+import ./records { Records }
+import ./state { database, sources_are_shallower, State }
+import ./support { Assessment, Report }
 
 const whole_archive = http.Options { cpu: 30s, time_limit: 60s, memory: 1 << 30 }
 
@@ -114,10 +116,122 @@ fn show_plan(_: Insider, request: Request, asked: AsOfQuery) -> Response {
   error.check(asked.as_of is none, "a plan is always for now", code: "bad_as_of")
 
   (insiders, machine_time) = (access.insider_names(database.members()), Clock.now())
-  database.read(request, state => {
-    known = Knowledge(state)
-    staff = known.authorities(insiders)
-    steps = plan.propose(known.assess_all(), staff, state.now(machine_time))
-    http.json_of(200, PlanReply { steps })
-  })
+  database.read(
+    request,
+    state => http.json_of(200, make_plan(state, insiders, state.now(machine_time))),
+  )
+}
+
+fn make_plan(state: State, insiders: [Text], now: Moment) -> PlanReply {
+  spec stored = records.made_by(state, none)
+
+  // Each step is for a lost approval, and names someone who may sign it unless there's nobody.
+  claim every step in result.steps {
+    any (number, report) in stored.reports {
+      step.report == number
+        and stored.show_lost(number, report, step.discipline)
+        and is_well_staffed(step, report, stored, insiders, now)
+    }
+  }
+
+  // Each lost approval has one step.
+  claim every (number, report) in stored.reports {
+    every discipline in report.disciplines {
+      if stored.show_lost(number, report, discipline) {
+        plan.has_step(result.steps, number, discipline)
+      }
+    }
+  }
+
+  claim if state.is_valid() { plan.has_each_once(result.steps) }
+
+  // No report is signed before one that it rests on, even through reports that have no step.
+  claim if state.is_valid() {
+    every at, step in result.steps {
+      every later in at..result.steps.size {
+        every links: Int {
+          not state.rests_on(step.report, result.steps[later].report, links)
+        }
+      }
+    }
+  }
+
+  known = Knowledge(state)
+  (staff, assessments) = (known.authorities(insiders), known.assess_all())
+  prove every it in assessments {
+    every discipline: Code {
+      it.lost.has(discipline) == stored.show_lost(it.number, it.report, discipline)
+    }
+  } by {
+    records.status_is_right(stored, it)
+  }
+
+  prove plan.is_by_depth(assessments)
+  steps = plan.propose(assessments, staff, now)
+  prove every step in steps {
+    every it in assessments {
+      if plan.is_step_for(step, it, staff, now) {
+        stored.show_lost(it.number, it.report, step.discipline)
+          and is_well_staffed(step, it.report, stored, insiders, now)
+      }
+    }
+  } by {
+    choice_is_right(step, it, staff, stored, insiders, now)
+  }
+
+  prove every it in assessments {
+    every discipline in it.report.disciplines {
+      if stored.show_lost(it.number, it.report, discipline) {
+        plan.has_step(steps, it.number, discipline)
+      }
+    }
+  }
+
+  prove every step in steps { state.reports.row(step.report)?.depth == step.depth }
+  prove every step in steps {
+    every source in steps {
+      every links: Int {
+        if state.is_valid() and state.rests_on(step.report, source.report, links) {
+          source.depth < step.depth
+        }
+      }
+    }
+  } by {
+    sources_are_shallower(state, step.report, source.report, links)
+  }
+
+  PlanReply { steps }
+}
+
+spec fn is_well_staffed(
+  step: Step,
+  report: Report,
+  stored: Records,
+  insiders: [Text],
+  now: Moment,
+) -> Bool {
+  scope = Scope { discipline: step.discipline, part_family: report.part_family }
+  if step.engineer is some(name) {
+    insiders.has(name)
+      and not report.authors.has(name)
+      and authority.has_standing_grant(stored.history(name), scope, now)
+  } else {
+    every name in insiders {
+      report.authors.has(name) or not authority.has_standing_grant(stored.history(name), scope, now)
+    }
+  }
+}
+
+proof fn choice_is_right(
+  step: Step,
+  assessment: Assessment,
+  staff: Authorities,
+  stored: Records,
+  insiders: [Text],
+  now: Moment,
+) {
+  require plan.is_step_for(step, assessment, staff, now)
+  require every name: Text { staff.histories.has(name) == insiders.has(name) }
+  require every name, history in staff.histories { history == stored.history(name) }
+  claim is_well_staffed(step, assessment.report, stored, insiders, now)
 }

@@ -27,7 +27,9 @@ pub fn propose(assessments: [Assessment], staff: Authorities, now: Moment) -> Li
 
   // Steps keep the reports' order.
   claim if is_by_depth(assessments) {
-    every i in 1..result.size { result[i - 1].depth <= result[i].depth }
+    every at, step in result {
+      every later in at..result.size { step.depth <= result[later].depth }
+    }
   }
 
   // Nobody is asked to sign a report while one that it cites is still to be signed.
@@ -106,7 +108,7 @@ fn Rota.assign(edit self, scope: Scope, authors: [Text]) -> Text? {
   chosen
 }
 
-pub spec fn signs_cited_first(steps: [Step], assessments: [Assessment]) -> Bool {
+spec fn signs_cited_first(steps: [Step], assessments: [Assessment]) -> Bool {
   every at, step in steps {
     every citing in assessments {
       if citing.number == step.report {
@@ -120,11 +122,16 @@ pub spec fn has_each_once(steps: [Step]) -> Bool {
   steps.all_distinct(step => (step.report, step.discipline))
 }
 
-spec fn has_step(steps: [Step], report: Str, discipline: Str) -> Bool {
+pub spec fn has_step(steps: [Step], report: Str, discipline: Str) -> Bool {
   any step in steps { step.report == report and step.discipline == discipline }
 }
 
-spec fn is_step_for(step: Step, assessment: Assessment, staff: Authorities, now: Moment) -> Bool {
+pub spec fn is_step_for(
+  step: Step,
+  assessment: Assessment,
+  staff: Authorities,
+  now: Moment,
+) -> Bool {
   report = assessment.report
   scope = Scope { discipline: step.discipline, part_family: report.part_family }
   step.report == assessment.number
@@ -150,7 +157,7 @@ spec fn is_fit_choice(
   }
 }
 
-spec fn is_by_depth(assessments: [Assessment]) -> Bool {
+pub spec fn is_by_depth(assessments: [Assessment]) -> Bool {
   every i in 0..assessments.size {
     every later in i..assessments.size {
       assessments[i].report.depth <= assessments[later].report.depth

@@ -72,6 +72,28 @@ pub spec fn State.is_valid(self) -> Bool {
 
 pub proof fn new_state_is_valid() { claim State {}.is_valid() }
 
+// A chain of at most `links` citations leads from one report to the other.
+pub spec fn State.rests_on(self, number: Str, source: Str, links: Int) -> Bool {
+  decreases max(links, 0)
+
+  links > 0
+    and @reports.row(number) is some(report)
+    and any cited in report.cites { cited == source or @rests_on(cited, source, links - 1) }
+}
+
+pub proof fn sources_are_shallower(state: State, number: Str, source: Str, links: Int) {
+  require state.is_valid(), state.rests_on(number, source, links)
+  decreases max(links, 0)
+  claim state.reports.row(number) is some(report)
+    and state.reports.row(source) is some(cited)
+    and cited.depth < report.depth
+
+  if state.reports.row(number) is some(report)
+      and report.cites.first_where(it => state.rests_on(it, source, links - 1)) is some(next) {
+    sources_are_shallower(state, next, source, links - 1)
+  }
+}
+
 // This is true of a state and any earlier one. `State.rules` proves it for one change, and
 // `follows_in_turn` for any number of them.
 pub spec fn State.follows(self, earlier: State) -> Bool {
