@@ -1,5 +1,5 @@
 import tasks
-import server/scenarios { TestClient, move_clock }
+import server/scenarios { TestClient, kill, move_clock, start }
 import ./scene { admin, admit, qualified, register, sign, sign_on_paper, with_server, withdraw }
 
 with scenarios
@@ -116,5 +116,20 @@ test "a signature that races a withdrawal is either refused or found" {
     } else {
       expect scene.refusal(signed) == "403 no_authority" and summary(quinn) == []
     }
+  })
+}
+
+test "setting the clock back doesn't get someone proposed whose authority has ended" {
+  with_server(() => {
+    quinn = admin()
+    set_up_archive(quinn)
+    _ = withdraw(quinn, "ann", "stress")
+    move_clock(24h)
+    _ = withdraw(quinn, "bo", "stress", "2027-03-02")
+    kill()
+    move_clock(-23h)
+    start([])
+    expect planned(quinn) == ["COUPON stress nobody", "WING stress nobody"]
+    expect quinn.get("/people/bo/authority").json_at("holds") == "[]"
   })
 }

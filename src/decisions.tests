@@ -1,4 +1,4 @@
-import server/scenarios
+import server/scenarios { kill, move_clock, start }
 import ./scene { admin, decision_body, refusal, sign_up, with_server }
 
 with scenarios
@@ -76,5 +76,47 @@ test "a manager can't slip in a grant while their demotion is being saved" {
 
     expect refusal(granted) == "403 right_ended"
     expect refusal(quinn.get("/people/ann/authority")) == "404 no_decisions"
+  })
+}
+
+test "of decisions with the same stamp, the last one wins, even across restarts" {
+  with_server(() => {
+    (quinn, _) = (admin(), sign_up("ann"))
+    move_clock(24h)
+    stamp = scene.grant(quinn, "ann", "stress").text_at("recorded_at")
+    for is_grant in [false, true, false, true] {
+      kill()
+      move_clock(-1h)
+      start([])
+      decided = if is_grant {
+        scene.grant(quinn, "ann", "stress")
+      } else {
+        scene.withdraw(quinn, "ann", "stress")
+      }
+
+      expect decided.text_at("recorded_at") == stamp
+      expect quinn.get("/people/ann/authority").int_at("holds.size") == if is_grant { 1 } else { 0 }
+    }
+  })
+}
+
+test "a period keeps its exact ends over a restart, however far off they are" {
+  with_server(() => {
+    (quinn, _) = (admin(), sign_up("ann"))
+    body =
+      decision_body("stress", "0001-01-01").replace("\{", `{"until":"9999-12-31T23:59:59.9985Z",`)
+    expect quinn.post("/people/ann/grants", body).text_at("until") == "9999-12-31T23:59:59.998500Z"
+    for _ in 0..2 {
+      for (at, held) in [
+        ("0001-01-01T00:00:00Z", 1),
+        ("9999-12-31T23:59:59.998499Z", 1),
+        ("9999-12-31T23:59:59.9985Z", 0),
+      ] {
+        expect quinn.get("/people/ann/authority?at={at}").int_at("holds.size") == held
+      }
+
+      kill()
+      start([])
+    }
   })
 }

@@ -84,3 +84,25 @@ test "a question waits for the earlier writes that are still being saved" {
     expect quinn.get(question).body == believed.body
   })
 }
+
+test "a record is known from the millisecond that it was made, however that's written" {
+  with_server(() => {
+    (quinn, _) = (admin(), sign_up("ann"))
+    made = time.parse_moment(grant(quinn, "ann", "stress").text_at("recorded_at"))
+      else panic("it isn't a time")
+    move_clock(24h)
+    for (as_of, status) in [
+      ("{made}", 200),
+      ("{made - 1ms}", 404),
+      ("{made - 1ms}".replace("Z", "999999Z"), 404),
+      ("{made - 5h}".replace("Z", "-05:00"), 200),
+      ("{made - 5h - 1ms}".replace("Z", "-05:00"), 404),
+    ] {
+      expect quinn.get("/people/ann/authority?as_of={as_of}").status() == status
+    }
+  })
+}
+
+test "a date stands for its last millisecond" {
+  expect parse_as_of("2027-02-28") == time.parse_moment("2027-02-28T23:59:59.999Z")
+}
