@@ -1,4 +1,5 @@
 import server/scenarios { anonymous }
+import server/two_worlds
 import ./scene { admin, admit, refusal, set_role, sign_up, with_server }
 
 with scenarios
@@ -39,5 +40,21 @@ test "a new password ends the old one and its sessions" {
     expect ann.get("/people").status() == 401
     expect anonymous().post("/login", `{"name":"ann","password":"ann password"}`).status() == 401
     expect anonymous().post("/login", `{"name":"ann","password":"something else"}`).status() == 200
+  })
+}
+
+test "nothing that an outsider is sent depends on the records, even their own" {
+  two_worlds.run(with_server, worlds => {
+    quinn = admin()
+    (ann, wes) = (admit(quinn, "ann"), sign_up("wes"))
+    expect set_role(quinn, "ann", "outsider").status() == 200
+    _ = worlds.secretly(owner: quinn, outsiders: [ann, wes, anonymous()], () => {
+      expect scene.grant(quinn, "ann", "stress").status() == 201
+      expect scene.register(quinn, "TR-1").status() == 201
+      expect scene.sign_on_paper(quinn, "ann", "TR-1").status() == 201
+      scene.withdraw(quinn, "ann", "stress")
+    })
+
+    worlds.also_get(["/people/ann/authority", "/reports/TR-1"])
   })
 }
