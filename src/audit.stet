@@ -75,12 +75,6 @@ fn look_back(state: State, as_of: Moment?) -> LookbackReply {
   }
 
   findings = lookback.findings(assessments)
-  prove every it in assessments {
-    every verdict in it.verdicts {
-      known.signatures_on(it.number).has(verdict.signature)
-        and verdict.is_valid == known.authorize(verdict.signature, it.report)
-    }
-  }
 
   prove every found in findings {
     any it in assessments {

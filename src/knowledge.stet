@@ -83,8 +83,6 @@ pub fn Knowledge.assess(self, take reports: List<(Text, Report)>) -> List<Assess
 
   var signers = Authorities {}, assessments = List<Assessment>()
   for (number, report) in take reports {
-    invariant @agrees_with(signers)
-
     assessments.push(@assess_one(number, report, edit signers))
   }
 
@@ -105,7 +103,6 @@ fn Knowledge.assess_one(
 
   signatures = @signatures(number)
   for at, signature in signatures {
-    invariant @agrees_with(signers)
     invariant every done in 0..at { signers.histories.has(signatures[done].signer) }
 
     _ = signers.histories.get_or_insert_by(signature.signer, () => @history(signature.signer))

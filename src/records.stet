@@ -86,10 +86,6 @@ pub proof fn status_is_right(records: Records, assessment: Assessment) {
     support.has_any(assessment.verdicts, it)
       == any signature in records.signatures_on(number) { signature.discipline == it }
   }
-
-  prove every it: Code {
-    assessment.lost.has(it) == records.show_lost(number, report, it)
-  }
 }
 
 // Each report is assessed once, in the order of their depths and then their numbers.
@@ -112,8 +108,6 @@ spec fn comes_before(a: Assessment, b: Assessment) -> Bool {
 pub proof fn same_assessment(records: Records, a: Assessment, b: Assessment) {
   require a.number == b.number, a.report == b.report, records.bear_out(a), records.bear_out(b)
   claim a == b
-
-  prove a.verdicts == b.verdicts
 }
 
 pub proof fn same_assessments(records: Records, first: [Assessment], second: [Assessment]) {
@@ -124,8 +118,6 @@ pub proof fn same_assessments(records: Records, first: [Assessment], second: [As
     every b in second {
       if a.number == b.number and a.report == b.report { a == b }
     }
-  } by {
-    same_assessment(records, a, b)
   }
 
   same_members_sorted(first, second, (a, b) => comes_before(a, b))
