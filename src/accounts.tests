@@ -55,6 +55,7 @@ test "nothing that an outsider is sent depends on the records, even their own" {
       scene.withdraw(quinn, "ann", "stress")
     })
 
+    for outsider in [ann, wes, anonymous()] { _ = scene.sign(outsider, "TR-1") }
     worlds.also_get(["/people/ann/authority", "/reports/TR-1"])
   })
 }
