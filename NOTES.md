@@ -22,6 +22,7 @@
 5. Nobody is proposed to approve a report they wrote, or one that they have no authority to sign.
 6. The plan has a step for every approval that was lost, and a report comes after those it cites.
 7. Only a quality manager changes authority, and nobody grants it to themselves.
+8. Whoever signs here has authority for it at that moment, going by all that's known then.
 
 ## Other rules
 - The service is for one supplier, and everyone who's admitted sees every record.
@@ -36,8 +37,8 @@
 - Disciplines and part families are lower-case codes, and needn't be declared. Report numbers keep their case.
 - An engineer can register only a report that names them as an author. A manager can register any.
 - A signature is for one discipline that the report requires. One person may sign for several.
-- Signing is refused without authority, or while the signer's own earlier signature is valid. A paper
-  signature is recorded even without authority, and then shows as unsupported.
+- Signing is refused while the signer's own earlier signature is valid. A paper signature is recorded
+  even without authority, and then shows as unsupported.
 - An unsupported signature stays in the lookback after its report is signed again.
 - A report that's only awaiting signatures doesn't affect those that cite it, and the plan leaves out
   disciplines that were never signed.

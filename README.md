@@ -79,25 +79,46 @@ take 1 to 3 s and about 200 MB.
 
 ## What's proved, and what isn't
 
-**Proved,** trusting the library that stores the rows:
-- No route edits or removes a decision, a report or a signature, stamps one earlier than the records'
-  clock, or sets that clock back.
-- No route saves an author's signature on their own report.
+The proofs trust the library that stores the rows, and what it says of the caller's name and role.
+
+**Proved of every route, and also checked on every change:**
+- No decision, report or signature is edited, removed or stamped earlier than the records' clock, and
+  that clock never goes back.
+- Only a manager decides authority or records a paper signature, and never their own.
+- Any other signature is made now by its signer, who has authority for it now.
+- No author's signature is saved on their own report.
 - A report cites only reports that were already registered, and has a greater `depth` than each.
-- Given an engineer's decisions, a signature is valid exactly if a grant covers its discipline, part
-  family and time, and no withdrawal that was recorded after that grant does.
-- Given its signatures, a report is supported exactly if the valid ones cover each required discipline.
-- Given the assessed reports with cited ones first, the lookback lists every unsupported signature,
-  and every citation that leads to an unsupported report.
-- Given the assessed reports by depth, the plan keeps that order, and has a step for each lost
-  approval and no others. Each step names someone who has authority now and didn't write the report,
-  unless the staff has no such person.
 
-**Checked on every change:** only a manager decides authority, and never their own. A signature is
-either made now by its signer, or recorded by a manager.
+**Proved of the past.** Once the records' clock has passed a moment, no run of changes alters which
+records had been made by then. Nor does it alter any field of the lookback, of a single report or of an
+engineer's authority as of that moment. That the clock has passed it is checked on every such question.
 
-**Only tested:** fetching and sorting the records that those proofs are given, leaving out what was
-recorded after `as_of`, and writing the replies. So "a past answer never changes" is tested as a whole,
-including through crashes, slow disks and a clock that's set back. Also only tested are roles, that the
-lookback lists nothing extra, and how the plan shares out work. The whole server is compared with a slow
-model over random histories, and the built program is run on 20,000 reports.
+**Proved of the answers,** against the stored records that had been made by `as_of`, or by now:
+- An engineer's `decisions` are all of theirs and no others. They hold a scope exactly if a grant covers
+  its discipline, part family and time, and no withdrawal that's stored after that grant does.
+- A report shows all of its signatures and no others. Each is valid exactly if its signer held that scope
+  when they signed. The report is supported exactly if the valid ones cover each required discipline, and
+  its lost and unsigned disciplines are worked out exactly.
+- A page lists only reports that were known, each with the right signatures and status.
+- The lookback lists every unsupported signature, and every citation that leads to an unsupported
+  report. It finds nothing else, lists no report twice, and gives each the right status.
+- The plan has one step for each lost approval, and no others. A report comes after all that it cites,
+  even through other reports. Each step names one of the staff who has authority now and didn't write
+  the report, unless the staff has no such person.
+
+What's said of citations and of repeated steps is for a store that only this service has written.
+
+**Only tested:**
+- Which reports are on which page of `GET /reports`, and its `next`. So it's only tested that a past
+  page never changes.
+- What each route hands to the proved functions: its `as_of` and `at`, the time now, the account that a
+  name stands for, and who is on the staff. So is writing a reply as JSON, and copying `lost`, `unsigned`
+  and a report's other details into it.
+- That a valid request is accepted and saved as it was sent, that decisions are stored in the order that
+  they were made, and that records outlast crashes, slow disks and a clock that's set back.
+- Signing in, giving roles, and that an outsider can't sign or learn anything of the records.
+- How the plan shares out work.
+
+Over random histories, a slow model checks every field of the reports, their pages, the engineers'
+authority, the lookback and the plan. At the end it asks about each past moment again. The built program
+is run on 20,000 reports.

@@ -2,8 +2,8 @@
 // signed again when that authority is withdrawn retroactively. NOTES.md lists its rules.
 //
 // authority, support, lookback and plan have the logic, as pure functions. state stores the
-// records, knowledge reads them as of a time, and access says who may do what. The other modules
-// are routes.
+// records, knowledge reads them as of a time, and access says who may do what. records has the
+// terms that claims use. The other modules are routes.
 
 import cores
 import settings
