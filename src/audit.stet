@@ -69,13 +69,18 @@ fn look_back(state: State, as_of: Moment?) -> LookbackReply {
 
   claim result.findings.all_distinct(found => found.report)
 
+  // It adds nothing to what `lookback.findings` is proved to find.
+  claim if Knowledge(state, as_of).assess_all() returns all
+      and lookback.findings(all) returns found {
+    result.findings == found
+  }
+
   assessments = Knowledge(state, as_of).assess_all()
   prove every it in assessments { known.give_status(it.number, it.report, it.status) } by {
     records.status_is_right(known, it)
   }
 
   findings = lookback.findings(assessments)
-
   prove every found in findings {
     any it in assessments {
       found.report == it.number
