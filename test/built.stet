@@ -10,14 +10,15 @@ data Recorded is Json { recorded_at: Text }
 pub data Finding is Json { report: Text, status: Text }
 pub data Lookback is Json { findings: List<Finding> }
 
-// Starts the server, and waits until it says that it's ready.
-pub fn start() -> exec.Child {
+// Starts the server with a limit on its memory, and waits until it says that it's ready.
+pub fn start(memory: Setting = "2G") -> exec.Child {
   program = settings.program("PROGRAM") else panic("PROGRAM isn't set")
   options = exec.Start {
     output: :pipe,
     settings: [
       exec.EnvVar { name: "ADMIN_NAME", value: "quinn" },
       exec.EnvVar { name: "ADMIN_PASSWORD", value: "a long password" },
+      exec.EnvVar { name: "STET_MEMORY", value: memory },
     ],
     overrides: exec.any_environment(),
   }
