@@ -6,7 +6,7 @@ import server/store
 import ./access { Insider }
 import ./authority { Authorities, Decision }
 import ./records { Records }
-import ./state { database, values_under, State }
+import ./state { database, kept_rows, values_under, State }
 import ./support { Assessment, Report, Signature }
 
 // The records that had been made by `as_of`, or all of them if that's none.
@@ -130,8 +130,8 @@ fn Knowledge.reports_by_depth(self) -> List<(Text, Report)> {
   claim result.all_distinct(row => row.0)
   claim result.strictly_sorted((a, b) => (a.1.depth, a.0) < (b.1.depth, b.0))
 
-  var reports = @state.reports.all().to_list()
-  reports.retain(((_, report)) => @includes(report.recorded_at))
+  var reports = kept_rows(@state.reports.all(), report => @includes(report.recorded_at))
+  proof same_members_sorted(reports, @records().reports, (a, b) => a.0 < b.0)
   prove reports == @records().reports
   prove reports.strictly_sorted((a, b) => a.0 < b.0)
   reports.sort_by_int(((_, report)) => report.depth)

@@ -1,4 +1,5 @@
 // Runs the built server with little memory, so that a small archive is enough to reach its limit.
+import exec
 import web
 import ./built { Lookback, admit, client, decide, register, sign, start }
 
@@ -11,7 +12,7 @@ fn register_large(author: web.Client, series: Str, count: Size) {
 }
 
 fn main() {
-  _server = start(memory: "128M")
+  server = start(memory: "128M")
   quinn = client("/login", "quinn")
   ann = admit(quinn, "ann")
   for number in sources {
@@ -27,4 +28,6 @@ fn main() {
   if quinn.get_json<Lookback>("/lookback?as_of={withdrawn_at}") != believed {
     panic("a past answer changed")
   }
+
+  _ = exec.stop(server, :kill, 0s)
 }
