@@ -120,3 +120,29 @@ test "a period keeps its exact ends over a restart, however far off they are" {
     }
   })
 }
+
+test "no route takes a time that it couldn't send back as RFC 3339" {
+  with_server(() => {
+    (quinn, _) = (admin(), sign_up("ann"))
+    _ = scene.grant(quinn, "ann", "stress")
+    _ = scene.register(quinn, "TR-1", authors: ["quinn"])
+    decision =
+      json.object().put("discipline", "stress").put("part_family", "wing").put("reason", "audit")
+    paper = json.object().put("signer", "ann").put("discipline", "stress")
+    for (early, late) in [
+      ("0000-01-01T00:00:00+01:00", "9999-12-31T23:59:59-05:00"),
+      ("-000001-01-01T00:00:00Z", "+010000-01-01T00:00:00Z"),
+    ] {
+      open_ended = (copy decision).put("from", "2026-01-01T00:00:00Z")
+      replies = [
+        quinn.post("/people/ann/grants", open_ended.put("until", late).finish()),
+        quinn.post("/people/ann/withdrawals", (copy decision).put("from", early).finish()),
+        quinn.post("/reports/TR-1/paper-signatures", (copy paper).put("signed_at", early).finish()),
+        quinn.get("/people/ann/authority?at={late.percent_encode()}"),
+        quinn.get("/lookback?as_of={early.percent_encode()}"),
+      ]
+
+      expect replies.map(reply => reply.status()) == [400, 400, 400, 400, 400]
+    }
+  })
+}
