@@ -29,6 +29,7 @@
 - Accounts are never renamed or removed. A name ignores case, and can't be an email address.
 - Someone who leaves is made an outsider. They can't sign and aren't proposed, but their signatures stand.
 - A period includes its `from`, but not its `until`. Either may be in the past or the future.
+- A time is refused unless it falls in the years 0000 to 9999 in UTC. For no end, leave out `until`.
 - Where decisions overlap, the one recorded last wins. So a withdrawal cancels a grant that hasn't
   begun, and a backdated grant reverses a withdrawal and makes that period's signatures valid again.
 - A withdrawal that matches no discipline and part family ever granted to that person is refused, as a

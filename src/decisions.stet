@@ -1,6 +1,7 @@
 // The routes for engineers' authority.
 import error
 import json { Json }
+import time { Timestamp }
 import server/http { Created, Reply, Request, Response }
 import server/verbs { Verbs }
 import ./access { Insider, Manager }
@@ -15,11 +16,12 @@ pub fn add_routes(edit router: http.Router<Text>) {
   router.write("GET /people/:name/authority", show)
 }
 
+// Times come in as Timestamps, since a Moment may be in a year that RFC 3339 can't write.
 data NewDecision is Json {
   discipline: Code?,
   part_family: Code?,
-  from: Moment,
-  until: Moment?,
+  from: Timestamp,
+  until: Timestamp?,
   reason: Reason,
 }
 
@@ -34,7 +36,8 @@ fn withdraw(manager: Manager, request: Request, name: Str, new: NewDecision) -> 
 }
 
 fn decide(manager: Manager, request: Request, name: Str, kind: Kind, new: NewDecision) -> Response {
-  if new.until is some(until) and until <= new.from {
+  (from, until) = (new.from.moment(), new.until?.moment())
+  if until is some(end) and end <= from {
     fail error.bad_request("until must be later than from", code: "empty_period")
   }
 
@@ -45,8 +48,8 @@ fn decide(manager: Manager, request: Request, name: Str, kind: Kind, new: NewDec
       kind,
       discipline: new.discipline,
       part_family: new.part_family,
-      from: new.from,
-      until: new.until,
+      from,
+      until,
       reason: new.reason,
       recorded_by: access.signed_in_name(tx),
       recorded_at: state.advance_clock(tx.now),
@@ -63,7 +66,7 @@ fn decide(manager: Manager, request: Request, name: Str, kind: Kind, new: NewDec
   })
 }
 
-data AuthorityQuery is http.Query { at: Moment? }
+data AuthorityQuery is http.Query { at: Timestamp? }
 
 data AuthorityReply {
   name: Text,
@@ -87,8 +90,8 @@ fn show(
   // An unknown name gets the same answer as one with no decisions, so that joining can't change it.
   no_decisions = error.new(404, "no authority is recorded under that name", code: "no_decisions")
   engineer = database.members().by_name(name)?.name else fail no_decisions
-  machine_time = Clock.now()
-  database.read(request, state => authority_of(state, engineer, query.at, as_of, machine_time))
+  (at, machine_time) = (query.at?.moment(), Clock.now())
+  database.read(request, state => authority_of(state, engineer, at, as_of, machine_time))
     else fail no_decisions
 }
 

@@ -163,5 +163,5 @@ pub fn AsOfQuery.settle(self, insider: Insider) -> Moment? {
 
 // A date stands for its last millisecond in UTC. Records are stamped in whole milliseconds.
 fn parse_as_of(text: Str) -> Moment? {
-  time.Date.parse(text).map(date => date.start_of_day() + 24h - 1ms) else time.parse_moment(text)
+  time.Date.parse(text).map(date => date.start_of_day() + 24h - 1ms) else time.parse(text)
 }

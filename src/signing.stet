@@ -1,6 +1,7 @@
 // The routes that record signatures.
 import error
 import json { Json }
+import time { Timestamp }
 import server/http { Created, Reply, Request, Response }
 import server/verbs { Verbs }
 import ./access { Insider, Manager }
@@ -45,7 +46,7 @@ fn sign(insider: Insider, request: Request, number: ReportNumber, new: NewSignat
   })
 }
 
-data PaperSignature is Json { signer: Text, discipline: Code, signed_at: Moment }
+data PaperSignature is Json { signer: Text, discipline: Code, signed_at: Timestamp }
 
 // This records something that has already happened, so it doesn't ask for authority. If the signer
 // had none, the signature shows as unsupported.
@@ -55,22 +56,23 @@ fn record_paper(
   number: ReportNumber,
   paper: PaperSignature,
 ) -> Response {
+  signed_at = paper.signed_at.moment()
   database.write(request, manager, (state, tx) => {
     signer = access.person(tx.members, paper.signer).name
     access.require_other_manager(tx, signer)
     now = state.advance_clock(tx.now)
-    error.check(paper.signed_at <= now, "signed_at must be in the past", code: "not_past")
+    error.check(signed_at <= now, "signed_at must be in the past", code: "not_past")
     signature = Signature {
       signer,
       discipline: paper.discipline,
-      signed_at: paper.signed_at,
+      signed_at,
       recorded_by: access.signed_in_name(tx),
       recorded_at: now,
     }
 
     known = Knowledge(state)
     _ = report_to_sign(known, number, signature)
-    if earlier_times(known, number, signature).has(paper.signed_at) {
+    if earlier_times(known, number, signature).has(signed_at) {
       fail error.conflict("that signature is already recorded", code: "already_signed")
     }
 
