@@ -146,3 +146,16 @@ test "no route takes a time that it couldn't send back as RFC 3339" {
     }
   })
 }
+
+test "an empty time is never taken to mean now" {
+  with_server(() => {
+    (quinn, _) = (admin(), sign_up("ann"))
+    _ = scene.grant(quinn, "ann", "stress")
+    _ = scene.register(quinn, "TR-1", authors: ["quinn"])
+    for path in ["/people/ann/authority", "/reports", "/reports/TR-1", "/lookback", "/plan"] {
+      expect quinn.get("{path}?as_of=").status() == 400
+    }
+
+    expect quinn.get("/people/ann/authority?at=").status() == 400
+  })
+}
