@@ -47,6 +47,7 @@
   proposal, so it isn't stored, has no `as_of`, and doesn't limit who signs or in what order.
 - An `as_of` that isn't over yet, such as today's date, is refused. Asking about a recent time may save
   a marker, so that nothing can be recorded at or before it.
+- An empty `as_of` or `at` is refused.
 - Asking for the authority of someone who had no decisions yet gets 404.
 - The records' clock never goes back. If the machine's does, new records keep the latest time so far
   until it catches up.

@@ -66,7 +66,9 @@ fn decide(manager: Manager, request: Request, name: Str, kind: Kind, new: NewDec
   })
 }
 
-data AuthorityQuery is http.Query { at: Timestamp? }
+// An empty `at` is refused, since its sender meant to name a time.
+data AuthorityQuery { at: Timestamp? }
+AuthorityQuery is http.Query { null_is_none = false }
 
 data AuthorityReply {
   name: Text,
