@@ -3,7 +3,7 @@ import json
 import tasks
 import server/access_test { Customer }
 import server/request_search
-import server/scenarios { Reply, TestClient, checkpoint }
+import server/scenarios { Reply, TestClient, checkpoint, set_disk_fault, wait }
 import ./scene {
   admin, admit, grant, log_in, register, sign, sign_on_paper, sign_up, with_server, withdraw,
 }
@@ -68,5 +68,34 @@ test "whatever fails, an acknowledged withdrawal is kept, and a past answer stan
     for i in 0..2 { expect withdraw_once(quinn, i).status() == 201 }
     expect quinn.get("/people/ann/authority").int_at("decisions.size") == 3
     if believed.end is :status(200) { expect quinn.get(question).body == believed.body }
+  })
+}
+
+test "no account has more than 32 requests under way, whatever their routes and sessions"
+    with scenarios {
+  with_server(() => {
+    (quinn, again) = (admin(), admin())
+    max = admit(quinn, "max", "manager")
+    _ = sign_up("ann")
+
+    // Each of these has to wait for the disk.
+    set_disk_fault(:slow(2s))
+    question = "/lookback?as_of={Moment.from_ms(checkpoint().at)}"
+    (replies, other) = tasks.all(
+      () => tasks.map_index(40, i => match i % 3 {
+        0 => grant(quinn, "ann", "stress")
+        1 => register(again, "TR-{i}", authors: ["ann"])
+        else => quinn.get(question)
+      }),
+      () => {
+        wait(1s)
+        grant(max, "ann", "fatigue")
+      },
+    )
+
+    set_disk_fault(:ok)
+    expect replies.count(reply => reply.status() is 200 | 201) == 32
+    expect replies.count(reply => reply.status() == 429) == 8
+    expect other.status() == 201 and quinn.get(question).status() == 200
   })
 }
