@@ -46,7 +46,8 @@ api $bo POST /reports/TR-1/signatures '{"discipline":"stress"}'
 The roles are `outsider`, `engineer`, `manager` (a quality manager) and `admin`, and each includes
 those before it. Anyone can join, but is an outsider, who sees no records, until they're admitted.
 Times are RFC 3339, `?` marks an optional field, and a refusal is `{"error": code, "message": text}`.
-To retry a write safely, send an `idempotency-key` header.
+To retry a write safely, send an `idempotency-key` header. An account may have 32 requests under way,
+counting those whose replies it hasn't read, and gets 429 for any more.
 
 | Route | Who | Input | What it does |
 |-|-|-|-|
