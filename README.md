@@ -85,6 +85,8 @@ The proofs trust the library that stores the rows, and what it says of the calle
 **Proved of every route, and also checked on every change:**
 - No decision, report or signature is edited, removed or stamped earlier than the records' clock, and
   that clock never goes back.
+- No record is stamped earlier than the machine's time, and the records' clock is never moved more than
+  a millisecond past that. It stays ahead if the machine's is set back, and "now" below goes by it.
 - Only a manager decides authority or records a paper signature, and never their own.
 - Any other signature is made now by its signer, who has authority for it now.
 - No author's signature is saved on their own report.

@@ -168,6 +168,14 @@ pub State is saved_state.Stored {
     kept_leaves_the_past = tx.keeps_rule("nothing is recorded in the past", leaves_the_past)
     proved require kept_leaves_the_past
 
+    // The rules below take `clock` to be now. Settling the present puts it a millisecond ahead.
+    keeps_time = clock <= max(before.clock, tx.now + 1ms)
+      and decisions.all_new_values(before.decisions, it => it.recorded_at, at => at >= tx.now)
+      and reports.all_new_values(before.reports, it => it.recorded_at, at => at >= tx.now)
+      and signatures.all_new_values(before.signatures, it => it.recorded_at, at => at >= tx.now)
+    kept_keeps_time = tx.keeps_rule("the records keep the machine's time", keeps_time)
+    proved require kept_keeps_time
+
     by_another_manager = decisions.all_changes(before.decisions, ((engineer, _), _, decision) => {
       is_manager and caller != engineer and decision?.recorded_by == caller
     })

@@ -8,14 +8,18 @@ import ./knowledge { Knowledge }
 const start = Moment.epoch() + 24h
 
 // Returns the rule that Max would break by this edit, or "" if it's allowed.
-fn broken_rule(make_edit: fn(edit State), rank: Int = access.manager_rank) -> Text {
+fn broken_rule(
+  make_edit: fn(edit State),
+  rank: Int = access.manager_rank,
+  now: Moment = start,
+) -> Text {
   var before = State {}
   _ = before.advance_clock(start)
   for engineer in ["ann", "max"] { before.decisions.insert((engineer, "1"), decision()) }
   before.reports.insert("TR-1", report())
   before.signatures.insert(("TR-1", "1"), signature())
 
-  var after = copy before, tx = saved_state.fake_tx("", start, rank)
+  var after = copy before, tx = saved_state.fake_tx("", now, rank)
   caller = members.add_account(edit tx, "max", members.no_password(), database).id
   saved_state.act_as(edit tx, caller)
   make_edit(edit after)
@@ -84,6 +88,19 @@ test "nothing is recorded in the past" {
   expect rule_broken_by(Signature { ..signature(), recorded_at: start - 1ms }) == rule
 }
 
+test "the records keep the machine's time" {
+  rule = "the records keep the machine's time"
+  expect broken_rule(state => state.clock = start + 1ms) == ""
+  expect broken_rule(state => state.clock = start + 2ms) == rule
+
+  // These are stamped `start`, which is allowed if the machine's clock has been set back.
+  for (now, expected) in [(start - 1h, ""), (start + 1ms, rule)] {
+    expect broken_rule(it => it.decisions.insert(("ann", "2"), decision()), now: now) == expected
+    expect broken_rule(it => it.reports.insert("TR-2", report()), now: now) == expected
+    expect broken_rule(it => it.signatures.insert(("TR-1", "2"), signature()), now: now) == expected
+  }
+}
+
 test "authority is decided by a manager, and never their own" {
   rule = "authority is decided by a manager, and never their own"
   forged = Decision { ..decision(), recorded_by: "quinn" }
@@ -128,10 +145,11 @@ test "whoever signs now has authority now" {
   }) == rule
 
   for (delay, expected) in [(24h - 1ms, ""), (24h, rule)] {
+    now = start + delay
     expect broken_rule(state => {
-      now = state.advance_clock(start + delay)
+      _ = state.advance_clock(now)
       state.signatures.insert(("TR-1", "2"), Signature { ..own, signed_at: now, recorded_at: now })
-    }) == expected
+    }, now: now) == expected
   }
 }
 
