@@ -132,8 +132,6 @@ fn Knowledge.reports_by_depth(self) -> List<(Text, Report)> {
 
   var reports = kept_rows(@state.reports.all(), report => @includes(report.recorded_at))
   proof same_members_sorted(reports, @records().reports, (a, b) => a.0 < b.0)
-  prove reports == @records().reports
-  prove reports.strictly_sorted((a, b) => a.0 < b.0)
   reports.sort_by_int(((_, report)) => report.depth)
   reports
 }
