@@ -1,6 +1,16 @@
 # Notes
 
 ## Open questions for the owner
+- **Who may remove an admin who leaves, or whose password is stolen?** Nobody can, not even that admin,
+  so they can read and decide authority for good. Admins could be allowed to demote each other, but one
+  stolen account could then lock out the rest. Or the operator could do it at startup.
+- **What should happen after the machine's clock has run fast?** One record, or one question with a
+  recent `as_of`, takes the records' clock to the wrong time. Until the real time catches up, signatures
+  bear that date, and a grant that hasn't begun can be used. Refusing to sign meanwhile would be safer,
+  but could stop work for as long as the clock was out. Setting it back would change past answers.
+- **How much may one account store?** There's no quota, and nothing is removed. An engineer who registers
+  15,000 reports that each cite 500 unsupported ones takes today's lookback past its 1 GiB, and 25,000 do
+  the same to the plan. Anyone can add 600 accounts an hour from one address. We assume good faith.
 - **Must a report be signed again only because it cites an unsupported one?** We assume not, since
   the spec says that a report stays supported while its own valid signatures cover it. The lookback
   lists it, however long the chain of citations, but the plan has no step for it.
@@ -10,8 +20,12 @@
   yet. A revised report gets a new number. A signature can be made invalid only by withdrawing its
   signer's authority for that moment.
 - **Who confirms that an account is the person it names, and their only one?** We assume that the
-  manager who admits them does. The rules about authors and one's own authority go by account. Nobody
-  can reset a forgotten password, since they could then sign as its owner.
+  manager who admits them does. The rules about authors and one's own authority go by account. So a
+  manager can admit a second account of their own and have it grant them authority, and two names can
+  look alike, such as "ann" with a Latin or a Cyrillic "a". Nobody can reset a forgotten password, since
+  they could then sign as its owner.
+- **Should an unknown query parameter be refused?** It's ignored, so a misspelled `asof=2026-06-01` gets
+  today's answer. Refusing it would also refuse clients that add parameters of their own.
 
 ## Rules that must always hold
 1. Asking what was believed at a past time always gives the same answer, whatever follows.
@@ -27,7 +41,8 @@
 ## Other rules
 - The service is for one supplier, and everyone who's admitted sees every record.
 - Accounts are never renamed or removed. A name ignores case, and can't be an email address.
-- Someone who leaves is made an outsider. They can't sign and aren't proposed, but their signatures stand.
+- Someone who leaves is made an outsider, unless they're an admin. An outsider can't sign and isn't
+  proposed, but their signatures stand.
 - A period includes its `from`, but not its `until`. Either may be in the past or the future.
 - A time is refused unless it falls in the years 0000 to 9999 in UTC. For no end, leave out `until`.
 - Where decisions overlap, the one recorded last wins. So a withdrawal cancels a grant that hasn't
@@ -45,6 +60,7 @@
   disciplines that were never signed.
 - The plan picks the eligible person with the fewest steps so far, and then goes by name. It's only a
   proposal, so it isn't stored, has no `as_of`, and doesn't limit who signs or in what order.
+- The plan may propose the engineer whose signature was lost, if they have authority again.
 - An `as_of` that isn't over yet, such as today's date, is refused. Asking about a recent time may save
   a marker, so that nothing can be recorded at or before it.
 - An empty `as_of` or `at` is refused.

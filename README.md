@@ -60,7 +60,7 @@ counting those whose replies it hasn't read, and gets 429 for any more.
 | `POST /people/:name/withdrawals` | manager | `discipline?`, `part_family?`, `from`, `until?`, `reason` | Narrows it. A discipline or family that's left out means all of them |
 | `GET /people/:name/authority` | engineer | `at?`, `as_of?` | Shows the decisions, and what they allow at the time `at` (by default `as_of`, or now) |
 | `POST /reports` | engineer | `number`, `title`, `part_family`, `disciplines`, `authors`, `cites?` | Registers a report |
-| `GET /reports` | engineer | `cursor?`, `limit?`, `as_of?` | Lists reports by number. Pass `next` as the next `cursor` |
+| `GET /reports` | engineer | `cursor?`, `limit?`, `as_of?` | Lists reports by number. Pass `next` as the next `cursor` until it's null, even after a short page |
 | `GET /reports/:number` | engineer | `as_of?` | Shows its status, and whether each signature is valid |
 | `POST /reports/:number/signatures` | engineer | `discipline` | Signs it now, as the caller |
 | `POST /reports/:number/paper-signatures` | manager | `signer`, `discipline`, `signed_at` | Records a signature that was made earlier |
@@ -95,6 +95,7 @@ The proofs trust the library that stores the rows, and what it says of the calle
 **Proved of the past.** Once the records' clock has passed a moment, no run of changes alters which
 records had been made by then. Nor does it alter any field of the lookback, of a single report or of an
 engineer's authority as of that moment. That the clock has passed it is checked on every such question.
+The proofs are about the answers that are given, and not about having the time and memory to give one.
 
 **Proved of the answers,** against the stored records that had been made by `as_of`, or by now:
 - An engineer's `decisions` are all of theirs and no others. They hold a scope exactly if a grant covers
@@ -121,7 +122,9 @@ What's said of citations and of repeated steps is for a store that only this ser
   they were made, and that records outlast crashes, slow disks and a clock that's set back.
 - Signing in, giving roles, and that an outsider can't sign or learn anything of the records.
 - How the plan shares out work.
+- That later records add nothing to the memory that a past question takes, and the limit on an account's
+  requests.
 
 Over random histories, a slow model checks every field of the reports, their pages, the engineers'
 authority, the lookback and the plan. At the end it asks about each past moment again. The built program
-is run on 20,000 reports.
+is run on 20,000 reports, and with its memory nearly full.
