@@ -8,22 +8,6 @@
   recent `as_of`, takes the records' clock to the wrong time. Until the real time catches up, signatures
   bear that date, and a grant that hasn't begun can be used. Refusing to sign meanwhile would be safer,
   but could stop work for as long as the clock was out. Setting it back would change past answers.
-- **How much may one account store?** There's no quota, and nothing is removed. An engineer who registers
-  15,000 reports that each cite 500 unsupported ones takes today's lookback past its 1 GiB, and 25,000 do
-  the same to the plan. Anyone can add 600 accounts an hour from one address. We assume good faith.
-- **Must a report be signed again only because it cites an unsupported one?** We assume not, since
-  the spec says that a report stays supported while its own valid signatures cover it. The lookback
-  lists it, however long the chain of citations, but the plan has no step for it.
-- **May an author sign their own report?** The spec only says that they aren't proposed. We refuse
-  the signature too.
-- **How should a mistaken report or paper signature be corrected?** Neither can be edited or voided
-  yet. A revised report gets a new number. A signature can be made invalid only by withdrawing its
-  signer's authority for that moment.
-- **Who confirms that an account is the person it names, and their only one?** We assume that the
-  manager who admits them does. The rules about authors and one's own authority go by account. So a
-  manager can admit a second account of their own and have it grant them authority, and two names can
-  look alike, such as "ann" with a Latin or a Cyrillic "a". Nobody can reset a forgotten password, since
-  they could then sign as its owner.
 - **Should an unknown query parameter be refused?** It's ignored, so a misspelled `asof=2026-06-01` gets
   today's answer. Refusing it would also refuse clients that add parameters of their own.
 
@@ -40,6 +24,9 @@
 
 ## Other rules
 - The service is for one supplier, and everyone who's admitted sees every record.
+- There's no quota on storage.
+- The manager who admits an account vouches that it's the person it names, and their only one. The rules
+  about authors and one's own authority go by account. There's no password reset.
 - Accounts are never renamed or removed. A name ignores case, and can't be an email address.
 - Someone who leaves is made an outsider, unless they're an admin. An outsider can't sign and isn't
   proposed, but their signatures stand.
@@ -53,9 +40,13 @@
 - Disciplines and part families are lower-case codes, and needn't be declared. Report numbers keep their case.
 - An engineer can register only a report that names them as an author. A manager can register any.
 - A signature is for one discipline that the report requires. One person may sign for several.
+- An author's own signature is refused, on paper too.
+- A mistaken report or paper signature can't be corrected yet. A revised report gets a new number.
 - Signing is refused while the signer's own earlier signature is valid. A paper signature is recorded
   even without authority, and then shows as unsupported.
 - An unsupported signature stays in the lookback after its report is signed again.
+- A report that only cites an unsupported one is listed in the lookback, however long the chain of
+  citations. It stays supported, and has no step in the plan.
 - A report that's only awaiting signatures doesn't affect those that cite it, and the plan leaves out
   disciplines that were never signed.
 - The plan picks the eligible person with the fewest steps so far, and then goes by name. It's only a

@@ -76,7 +76,8 @@ if one of them is `lost`, which means that it was signed but has no valid signat
 
 A report may have 32 disciplines, 100 authors and 500 citations. The lookback and the plan read every
 report, and may each use 1 GiB and 30 s. With 300 engineers and 100,000 reports, all unsupported, they
-take 1 to 3 s and about 200 MB.
+take 1 to 3 s and about 200 MB. There's no quota on storage, so an archive can outgrow them: where each
+report cited 500 unsupported ones, today's lookback failed at 15,000 reports, and the plan at 25,000.
 
 ## What's proved, and what isn't
 
