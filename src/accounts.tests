@@ -1,4 +1,4 @@
-import server/scenarios { anonymous }
+import server/scenarios { anonymous, start }
 import server/two_worlds
 import ./scene { admin, admit, refusal, set_role, sign_up, with_server }
 
@@ -22,6 +22,41 @@ test "nobody gives a role above their own, or changes a peer's" {
     expect set_role(ann, "ann", "manager").status() == 403
     expect refusal(set_role(max, "ann", "admin")) == "403 outranked"
     expect refusal(set_role(max, "mia", "outsider")) == "403 outranked"
+  })
+}
+
+test "a removed admin's token stops working, and what they recorded stands" {
+  with_server(() => {
+    quinn = admin()
+    (ada, _) = (admit(quinn, "ada", "admin"), admit(quinn, "ann"))
+    granted_at = scene.grant(ada, "ann", "stress").text_at("recorded_at")
+    question = "/people/ann/authority?as_of={granted_at}"
+    believed = ada.get(question)
+
+    expect set_role(quinn, "ada", "outsider").status() == 200
+    expect ada.get("/lookback").status() == 403
+    expect scene.grant(ada, "ann", "fire").status() == 403
+    now = quinn.get("/people/ann/authority")
+    expect now.json_at("holds") == `[{"discipline":"stress","part_family":"wing"}]`
+    expect now.text_at("decisions.0.recorded_by") == "ada"
+    expect quinn.get(question).body == believed.body
+  })
+}
+
+test "ADMIN_NAME doesn't give a role back, but a new name adds an admin who can remove the rest" {
+  with_server(() => {
+    ada = admit(admin(), "ada", "admin")
+    expect set_role(ada, "quinn", "engineer").status() == 200
+    for name in ["quinn", "QUINN"] {
+      start(["ADMIN_NAME={name}"])
+      expect ada.get("/people").contains(`{"name":"quinn","role":"engineer"}`)
+    }
+
+    start(["ADMIN_NAME=rae", "ADMIN_PASSWORD=rae password"])
+    rae = scene.log_in("rae")
+    expect set_role(rae, "ada", "outsider").status() == 200
+    start(["ADMIN_NAME=ada", "ADMIN_PASSWORD=ada password"])
+    expect rae.get("/people").contains(`{"name":"ada","role":"outsider"}`)
   })
 }
 
