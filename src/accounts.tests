@@ -1,4 +1,5 @@
-import server/scenarios { anonymous, start }
+import tasks
+import server/scenarios { TestClient, anonymous, set_disk_fault, start }
 import server/two_worlds
 import ./scene { admin, admit, refusal, set_role, sign_up, with_server }
 
@@ -57,6 +58,97 @@ test "ADMIN_NAME doesn't give a role back, but a new name adds an admin who can 
     expect set_role(rae, "ada", "outsider").status() == 200
     start(["ADMIN_NAME=ada", "ADMIN_PASSWORD=ada password"])
     expect rae.get("/people").contains(`{"name":"ada","role":"outsider"}`)
+  })
+}
+
+// Everyone's role, by their name.
+fn roles(client: TestClient) -> Map<Text, Role> {
+  Map.of(json.decode<People>(client.get("/people").body).people, it => (it.name, it.role))
+}
+
+// Whether a caller may move someone else from one role to another.
+table may_change(caller: Role, from: Role, to: Role) -> Bool {
+  :admin   | _                      | _      => true
+  :manager | _                      | :admin => false
+  :manager | :outsider or :engineer | _      => true
+  _        | _                      | _      => false
+}
+
+test "each role can make just the changes of role that it should, and never its own" {
+  caller_role = each(Role.all)
+  with_server(() => {
+    quinn = admin()
+    (cy, _) = (admit(quinn, "cy", caller_role.name), sign_up("di"))
+    for from in Role.all {
+      for to in Role.all {
+        expect set_role(quinn, "di", from.name).status() == 200
+        is_allowed = may_change(caller_role, from, to)
+        expect set_role(cy, "di", to.name).status() == if is_allowed { 200 } else { 403 }
+        expect set_role(cy, "CY", to.name).status() == 403
+        after = roles(quinn)
+        expect after.get("di") == if is_allowed { to } else { from }
+        expect after.get("cy") == caller_role
+      }
+    }
+  })
+}
+
+test "an admin can be removed whatever their name, even if the disk is full" {
+  name = each("Ráe", "r a%e?", "rae@example.com", "qa/rae@example.com")
+  with_server(() => {
+    start(["ADMIN_NAME={name}"])
+    quinn = admin()
+    expect roles(quinn).get(name) == :admin
+    set_disk_fault(:full)
+    expect set_role(quinn, name.percent_encode(), "outsider").status() == 200
+    expect roles(quinn).get(name) == :outsider
+  })
+}
+
+test "of two admins who remove each other at once, one succeeds and stays an admin" {
+  role = each(Role.outsider, Role.manager)
+  with_server(() => {
+    quinn = admin()
+    admins = [quinn, admit(quinn, "ada", "admin")]
+    statuses = simulate(only: [], () => {
+      tasks.map_index(2, i => set_role(admins[i], admins[1 - i].name, role.name).status())
+    })
+
+    expect statuses.sorted() == [200, 403]
+    winner = statuses.find(200) else panic("neither succeeded")
+    after = roles(admins[winner])
+    expect after.get(admins[winner].name) == :admin and after.get(admins[1 - winner].name) == role
+  })
+}
+
+test "an admin can't strike back while their removal is being saved" {
+  with_server(() => {
+    quinn = admin()
+    ada = admit(quinn, "ada", "admin")
+    struck = scene.while_saving(
+      () => set_role(quinn, "ada", "manager"),
+      () => set_role(ada, "quinn", "outsider"),
+    )
+
+    expect refusal(struck) == "403 right_ended"
+    expect roles(quinn).get("quinn") == :admin
+  })
+}
+
+test "whatever fails, admins who remove each other in a ring leave an admin" {
+  with_server(() => {
+    quinn = admin()
+    admins = [quinn, admit(quinn, "ada", "admin"), admit(quinn, "rae", "admin")]
+    ann = admit(quinn, "ann")
+    replies = simulate(() => {
+      tasks.map_index(3, i => set_role(admins[(i + 1) % 3], admins[i].name, "outsider"))
+    })
+
+    after = roles(ann)
+    expect after.values().has(:admin)
+    for i, reply in replies {
+      if reply.end is :status(200) { expect after.get(admins[i].name) == :outsider }
+    }
   })
 }
 
