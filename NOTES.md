@@ -1,9 +1,6 @@
 # Notes
 
 ## Open questions for the owner
-- **Who may remove an admin who leaves, or whose password is stolen?** Nobody can, not even that admin,
-  so they can read and decide authority for good. Admins could be allowed to demote each other, but one
-  stolen account could then lock out the rest. Or the operator could do it at startup.
 - **What should happen after the machine's clock has run fast?** One record, or one question with a
   recent `as_of`, takes the records' clock to the wrong time. Until the real time catches up, signatures
   bear that date, and a grant that hasn't begun can be used. Refusing to sign meanwhile would be safer,
@@ -12,7 +9,8 @@
   today's answer. Refusing it would also refuse clients that add parameters of their own.
 
 ## Rules that must always hold
-1. Asking what was believed at a past time always gives the same answer, whatever follows.
+1. Asking what was believed at a past time always gives the same answer, whatever follows, whatever the
+   clock does and whoever is removed.
 2. A signature counts exactly if its signer had authority for that discipline and part family when
    they signed, going by all that has been recorded since.
 3. A report is supported exactly if its valid signatures cover every required discipline.
@@ -21,6 +19,8 @@
 6. The plan has a step for every approval that was lost, and a report comes after those it cites.
 7. Only a quality manager changes authority, and nobody grants it to themselves.
 8. Whoever signs here has authority for it at that moment, going by all that's known then.
+9. Any admin can be removed by another, and no requests, however they're timed, leave the service
+   without an admin.
 
 ## Other rules
 - The service is for one supplier, and everyone who's admitted sees every record.
@@ -28,8 +28,8 @@
 - The manager who admits an account vouches that it's the person it names, and their only one. The rules
   about authors and one's own authority go by account. There's no password reset.
 - Accounts are never renamed or removed. A name ignores case, and can't be an email address.
-- Someone who leaves is made an outsider, unless they're an admin. An outsider can't sign and isn't
-  proposed, but their signatures stand.
+- Someone who leaves is made an outsider. An outsider can't sign and isn't proposed, but what they
+  signed or recorded stands.
 - A period includes its `from`, but not its `until`. Either may be in the past or the future.
 - A time is refused unless it falls in the years 0000 to 9999 in UTC. For no end, leave out `until`.
 - Where decisions overlap, the one recorded last wins. So a withdrawal cancels a grant that hasn't

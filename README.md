@@ -41,6 +41,17 @@ api $quinn GET /plan                      # Bo should sign TR-1.
 api $bo POST /reports/TR-1/signatures '{"discipline":"stress"}'
 ```
 
+### If an admin's account is stolen
+
+Any other admin can make it an outsider, and its tokens then lose their access. If there's no such admin:
+
+1. Restart with a new `ADMIN_NAME`, which no account has, and an `ADMIN_PASSWORD`. A name that's already
+   in use is left as it is, so this never gives a removed admin their role back.
+2. Log in as the new admin, and send `PUT /people/:name/role` with `outsider` for the stolen account.
+3. Look in `GET /people` for anyone that the thief promoted, and remove them too.
+
+The thief could remove the new admin first, so do this on a `HOST` or `PORT` that they can't reach.
+
 ## API
 
 The roles are `outsider`, `engineer`, `manager` (a quality manager) and `admin`, and each includes
@@ -55,7 +66,7 @@ counting those whose replies it hasn't read, and gets 429 for any more.
 | `POST /logout` | outsider | | Ends the session |
 | `PUT /me/password` | outsider | `old_password`, `new_password` | Returns a new `token` |
 | `GET /people` | engineer | `cursor?` | Lists names and roles |
-| `PUT /people/:name/role` | manager | `role` | Sets the role of someone below the caller, up to the caller's own |
+| `PUT /people/:name/role` | manager | `role` | Sets someone else's role, from their next request. An admin may give anyone any role. A manager may change only outsiders and engineers, and can't make an admin |
 | `POST /people/:name/grants` | manager | `discipline`, `part_family`, `from`, `until?`, `reason` | Grants authority |
 | `POST /people/:name/withdrawals` | manager | `discipline?`, `part_family?`, `from`, `until?`, `reason` | Narrows it. A discipline or family that's left out means all of them |
 | `GET /people/:name/authority` | engineer | `at?`, `as_of?` | Shows the decisions, and what they allow at the time `at` (by default `as_of`, or now) |

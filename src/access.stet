@@ -44,6 +44,19 @@ pub fn insider_names(everyone: Members) -> List<Text> {
   everyone.list().items.filter(member => member.role >= engineer_rank).map(member => member.name)
 }
 
+// An admin may give anyone else any role. Otherwise the library's rule applies, which covers only
+// those below the caller, and roles up to the caller's own.
+//
+// So whoever removes an admin stays one. Two can't remove each other, because changes take turns,
+// and the library refuses one whose caller has been demoted meanwhile.
+pub fn permission_over(tx: Tx, manager: Manager, member: Member) -> members.Permission {
+  if tx.role == admin_rank and member.id != tx.user_id {
+    members.allowed_by_app()
+  } else {
+    members.as_staff(manager)
+  }
+}
+
 // Keeps a manager from vouching for themselves. It tests their role inside the change, so that the
 // store's rules are proved whichever callers a route lets in.
 pub fn require_other_manager(tx: Tx, subject: Str) {

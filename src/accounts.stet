@@ -72,11 +72,11 @@ fn list(_: Insider, query: PeopleQuery) -> People {
 
 data RoleChange is Json { role: Role }
 
-// The library lets a caller change only those below them, and only up to their own role.
 fn change_role(manager: Manager, request: Request, name: Str, change: RoleChange) -> Response {
   database.write(request, manager, (_, tx) => {
     member = access.person(tx.members, name)
-    members.set_role(edit tx, member.id, change.role.rank, members.as_staff(manager), database)
+    permission = access.permission_over(tx, manager, member)
+    members.set_role(edit tx, member.id, change.role.rank, permission, database)
     http.json_of(200, Person { name: member.name, role: change.role })
   })
 }

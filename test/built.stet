@@ -37,10 +37,14 @@ pub fn client(path: Url, name: Str) -> web.Client {
   api
 }
 
+pub fn set_role(manager: web.Client, name: Str, role: Str) {
+  body: web.Body = :json(json.object().put("role", role).finish())
+  _ = manager.request("/people/{name}/role", web.Request { method: "PUT", body })
+}
+
 pub fn admit(manager: web.Client, name: Str) -> web.Client {
   engineer = client("/join", name)
-  body: web.Body = :bytes("application/json", `{"role":"engineer"}`)
-  _ = manager.request("/people/{name}/role", web.Request { method: "PUT", body })
+  set_role(manager, name, "engineer")
   _ = decide(manager, "/people/{name}/grants")
   engineer
 }

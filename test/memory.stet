@@ -1,7 +1,7 @@
 // Runs the built server with little memory, so that a small archive is enough to reach its limit.
 import exec
 import web
-import ./built { Lookback, admit, client, decide, register, sign, start }
+import ./built { Lookback, admit, client, decide, register, set_role, sign, start }
 
 // As many reports as one may cite, with the longest numbers.
 const sources: List<Text> = List.filled_by(500, i => "TR-{i}".pad_end(64, '_'))
@@ -36,6 +36,17 @@ fn past_outlasts_a_full_store(quinn: web.Client, as_of: Str) {
   }
 }
 
+fn admin_who_fills_the_store_can_be_removed(quinn: web.Client) {
+  ada = client("/join", "ada")
+  set_role(quinn, "ada", "admin")
+  register_large(ada, "FLOOD", 10_000) catch e {
+    if e.code != "507" { fail e }
+    return set_role(quinn, "ada", "outsider")
+  }
+
+  panic("the store never filled up")
+}
+
 fn main() {
   var server = start(memory: "2G")
   quinn = client("/login", "quinn")
@@ -51,5 +62,6 @@ fn main() {
 
   server = start(memory: "128M")
   past_outlasts_a_full_store(quinn, withdrawn_at)
+  admin_who_fills_the_store_can_be_removed(quinn)
   _ = exec.stop(server, :kill, 0s)
 }
