@@ -1,5 +1,5 @@
 import tasks
-import server/scenarios { TestClient, kill, move_clock, start }
+import server/scenarios { TestClient, anonymous, kill, move_clock, start }
 import ./scene { admin, admit, qualified, register, sign, sign_on_paper, with_server, withdraw }
 
 with scenarios
@@ -131,5 +131,30 @@ test "setting the clock back doesn't get someone proposed whose authority has en
     start([])
     expect planned(quinn) == ["COUPON stress nobody", "WING stress nobody"]
     expect quinn.get("/people/bo/authority").json_at("holds") == "[]"
+  })
+}
+
+test "a misspelled question is refused, and not answered as another" {
+  with_server(() => {
+    quinn = admin()
+    _ = register(quinn, "TR-1", authors: ["quinn"])
+    for (question, name) in [
+      ("/lookback?asof=2026-06-01", "asof"),
+      ("/lookback?AS_OF=2026-06-01", "AS_OF"),
+      ("/lookback?as_of=2026-06-01&x=", "x"),
+      ("/reports/TR-1?at=2026-06-01", "at"),
+      ("/reports?status=supported", "status"),
+      ("/people?as_of=2026-06-01", "as_of"),
+    ] {
+      scene.expect_unknown(quinn.get(question), name)
+    }
+
+    for question in ["/lookback?as_of=2026-06-01", "/lookback?", "/healthz?x=1"] {
+      expect quinn.get(question).status() == 200
+    }
+
+    expect anonymous().get("/lookback?asof=1").status() == 401
+    expect scene.sign_up("wes").get("/lookback?asof=1").status() == 403
+    expect scene.refusal(quinn.get("/plan?as_of=2026-06-01")) == "400 bad_as_of"
   })
 }

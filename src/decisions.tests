@@ -65,6 +65,17 @@ test "a misspelled withdrawal is refused" {
   })
 }
 
+test "a discipline that's put in the query is refused, and doesn't withdraw everything" {
+  with_server(() => {
+    quinn = admin()
+    _ = scene.qualified(quinn, "ann", ["stress", "fire"])
+    body = `{"from":"2026-06-01T00:00:00Z","reason":"audit"}`
+    scene.expect_unknown(quinn.post("/people/ann/withdrawals?discipline=fire", body), "discipline")
+    after = quinn.get("/people/ann/authority")
+    expect after.int_at("decisions.size") == 2 and after.int_at("holds.size") == 2
+  })
+}
+
 test "a manager can't slip in a grant while their demotion is being saved" {
   with_server(() => {
     quinn = admin()

@@ -49,6 +49,11 @@ pub fn while_saving(first: fn() -> Reply, second: fn() -> Reply) -> Reply {
 // A refusal's status and code, such as "403 own_record".
 pub fn refusal(reply: Reply) -> Text { "{reply.status()} {reply.text_at("error")}" }
 
+pub fn expect_unknown(reply: Reply, name: Str) {
+  expect reply.status() == 400
+  expect reply.text_at("error") == "unknown_name" and reply.text_at("field") == name
+}
+
 // A decision about wings, from the start of a day on.
 pub fn decision_body(discipline: Str, from: Str) -> Text {
   json.object()
