@@ -3,7 +3,9 @@ import json
 import tasks
 import server/access_test { Customer }
 import server/request_search
-import server/scenarios { Reply, TestClient, checkpoint, set_disk_fault, wait }
+import server/scenarios {
+  Reply, TestClient, anonymous, checkpoint, served_routes, set_disk_fault, stored_rows, wait,
+}
 import ./scene {
   admin, admit, grant, log_in, register, sign, sign_on_paper, sign_up, with_server, withdraw,
 }
@@ -46,6 +48,85 @@ test "each route refuses those who lack its role" with scenarios {
 test "no sequence of requests breaks a rule" (seed: request_search.Seed) with scenarios {
   set_time_limit(120s)
   request_search.run(with_server, seed, set_up)
+}
+
+// The query parameters that README.md gives, each with its routes.
+const documented: List<(Text, List<Text>)> = [
+  (
+    "as_of",
+    [
+      "GET /people/:name/authority",
+      "GET /reports",
+      "GET /reports/:number",
+      "GET /lookback",
+      "GET /plan",
+    ],
+  ),
+  ("at", ["GET /people/:name/authority"]),
+  ("cursor", ["GET /people", "GET /reports"]),
+  ("limit", ["GET /reports"]),
+]
+
+test "no route ignores a query parameter, or saves anything when it refuses one" with scenarios {
+  with_server(() => {
+    quinn = admin()
+    (ann, wes) = (scene.qualified(quinn, "ann"), sign_up("wes"))
+    _ = register(quinn, "TR-1")
+    rows = stored_rows()
+    for (method, pattern) in served_routes().filter(route => route.1 != "/healthz") {
+      path = pattern.replace(":name", "ann").replace(":number", "TR-1")
+      for (name, routes) in documented + [("discipline", []), ("As_of", [])] {
+        // A parameter that's sent twice is refused as such only if the route reads it.
+        reply = quinn.call(method, "{path}?{name}=1&{name}=1", "")
+        if routes.has("{method} {pattern}") {
+          expect reply.text_at("message") == "{name}: it was sent more than once"
+        } else {
+          scene.expect_unknown(reply, name)
+        }
+      }
+
+      for caller in [anonymous(), wes, ann] {
+        reply = caller.call(method, "{path}?x=", "")
+        is_public = pattern is "/join" | "/login"
+        is_about_account = is_public or pattern is "/logout" | "/me/password"
+        is_for_managers =
+          method != "GET" and (pattern.starts_with("/people") or pattern.contains("paper"))
+        match caller.name {
+          "guest" if not is_public => expect reply.status() == 401
+          "wes" if not is_about_account => expect reply.status() == 403
+          "ann" if is_for_managers => expect reply.status() == 403
+          else => scene.expect_unknown(reply, "x")
+        }
+      }
+    }
+
+    // This question would otherwise save a marker.
+    scene.expect_unknown(quinn.get("/lookback?as_of={Moment.from_ms(checkpoint().at)}&x"), "x")
+    expect stored_rows() == rows
+  })
+}
+
+test "however a query is spelled, it's understood or refused" with scenarios {
+  with_server(() => {
+    quinn = admin()
+    for query in ["as%5Fof=2026-06-01", "%61s%5fof=2026-06-01", "&as_of=2026-06-01&&"] {
+      expect quinn.get("/lookback?{query}").text_at("as_of") == "2026-06-01T23:59:59.999Z"
+    }
+
+    for name in [
+      "", "?as_of", ";as_of", "amp;as_of", "+as_of", "as_of%20", "as_of%00", "as_of%5B%5D",
+      "as%255Fof", "as_of%3D", "%zz", "%ff",
+    ] {
+      expect scene.refusal(quinn.get("/lookback?{name}=2026-06-01")) == "400 unknown_name"
+    }
+
+    expect quinn.call("HEAD", "/people?cursor=", "").status() == 200
+    expect quinn.call("HEAD", "/people?x=", "").status() == 400
+    expect quinn.get("/nowhere?x=").status() == 404
+    expect quinn.delete("/lookback?x=").status() == 405
+    expect quinn.put("/people/quinn/role?x=1", `{"role":"admin"}`).body
+      == quinn.put("/people/quinn/role", `{"role":"admin","x":1}`).body
+  })
 }
 
 fn withdraw_once(manager: TestClient, attempt: Int) -> Reply {
