@@ -5,8 +5,6 @@
   recent `as_of`, takes the records' clock to the wrong time. Until the real time catches up, signatures
   bear that date, and a grant that hasn't begun can be used. Refusing to sign meanwhile would be safer,
   but could stop work for as long as the clock was out. Setting it back would change past answers.
-- **Should an unknown query parameter be refused?** It's ignored, so a misspelled `asof=2026-06-01` gets
-  today's answer. Refusing it would also refuse clients that add parameters of their own.
 
 ## Rules that must always hold
 1. Asking what was believed at a past time always gives the same answer, whatever follows, whatever the
@@ -55,6 +53,8 @@
 - An `as_of` that isn't over yet, such as today's date, is refused. Asking about a recent time may save
   a marker, so that nothing can be recorded at or before it.
 - An empty `as_of` or `at` is refused.
+- An unknown query parameter is refused before the body or any value is looked at, even if the request
+  repeats an `idempotency-key`.
 - Asking for the authority of someone who had no decisions yet gets 404.
 - The records' clock never goes back. If the machine's does, new records keep the latest time so far
   until it catches up.

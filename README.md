@@ -81,6 +81,10 @@ counting those whose replies it hasn't read, and gets 429 for any more.
 
 `as_of` asks what was believed at a past time, or at the end of a past date in UTC, such as 2027-01-07.
 
+Every route but `GET /healthz` refuses a query parameter that it doesn't take, even an empty one, with 400
+`unknown_name` and the name in `field`. Names are exact, case included. A caller who isn't signed in, or
+whose role is too low, gets 401 or 403 first. An `as_of` on the plan gets `bad_as_of`.
+
 A report is `supported` if each discipline that it requires has a valid signature. It's `unsupported`
 if one of them is `lost`, which means that it was signed but has no valid signature. Otherwise it's
 `awaiting_signatures`.
@@ -132,7 +136,10 @@ What's said of citations and of repeated steps is for a store that only this ser
   and a report's other details into it.
 - That a valid request is accepted and saved as it was sent, that decisions are stored in the order that
   they were made, and that records outlast crashes, slow disks and a clock that's set back.
-- Signing in, giving roles, and that an outsider can't sign or learn anything of the records.
+- Signing in, giving roles, and that an outsider can't sign or learn anything of the records. Every change
+  of role is tried by every role.
+- That any admin can be removed by another, and that admins who remove each other at once leave one.
+- That every route refuses unknown query parameters.
 - How the plan shares out work.
 - That later records add nothing to the memory that a past question takes, and the limit on an account's
   requests.

@@ -3,7 +3,7 @@
 //
 // authority, support, lookback and plan have the logic, as pure functions. state stores the
 // records, knowledge reads them as of a time, and access says who may do what. records has the
-// terms that claims use. The other modules are routes.
+// terms that claims use, and queries lists each route's parameters. The other modules are routes.
 
 import cores
 import settings
@@ -17,6 +17,7 @@ import ./access
 import ./accounts
 import ./audit
 import ./decisions
+import ./queries
 import ./reports
 import ./signing
 import ./state { database }
@@ -58,6 +59,7 @@ fn main() {
         http.coded_errors,
         add_routes,
         store: database.upkeep(),
+        order: queries.RefuseUnknown {},
       )
     })
   }
