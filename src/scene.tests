@@ -4,8 +4,10 @@ import tasks
 import server/scenarios { Reply, TestClient, anonymous, as_user, set_disk_fault, wait }
 import ./main
 
+pub const settings = ["ADMIN_NAME=quinn", "ADMIN_PASSWORD=quinn password"]
+
 pub fn with_server(scene: fn()) {
-  scenarios.run(main.main, settings: ["ADMIN_NAME=quinn", "ADMIN_PASSWORD=quinn password"], scene)
+  scenarios.run(main.main, settings: settings, scene)
 }
 
 pub fn sign_up(name: Str) -> TestClient {

@@ -1,10 +1,12 @@
 import tasks
-import server/scenarios { kill, move_clock, start }
+import time
+import server/scenarios { TestClient, kill, move_clock, start }
 import ./scene {
   admin, admit, grant, qualified, refusal, register, sign_on_paper, with_server, withdraw,
 }
+import ./stopped_clock { Dial, MachineTime, march, with_stopped_clock }
 
-with scenarios
+with scenarios, MachineTime = Dial {}
 
 test "an engineer signs as themselves, once, and only within their authority" {
   with_server(() => {
@@ -83,5 +85,62 @@ test "nobody can slip in a signature while their withdrawal or departure is bein
 
     expect refusal(signed) == if has_left { "403 right_ended" } else { "403 no_authority" }
     expect quinn.get("/reports/TR-1").json_at("signatures") == "[]"
+  })
+}
+
+fn paper_at(manager: TestClient, signer: Str, at: Moment) -> scenarios.Reply {
+  paper = PaperSignature { signer, discipline: "stress", signed_at: Timestamp.of(at) }
+  manager.post("/reports/TR-1/paper-signatures", json.encode(paper))
+}
+
+// Registers TR-1 while the machine's clock is 20 days fast, and puts that back to noon on the 1st.
+fn register_on_fast_clock(quinn: TestClient) {
+  MachineTime.set(march("21T12:00:00"))
+  expect register(quinn, "TR-1", authors: ["quinn"]).text_at("recorded_at")
+    == "2027-03-21T12:00:00.000Z"
+  MachineTime.set(march("01T12:00:00"))
+}
+
+test "after the clock has run fast, signing waits until the records are five minutes ahead" {
+  with_stopped_clock(() => {
+    quinn = admin()
+    (ann, bo) = (admit(quinn, "ann"), admit(quinn, "bo"))
+    _ = grant(quinn, "ann", "stress", from: "2027-03-10")
+    register_on_fast_clock(quinn)
+    refused = scene.sign(ann, "TR-1")
+    expect refused.status() == 503 and refused.text_at("error") == "clock_ahead"
+    for shown in ["2027-03-21T12:00:00.000Z", "2027-03-01T12:00:00.000Z"] {
+      expect refused.text_at("message").contains(shown)
+    }
+
+    start([])
+    expect refusal(scene.sign(ann, "TR-1")) == "503 clock_ahead"
+    expect quinn.get("/reports/TR-1").json_at("signatures") == "[]"
+    expect refusal(scene.sign(bo, "TR-1")) == "403 no_authority"
+
+    // The refusal isn't remembered, so a retry with the same key works.
+    retrying = ann.with_header("idempotency-key", "sign-1")
+    MachineTime.set(march("21T11:54:59.999"))
+    expect refusal(scene.sign(retrying, "TR-1")) == "503 clock_ahead"
+    MachineTime.set(march("21T11:55:00"))
+    signed = scene.sign(retrying, "TR-1")
+    expect signed.status() == 201 and signed.text_at("signed_at") == "2027-03-21T12:00:00.000Z"
+  })
+}
+
+test "after the clock has run fast, work goes on by paper, and past answers stand" {
+  with_stopped_clock(() => {
+    quinn = admin()
+    _ = qualified(quinn, "bo")
+    register_on_fast_clock(quinn)
+    believed = quinn.get("/lookback?as_of=2027-03-15")
+    expect believed.json_at("findings") == "[]"
+
+    expect refusal(sign_on_paper(quinn, "bo", "TR-1", on: "2027-03-15")) == "400 not_past"
+    expect paper_at(quinn, "bo", march("01T11:00:00")).status() == 201
+    expect quinn.get("/reports/TR-1").text_at("status") == "supported"
+    expect withdraw(quinn, "bo", "stress", from: "2027-02-01").status() == 201
+    expect quinn.get("/reports/TR-1").text_at("status") == "unsupported"
+    expect quinn.get("/lookback?as_of=2027-03-15").body == believed.body
   })
 }
