@@ -144,3 +144,54 @@ test "after the clock has run fast, work goes on by paper, and past answers stan
     expect quinn.get("/lookback?as_of=2027-03-15").body == believed.body
   })
 }
+
+const gaps = [0s, 5m - 30s, 5m, 5m + 1ms, 5m + 30s, 480h]
+
+test "however the clock is set back, a signature may be dated five minutes ahead and no more" {
+  (is_question, first_gap, gap) = (each(false, true), each(gaps), each(gaps))
+  with_stopped_clock(() => {
+    quinn = admin()
+    (ann, _) = (qualified(quinn, "ann"), admit(quinn, "bo"))
+    _ = register(quinn, "TR-1", authors: ["quinn"])
+
+    // Either of these takes the records' clock to `ahead`.
+    ahead = march("21T12:00:00")
+    if is_question {
+      MachineTime.set(ahead - 1ms)
+      expect quinn.get("/lookback?as_of=2027-03-20").status() == 200
+    } else {
+      MachineTime.set(ahead)
+      expect grant(quinn, "bo", "stress").status() == 201
+    }
+
+    MachineTime.set(ahead - first_gap)
+    expect grant(quinn, "bo", "fire").text_at("recorded_at") == "{ahead}"
+    now = ahead - gap
+    MachineTime.set(now)
+    signed = scene.sign(ann, "TR-1")
+    if gap <= 5m {
+      expect signed.text_at("signed_at") == "{ahead}"
+    } else {
+      expect refusal(signed) == "503 clock_ahead" and signed.contains("{now}")
+    }
+
+    latest = min(ahead, now + 5m)
+    expect refusal(paper_at(quinn, "bo", latest + 1us)) == "400 not_past"
+    expect paper_at(quinn, "bo", latest).status() == 201
+  })
+}
+
+test "a request to sign that's wrong anyway isn't told to wait for the clock" {
+  with_stopped_clock(() => {
+    quinn = admin()
+    ann = qualified(quinn, "ann", ["stress", "fire"])
+    _ = register(quinn, "OWN", authors: ["ann"])
+    _ = register(quinn, "SIGNED", authors: ["quinn"])
+    _ = scene.sign(ann, "SIGNED")
+    register_on_fast_clock(quinn)
+    expect refusal(scene.sign(ann, "OWN")) == "403 own_report"
+    expect refusal(scene.sign(ann, "SIGNED")) == "409 already_signed"
+    expect refusal(scene.sign(ann, "TR-1", "fire")) == "409 not_required"
+    expect scene.sign(ann, "TR-2").status() == 404
+  })
+}

@@ -176,6 +176,12 @@ pub State is saved_state.Stored {
     kept_keeps_time = tx.keeps_rule("the records keep the machine's time", keeps_time)
     proved require kept_keeps_time
 
+    not_postdated =
+      signatures.all_new_values(before.signatures, it => it.signed_at, at => at <= tx.now + 5m)
+    kept_not_postdated =
+      tx.keeps_rule("no signature is dated over five minutes ahead", not_postdated)
+    proved require kept_not_postdated
+
     by_another_manager = decisions.all_changes(before.decisions, ((engineer, _), _, decision) => {
       is_manager and caller != engineer and decision?.recorded_by == caller
     })

@@ -101,6 +101,14 @@ test "the records keep the machine's time" {
   }
 }
 
+test "no signature is dated over five minutes ahead" {
+  rule = "no signature is dated over five minutes ahead"
+  new = Signature { ..signature(), signer: each("ann", "max"), signed_at: start }
+  for (now, expected) in [(start - 5m, ""), (start - 5m - 1ms, rule)] {
+    expect broken_rule(it => it.signatures.insert(("TR-1", "2"), new), now: now) == expected
+  }
+}
+
 test "authority is decided by a manager, and never their own" {
   rule = "authority is decided by a manager, and never their own"
   forged = Decision { ..decision(), recorded_by: "quinn" }
