@@ -1,10 +1,7 @@
 # Notes
 
 ## Open questions for the owner
-- **What should happen after the machine's clock has run fast?** One record, or one question with a
-  recent `as_of`, takes the records' clock to the wrong time. Until the real time catches up, signatures
-  bear that date, and a grant that hasn't begun can be used. Refusing to sign meanwhile would be safer,
-  but could stop work for as long as the clock was out. Setting it back would change past answers.
+None.
 
 ## Rules that must always hold
 1. Asking what was believed at a past time always gives the same answer, whatever follows, whatever the
@@ -19,6 +16,7 @@
 8. Whoever signs here has authority for it at that moment, going by all that's known then.
 9. Any admin can be removed by another, and no requests, however they're timed, leave the service
    without an admin.
+10. No new signature is dated more than five minutes past the machine's time.
 
 ## Other rules
 - The service is for one supplier, and everyone who's admitted sees every record.
@@ -58,3 +56,6 @@
 - Asking for the authority of someone who had no decisions yet gets 404.
 - The records' clock never goes back. If the machine's does, new records keep the latest time so far
   until it catches up.
+- A request to sign is judged by the records' clock, so within the five minutes allowed, a grant may be
+  used that much early. One that would be refused anyway gets its usual refusal, and not `clock_ahead`.
+- A paper signature can't be dated after the records' clock, even by less than five minutes.

@@ -94,6 +94,18 @@ report, and may each use 1 GiB and 30 s. With 300 engineers and 100,000 reports,
 take 1 to 3 s and about 200 MB. There's no quota on storage, so an archive can outgrow them: where each
 report cited 500 unsupported ones, today's lookback failed at 15,000 reports, and the plan at 25,000.
 
+### If the machine's clock has run fast
+
+The records keep their own clock, which never goes back, so it stays ahead once the machine's is put right.
+While it's more than five minutes ahead, a request to sign that would otherwise be accepted gets 503
+`clock_ahead`, with both times in its message, and saves nothing. Signing resumes by itself once the gap is
+five minutes or less.
+
+Meanwhile work can go on by paper, though a `signed_at` more than five minutes past the machine's time gets
+400 `not_past`. Grants, withdrawals, reports and questions work as usual, by the records' clock.
+
+A signature that's made while the machine's clock is itself wrong isn't noticed.
+
 ## What's proved, and what isn't
 
 The proofs trust the library that stores the rows, and what it says of the caller's name and role.
@@ -103,6 +115,8 @@ The proofs trust the library that stores the rows, and what it says of the calle
   that clock never goes back.
 - No record is stamped earlier than the machine's time, and the records' clock is never moved more than
   a millisecond past that. It stays ahead if the machine's is set back, and "now" below goes by it.
+- No new signature, on paper or not, is dated more than five minutes past the machine's time as the store
+  gives it. That time stands still if the machine's clock is set back by a minute or less.
 - Only a manager decides authority or records a paper signature, and never their own.
 - Any other signature is made now by its signer, who has authority for it now.
 - No author's signature is saved on their own report.
@@ -139,6 +153,7 @@ What's said of citations and of repeated steps is for a store that only this ser
 - Signing in, giving roles, and that an outsider can't sign or learn anything of the records. Every change
   of role is tried by every role.
 - That any admin can be removed by another, and that admins who remove each other at once leave one.
+- That the five minutes also hold after a small step back of the clock, and when signing resumes.
 - That every route refuses unknown query parameters.
 - How the plan shares out work.
 - That later records add nothing to the memory that a past question takes, and the limit on an account's

@@ -6,9 +6,7 @@ import ./main
 
 pub const settings = ["ADMIN_NAME=quinn", "ADMIN_PASSWORD=quinn password"]
 
-pub fn with_server(scene: fn()) {
-  scenarios.run(main.main, settings: settings, scene)
-}
+pub fn with_server(scene: fn()) { scenarios.run(main.main, settings: settings, scene) }
 
 pub fn sign_up(name: Str) -> TestClient {
   as_user(name).with_login(anonymous().post("/join", "name={name}&password={name}+password", :form))

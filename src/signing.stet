@@ -3,6 +3,7 @@ import error
 import json { Json }
 import time { Timestamp }
 import server/http { Created, Reply, Request, Response }
+import server/saved_state { Tx }
 import server/verbs { Verbs }
 import ./access { Insider, Manager }
 import ./authority { Code }
@@ -14,6 +15,12 @@ pub fn add_routes(edit router: http.Router<Text>) {
   router.write("POST /reports/:number/signatures", sign)
   router.write("POST /reports/:number/paper-signatures", record_paper)
 }
+
+// How far past the machine's time a signature may be dated.
+const max_lead = 5m
+
+// `tx.now` alone won't do, since it stands still if the clock is set back by a minute or less.
+fn machine_time(tx: Tx) -> Moment { min(Clock.now(), tx.now) }
 
 data NewSignature is Json { discipline: Code }
 
@@ -41,9 +48,21 @@ fn sign(insider: Insider, request: Request, number: ReportNumber, new: NewSignat
       fail error.conflict("your earlier signature is still valid", code: "already_signed")
     }
 
+    require_clocks_agree(now, machine_time(tx))
     state.signatures.insert((number, tx.new_id()), signature)
     Created(signature).respond()
   })
+}
+
+// There's no telling which clock is right, and a false date is worse than a delay.
+fn require_clocks_agree(by_records: Moment, by_machine: Moment) {
+  if by_records > by_machine + max_lead {
+    refusal = error.unavailable(
+      "signing has to wait: the records' clock says {by_records}, and the machine's {by_machine}",
+      code: "clock_ahead",
+    )
+    fail error.with_public_reason(refusal)
+  }
 }
 
 data PaperSignature is Json { signer: Text, discipline: Code, signed_at: Timestamp }
@@ -61,7 +80,8 @@ fn record_paper(
     signer = access.person(tx.members, paper.signer).name
     access.require_other_manager(tx, signer)
     now = state.advance_clock(tx.now)
-    error.check(signed_at <= now, "signed_at must be in the past", code: "not_past")
+    latest = min(now, machine_time(tx) + max_lead)
+    error.check(signed_at <= latest, "signed_at must be in the past", code: "not_past")
     signature = Signature {
       signer,
       discipline: paper.discipline,

@@ -30,5 +30,7 @@ StoppedClock is Clock {
 }
 
 pub fn with_stopped_clock(play: fn()) {
-  scenarios.run(() => { with Clock = StoppedClock {} { main.main() } }, settings: scene.settings, play)
+  scenarios.run(() => {
+    with Clock = StoppedClock {} { main.main() }
+  }, settings: scene.settings, play)
 }
