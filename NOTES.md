@@ -6,17 +6,23 @@ None.
 ## Rules that must always hold
 1. Asking what was believed at a past time always gives the same answer, whatever follows, whatever the
    clock does and whoever is removed.
-2. A signature counts exactly if its signer had authority for that discipline and part family when
-   they signed, going by all that has been recorded since.
+2. A signature counts exactly if it hasn't been voided, its signer isn't one of the report's authors, and
+   they had authority for its discipline and the report's part family when they signed. All of that goes
+   by what has been recorded since, corrections included.
 3. A report is supported exactly if its valid signatures cover every required discipline.
-4. The lookback misses no unsupported signature, and no report that rests on an unsupported report.
+4. The lookback misses no unsupported signature, no unsupported report, and no report that rests on one.
 5. Nobody is proposed to approve a report they wrote, or one that they have no authority to sign.
-6. The plan has a step for every approval that was lost, and a report comes after those it cites.
+6. The plan has a step for every approval that was lost, and a report comes after all that it now rests on.
 7. Only a quality manager changes authority, and nobody grants it to themselves.
 8. Whoever signs here has authority for it at that moment, going by all that's known then.
 9. Any admin can be removed by another, and no requests, however they're timed, leave the service
    without an admin.
 10. No new signature is dated more than five minutes past the machine's time.
+11. No report ever rests on itself, however corrections are timed.
+12. Voiding a signature never takes a step off the plan, or makes a report supported.
+13. No correction erases a record.
+14. Only a quality manager makes a correction, and never to a report that they're an author or a signer of.
+    Only a paper signature can be voided.
 
 ## Other rules
 - The service is for one supplier, and everyone who's admitted sees every record.
@@ -37,7 +43,14 @@ None.
 - An engineer can register only a report that names them as an author. A manager can register any.
 - A signature is for one discipline that the report requires. One person may sign for several.
 - An author's own signature is refused, on paper too.
-- A mistaken report or paper signature can't be corrected yet. A revised report gets a new number.
+- A report's signers are those with a signature on it that hasn't been voided, even an invalid one, or one
+  for a discipline that was dropped.
+- A correction is refused for the first of these that applies: its body, an unknown report, `own_record`,
+  an unknown author, citation or signature, and then `citation_cycle` or `not_paper`.
+- A void that names a signer who has no account gets `no_such_signature`.
+- A null field in a correction is refused. One that changes nothing is accepted, and is listed.
+- A correction's `after` has the values as they were saved: names as their accounts spell them, and no repeats.
+- A manager may add themselves to a report's authors. After that, only another manager can correct it.
 - Signing is refused while the signer's own earlier signature is valid. A paper signature is recorded
   even without authority, and then shows as unsupported.
 - An unsupported signature stays in the lookback after its report is signed again.
