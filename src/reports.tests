@@ -111,3 +111,16 @@ test "a signature is judged by its signer's authority when it was made" {
     expect quinn.get("/reports/TR-2").text_at("status") == "supported"
   })
 }
+
+// The store ends a page by the memory that its items take, so a change to a type can move its end.
+test "a page of large reports ends where it always has" {
+  (citations, page_size) = each((123, 113), (124, 112))
+  with_server(() => {
+    wes = admit(admin(), "wes")
+    sources = List.filled_by(citations, i => "TR-{i}".pad_end(64, '_'))
+    for number in sources { _ = scene.register(wes, number) }
+    _ = scene.register(wes, "A-0", cites: sources)
+    for i in 1..120 { _ = scene.register(wes, "A-{i}", cites: sources[..100]) }
+    expect wes.get("/reports?limit=200").int_at("reports.size") == page_size
+  })
+}
