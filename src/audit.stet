@@ -6,11 +6,12 @@ import server/http { Request, Response }
 import server/verbs { Verbs }
 import ./access { Insider }
 import ./authority { Authorities, Code, Scope }
+import ./citations { Survey }
 import ./knowledge { AsOfQuery, Knowledge }
 import ./lookback { Finding }
 import ./plan { Step }
 import ./records { Records }
-import ./state { database, sources_are_shallower, State }
+import ./state { database, State }
 import ./support { Assessment, Report }
 
 const whole_archive = http.Options { cpu: 30s, time_limit: 60s, memory: 1 << 30 }
@@ -54,14 +55,12 @@ fn look_back(state: State, as_of: Moment?) -> LookbackReply {
   }
 
   // Whatever cites a report that's unsupported, or that rests on one, is listed too.
-  claim if state.is_valid() {
-    every cited in result.findings {
-      every (number, report) in known.reports {
-        if report.cites.has(cited.report)
-            and (cited.status is :unsupported or not cited.affected_citations.is_empty()) {
-          any found in result.findings {
-            found.report == number and found.affected_citations.has(cited.report)
-          }
+  claim every cited in result.findings {
+    every (number, report) in known.reports {
+      if report.cites.has(cited.report)
+          and (cited.status is :unsupported or not cited.affected_citations.is_empty()) {
+        any found in result.findings {
+          found.report == number and found.affected_citations.has(cited.report)
         }
       }
     }
@@ -71,11 +70,11 @@ fn look_back(state: State, as_of: Moment?) -> LookbackReply {
 
   // It adds nothing to what `lookback.findings` is proved to find.
   claim if Knowledge(state, as_of).assess_all() returns all
-      and lookback.findings(all) returns found {
+      and lookback.findings(all.assessments) returns found {
     result.findings == found
   }
 
-  assessments = Knowledge(state, as_of).assess_all()
+  assessments = Knowledge(state, as_of).assess_all().assessments
   prove every it in assessments { known.give_status(it.number, it.report, it.status) } by {
     records.status_is_right(known, it)
   }
@@ -145,18 +144,17 @@ fn make_plan(state: State, insiders: [Text], now: Moment) -> PlanReply {
   claim if state.is_valid() { plan.has_each_once(result.steps) }
 
   // No report is signed before one that it rests on, even through reports that have no step.
-  claim if state.is_valid() {
-    every at, step in result.steps {
-      every later in at..result.steps.size {
-        every links: Int {
-          not state.rests_on(step.report, result.steps[later].report, links)
-        }
+  claim every at, step in result.steps {
+    every later in at..result.steps.size {
+      every links: Int {
+        not stored.rests_on(step.report, result.steps[later].report, links)
       }
     }
   }
 
   known = Knowledge(state)
-  (staff, assessments) = (known.authorities(insiders), known.assess_all())
+  staff = known.authorities(insiders)
+  Survey { assessments, depths } = known.assess_all()
   prove every it in assessments {
     every discipline: Code {
       it.lost.has(discipline) == stored.show_lost(it.number, it.report, discipline)
@@ -165,8 +163,8 @@ fn make_plan(state: State, insiders: [Text], now: Moment) -> PlanReply {
     records.status_is_right(stored, it)
   }
 
-  prove plan.is_by_depth(assessments)
-  steps = plan.propose(assessments, staff, now)
+  prove plan.is_by_depth(assessments, depths)
+  steps = plan.propose(assessments, depths, staff, now)
   prove every step in steps {
     every it in assessments {
       if plan.is_step_for(step, it, staff, now) {
@@ -186,17 +184,14 @@ fn make_plan(state: State, insiders: [Text], now: Moment) -> PlanReply {
     }
   }
 
-  prove every step in steps { state.reports.row(step.report)?.depth == step.depth }
   prove every step in steps {
     every source in steps {
       every links: Int {
-        if state.is_valid() and state.rests_on(step.report, source.report, links) {
-          source.depth < step.depth
-        }
+        if stored.rests_on(step.report, source.report, links) { source.depth < step.depth }
       }
     }
   } by {
-    sources_are_shallower(state, step.report, source.report, links)
+    records.sources_are_shallower(stored, depths, step.report, source.report, links)
   }
 
   PlanReply { steps }

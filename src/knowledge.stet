@@ -5,6 +5,7 @@ import server/http
 import server/store
 import ./access { Insider }
 import ./authority { Authorities, Decision }
+import ./citations { Survey }
 import ./records { Records }
 import ./state { database, kept_rows, values_under, State }
 import ./support { Assessment, Report, Signature }
@@ -53,9 +54,13 @@ pub fn Knowledge.page_of_reports(self, cursor: Str, limit: Int) -> store.Page<(T
   // Which of them are on which page is only tested.
   claim every item in result.items { @records().reports.has(item) }
 
-  @state.reports.all().page<(Text, Report)>(cursor, limit, (number, report) => {
-    if @includes(report.recorded_at) { (number, report) } else { none }
+  // The store ends a page by the memory that its items take. Reports used to hold one more Int, so
+  // without this 0, a past page could end at a different report than it did then.
+  page = @state.reports.all().page<(Text, Report, Int)>(cursor, limit, (number, report) => {
+    if @includes(report.recorded_at) { (number, report, 0) } else { none }
   })
+
+  store.Page { items: page.items.map(((number, report, _)) => (number, report)), next: page.next }
 }
 
 pub fn Knowledge.signatures(self, number: Str) -> List<Signature> {
@@ -116,23 +121,23 @@ spec fn Knowledge.agrees_with(self, authorities: Authorities) -> Bool {
 }
 
 // Assesses every report. Each comes after those that it cites.
-pub fn Knowledge.assess_all(self) -> List<Assessment> {
+pub fn Knowledge.assess_all(self) -> Survey {
   claim @records().are_assessed_in(result)
-  claim if @is_of_valid_state() {
-    support.has_cited_first(result) and support.has_no_repeats(result)
-  }
+  claim support.has_cited_first(result.assessments)
+  claim if @is_of_valid_state() { support.has_no_repeats(result.assessments) }
 
-  @assess(@reports_by_depth())
+  var reports = @reports()
+  depths = citations.depths_of(reports)
+  reports.sort_by_int(((number, _)) => depths[number])
+  Survey { assessments: @assess(reports), depths }
 }
 
-fn Knowledge.reports_by_depth(self) -> List<(Text, Report)> {
-  claim is_permutation(result, @records().reports)
-  claim result.all_distinct(row => row.0)
-  claim result.strictly_sorted((a, b) => (a.1.depth, a.0) < (b.1.depth, b.0))
+fn Knowledge.reports(self) -> List<(Text, Report)> {
+  claim identical(result, @records().reports)
+  claim result.strictly_sorted((a, b) => a.0 < b.0)
 
-  var reports = kept_rows(@state.reports.all(), report => @includes(report.recorded_at))
+  reports = kept_rows(@state.reports.all(), report => @includes(report.recorded_at))
   proof same_members_sorted(reports, @records().reports, (a, b) => a.0 < b.0)
-  reports.sort_by_int(((_, report)) => report.depth)
   reports
 }
 

@@ -1,8 +1,8 @@
 // Signature Authority Lookback records who may sign which test reports, and traces what has to be
 // signed again when that authority is withdrawn retroactively. NOTES.md lists its rules.
 //
-// authority, support, lookback and plan have the logic, as pure functions. state stores the
-// records, knowledge reads them as of a time, and access says who may do what. records has the
+// authority, support, citations, lookback and plan have the logic, as pure functions. state stores
+// the records, knowledge reads them as of a time, and access says who may do what. records has the
 // terms that claims use, and queries lists each route's parameters. The other modules are routes.
 
 import cores

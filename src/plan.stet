@@ -1,6 +1,7 @@
 // Proposes an order for signing again, and an engineer for each signature.
 import json { Json }
 import ./authority { Authorities, Code, Scope }
+import ./citations { Depths }
 import ./support { Assessment, Report, ReportNumber }
 
 pub data Step {
@@ -14,7 +15,12 @@ pub Step is Json { writes_null = true }
 
 // Returns a step for each approval that was lost, in the order of `assessments`. `staff` has the
 // people who can be asked to sign.
-pub fn propose(assessments: [Assessment], staff: Authorities, now: Moment) -> List<Step> {
+pub fn propose(
+  assessments: [Assessment],
+  depths: Depths,
+  staff: Authorities,
+  now: Moment,
+) -> List<Step> {
   // Each step is for an approval that was lost, and names an eligible engineer unless there's none.
   claim every step in result {
     any assessment in assessments { is_step_for(step, assessment, staff, now) }
@@ -25,8 +31,9 @@ pub fn propose(assessments: [Assessment], staff: Authorities, now: Moment) -> Li
     every discipline in assessment.lost { has_step(result, assessment.number, discipline) }
   }
 
-  // Steps keep the reports' order.
-  claim if is_by_depth(assessments) {
+  // Steps keep the reports' depths and order.
+  claim every step in result { depths.get(step.report) == step.depth }
+  claim if is_by_depth(assessments, depths) {
     every at, step in result {
       every later in at..result.size { step.depth <= result[later].depth }
     }
@@ -42,9 +49,11 @@ pub fn propose(assessments: [Assessment], staff: Authorities, now: Moment) -> Li
 
   var steps = List<Step>(), rota = Rota { staff, now }
   for at, assessment in assessments {
-    invariant if is_by_depth(assessments) {
+    invariant if is_by_depth(assessments, depths) {
       every step in steps {
-        every later in at..assessments.size { step.depth <= assessments[later].report.depth }
+        every later in at..assessments.size {
+          step.depth <= citations.depth(depths, assessments[later].number)
+        }
       }
     }
 
@@ -57,7 +66,7 @@ pub fn propose(assessments: [Assessment], staff: Authorities, now: Moment) -> Li
       signs_cited_first(steps, assessments)
     }
 
-    steps.append(rota.steps_for(assessment))
+    steps.append(rota.steps_for(assessment, depths[assessment.number]))
   }
 
   steps
@@ -74,9 +83,12 @@ type Rota {
     every name: Text { names.has(name) == @staff.allow(name, scope, @now) }
   }
 
-fn Rota.steps_for(edit self, assessment: Assessment) -> List<Step> {
+fn Rota.steps_for(edit self, assessment: Assessment, depth: Int) -> List<Step> {
   claim identical(@staff, old @staff) and @now == old @now
-  claim every step in result { is_step_for(step, assessment, @staff, @now) }
+  claim every step in result {
+    is_step_for(step, assessment, @staff, @now) and step.depth == depth
+  }
+
   claim every discipline in assessment.lost { has_step(result, assessment.number, discipline) }
   claim if assessment.lost.all_distinct(discipline => discipline) { has_each_once(result) }
 
@@ -85,12 +97,7 @@ fn Rota.steps_for(edit self, assessment: Assessment) -> List<Step> {
     invariant steps.size == at and every i, step in steps { step.discipline == assessment.lost[i] }
 
     engineer = @assign(assessment.report.scope(discipline), assessment.report.authors)
-    steps.push(Step {
-      report: assessment.number,
-      depth: assessment.report.depth,
-      discipline,
-      engineer,
-    })
+    steps.push(Step { report: assessment.number, depth, discipline, engineer })
   }
 
   steps
@@ -135,7 +142,6 @@ pub spec fn is_step_for(
   report = assessment.report
   scope = Scope { discipline: step.discipline, part_family: report.part_family }
   step.report == assessment.number
-    and step.depth == report.depth
     and assessment.lost.has(step.discipline)
     and is_fit_choice(step.engineer, scope, report.authors, staff, now)
 }
@@ -157,10 +163,11 @@ spec fn is_fit_choice(
   }
 }
 
-pub spec fn is_by_depth(assessments: [Assessment]) -> Bool {
+pub spec fn is_by_depth(assessments: [Assessment], depths: Depths) -> Bool {
   every i in 0..assessments.size {
     every later in i..assessments.size {
-      assessments[i].report.depth <= assessments[later].report.depth
+      citations.depth(depths, assessments[i].number)
+        <= citations.depth(depths, assessments[later].number)
     }
   }
 }

@@ -2,6 +2,7 @@
 // Nothing here runs. It checks `Knowledge`, so it mustn't call it.
 import server/store
 import ./authority { Code, Decision, Scope }
+import ./citations { Depths, Survey }
 import ./state { only_adds, State }
 import ./support { Assessment, Report, Signature, Status }
 
@@ -88,10 +89,34 @@ pub proof fn status_is_right(records: Records, assessment: Assessment) {
   }
 }
 
+// A chain of at most `links` citations leads from one report to the other.
+pub spec fn Records.rests_on(self, number: Str, source: Str, links: Int) -> Bool {
+  decreases max(links, 0)
+
+  links > 0 and any (citing, report) in @reports {
+    citing == number
+      and any cited in report.cites { cited == source or @rests_on(cited, source, links - 1) }
+  }
+}
+
+pub proof fn sources_are_shallower(
+  records: Records,
+  depths: Depths,
+  number: Str,
+  source: Str,
+  links: Int,
+) {
+  require citations.are_depths_of(depths, records.reports), records.rests_on(number, source, links)
+  decreases max(links, 0)
+  claim citations.depth(depths, source) < citations.depth(depths, number)
+}
+
 // Each report is assessed once, in the order of their depths and then their numbers.
-pub spec fn Records.are_assessed_in(self, assessments: [Assessment]) -> Bool {
-  assessments.all_distinct(assessment => assessment.number)
-    and assessments.strictly_sorted((a, b) => comes_before(a, b))
+pub spec fn Records.are_assessed_in(self, survey: Survey) -> Bool {
+  Survey { assessments, depths } = survey
+  citations.are_depths_of(depths, @reports)
+    and assessments.all_distinct(assessment => assessment.number)
+    and assessments.strictly_sorted((a, b) => comes_before(a.number, b.number, depths))
     and every assessment in assessments {
       @reports.has((assessment.number, assessment.report)) and @bear_out(assessment)
     }
@@ -100,8 +125,8 @@ pub spec fn Records.are_assessed_in(self, assessments: [Assessment]) -> Bool {
     }
 }
 
-spec fn comes_before(a: Assessment, b: Assessment) -> Bool {
-  (a.report.depth, a.number) < (b.report.depth, b.number)
+pub spec fn comes_before(a: Text, b: Text, depths: Depths) -> Bool {
+  (citations.depth(depths, a), a) < (citations.depth(depths, b), b)
 }
 
 // The records leave only one way to assess a report.
@@ -110,17 +135,21 @@ pub proof fn same_assessment(records: Records, a: Assessment, b: Assessment) {
   claim a == b
 }
 
-pub proof fn same_assessments(records: Records, first: [Assessment], second: [Assessment]) {
+pub proof fn same_assessments(records: Records, first: Survey, second: Survey) {
   require records.are_assessed_in(first), records.are_assessed_in(second)
-  claim first == second
+  claim first.assessments == second.assessments
 
-  prove every a in first {
-    every b in second {
+  prove every a in first.assessments {
+    every b in second.assessments {
       if a.number == b.number and a.report == b.report { a == b }
     }
   }
 
-  same_members_sorted(first, second, (a, b) => comes_before(a, b))
+  same_members_sorted(
+    first.assessments,
+    second.assessments,
+    (a, b) => comes_before(a.number, b.number, first.depths),
+  )
 }
 
 // Once a moment is settled, no run of changes alters which records had been made by then.

@@ -143,8 +143,7 @@ fn register(insider: Insider, request: Request, new: NewReport) -> Response {
       part_family: new.part_family,
       disciplines: Set.of(new.disciplines).keys(),
       authors,
-      cites: Set.of(new.cites).keys(),
-      depth: depth_above(state, new.cites),
+      cites: registered(state, new.cites),
       recorded_by: access.signed_in_name(tx),
       recorded_at: state.advance_clock(tx.now),
     }
@@ -154,22 +153,17 @@ fn register(insider: Insider, request: Request, new: NewReport) -> Response {
   })
 }
 
-// Fails unless each cited report is already registered, which also rules out a cycle.
-fn depth_above(state: State, cites: [ReportNumber]) -> Int {
+// Returns the citations with no repeats, and fails unless each is of a registered report.
+fn registered(state: State, cites: [ReportNumber]) -> List<ReportNumber> {
   claim if succeeds {
-    every number in cites {
-      state.reports.row(number) is some(cited) and cited.depth < result
-    }
+    every number in result { state.reports.row(number) is not none }
   }
 
-  var depth = 0
-  for number in cites {
-    cited = state.reports.get(number)
-      else fail error.new(404, "a cited report isn't registered", code: "unknown_citation")
-    depth = max(depth, cited.depth + 1)
+  if not cites.all(number => state.reports.has(number)) {
+    fail error.new(404, "a cited report isn't registered", code: "unknown_citation")
   }
 
-  depth
+  Set.of(cites).keys()
 }
 
 fn show(insider: Insider, request: Request, number: ReportNumber, asked: AsOfQuery) -> ReportReply {

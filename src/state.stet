@@ -90,36 +90,13 @@ pub fn kept_rows<K: store.SavedKey, V: Copy + Owned>(
 pub spec fn State.is_valid(self) -> Bool {
   every number: Text {
     if @reports.row(number) is some(report) {
-      report.disciplines.all_distinct(discipline => discipline) and every citation in report.cites {
-        @reports.row(citation) is some(cited) and cited.depth < report.depth
-      }
+      report.disciplines.all_distinct(discipline => discipline)
+        and every citation in report.cites { @reports.row(citation) is not none }
     }
   }
 }
 
 pub proof fn new_state_is_valid() { claim State {}.is_valid() }
-
-// A chain of at most `links` citations leads from one report to the other.
-pub spec fn State.rests_on(self, number: Str, source: Str, links: Int) -> Bool {
-  decreases max(links, 0)
-
-  links > 0
-    and @reports.row(number) is some(report)
-    and any cited in report.cites { cited == source or @rests_on(cited, source, links - 1) }
-}
-
-pub proof fn sources_are_shallower(state: State, number: Str, source: Str, links: Int) {
-  require state.is_valid(), state.rests_on(number, source, links)
-  decreases max(links, 0)
-  claim state.reports.row(number) is some(report)
-    and state.reports.row(source) is some(cited)
-    and cited.depth < report.depth
-
-  if state.reports.row(number) is some(report)
-      and report.cites.first_where(it => state.rests_on(it, source, links - 1)) is some(next) {
-    sources_are_shallower(state, next, source, links - 1)
-  }
-}
 
 // This is true of a state and any earlier one. `State.rules` proves it for one change, and
 // `follows_in_turn` for any number of them.
@@ -191,9 +168,7 @@ pub State is saved_state.Stored {
     proved require kept_by_another_manager
 
     cites_earlier = reports.all_changes(before.reports, (_, _, row) => {
-      row is some(report) and report.cites.all(number => {
-        before.reports.get(number) is some(cited) and cited.depth < report.depth
-      })
+      row is some(report) and report.cites.all(number => before.reports.has(number))
     })
 
     kept_cites_earlier = tx.keeps_rule("a report comes after those that it cites", cites_earlier)

@@ -47,7 +47,6 @@ fn report() -> Report {
     disciplines: ["stress"],
     authors: ["wes"],
     cites: [],
-    depth: 0,
     recorded_by: "max",
     recorded_at: start,
   }
@@ -120,9 +119,9 @@ test "authority is decided by a manager, and never their own" {
 
 test "a report comes after those that it cites" {
   rule = "a report comes after those that it cites"
-  citing = Report { ..report(), cites: ["TR-1"], depth: 1 }
+  citing = Report { ..report(), cites: ["TR-1"] }
   expect broken_rule(state => state.reports.insert("TR-2", citing)) == ""
-  for wrong in [Report { ..citing, depth: 0 }, Report { ..citing, cites: ["TR-2"] }] {
+  for wrong in [Report { ..citing, cites: ["TR-2"] }, Report { ..citing, cites: ["TR-3"] }] {
     expect broken_rule(state => state.reports.insert("TR-2", wrong)) == rule
   }
 }
@@ -185,7 +184,7 @@ test "reading the past takes no memory for the records that came later" {
       "signatures" => past.signatures("TR-0").size
       "page" => past.page_of_reports("", 200).items.size
       "one report" => past.assessment("TR-0")?.verdicts.size else 0
-      else => past.assess_all().size
+      else => past.assess_all().assessments.size
     }
   })
 

@@ -1,5 +1,6 @@
 // Test reports, and whether their signatures support them.
 import json { Json }
+import server/store
 import ./authority { Authorities, Code, Scope }
 
 const number_characters =
@@ -21,11 +22,11 @@ pub data Report {
   disciplines: List<Code>,  // Each of these needs a signature.
   authors: List<Text>,
   cites: List<ReportNumber>,
-  // The length of its longest chain of citations. Sorting by it puts a report after those it cites.
-  depth: Int,
   recorded_by: Text,
   recorded_at: Moment,
 } where not disciplines.is_empty()
+
+pub Report is store.Row { removed = ["depth"] }
 
 // The authority that it takes to sign this report for a discipline.
 pub fn Report.scope(self, discipline: Code) -> Scope {
