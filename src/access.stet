@@ -59,9 +59,9 @@ pub fn permission_over(tx: Tx, manager: Manager, member: Member) -> members.Perm
 
 // Keeps a manager from vouching for themselves. It tests their role inside the change, so that the
 // store's rules are proved whichever callers a route lets in.
-pub fn require_other_manager(tx: Tx, subject: Str) {
+pub fn require_other_manager(tx: Tx, subjects: [Text]) {
   if tx.role < manager_rank { fail error.forbidden() }
-  if caller_name(tx) == subject {
+  if subjects.has(signed_in_name(tx)) {
     fail error.forbidden("another quality manager has to record this", code: "own_record")
   }
 }

@@ -43,6 +43,13 @@ fn look_back(state: State, as_of: Moment?) -> LookbackReply {
     }
   }
 
+  // Nor does a report that has lost an approval.
+  claim every (number, report) in known.reports {
+    if report.disciplines.any(it => known.show_lost(number, report, it)) {
+      any found in result.findings { found.report == number }
+    }
+  }
+
   // No report is given the wrong status, and nobody's signature is wrongly called unsupported.
   claim every found in result.findings {
     any (number, report) in known.reports {

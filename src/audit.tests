@@ -1,6 +1,8 @@
 import tasks
 import server/scenarios { TestClient, anonymous, kill, move_clock, start }
-import ./scene { admin, admit, qualified, register, sign, sign_on_paper, with_server, withdraw }
+import ./scene {
+  admin, admit, findings, planned, qualified, register, sign, sign_on_paper, with_server, withdraw,
+}
 
 with scenarios
 
@@ -23,21 +25,13 @@ fn set_up_archive(quinn: TestClient) {
   for number in ["PANEL", "CERT", "BOLT", "JOINT"] { _ = sign_on_paper(quinn, "bo", number) }
 }
 
-// Each finding's report, status, unsupported signers and affected citations.
-fn summary(client: TestClient) -> List<Text> {
-  json.decode<LookbackReply>(client.get("/lookback").body).findings.map(found => {
-    signers = found.unsupported_signatures.map(signature => signature.signer).join(",")
-    "{found.report} {found.status} [{signers}] [{found.affected_citations.join(",")}]"
-  })
-}
-
 test "a withdrawal is traced through every chain of citations, but not past a covered signature" {
   with_server(() => {
     quinn = admin()
     set_up_archive(quinn)
-    expect summary(quinn) == []
+    expect findings(quinn) == []
     _ = withdraw(quinn, "ann", "stress")
-    expect summary(quinn) == [
+    expect findings(quinn) == [
       "BOLT supported [ann] []",
       "COUPON unsupported [ann] []",
       "PANEL supported [] [COUPON]",
@@ -58,17 +52,10 @@ test "signing again clears the reports that cite it, but not the lookback of an 
     bo = scene.log_in("bo")
     for number in ["COUPON", "WING"] { _ = sign(bo, number) }
 
-    expect summary(quinn)
+    expect findings(quinn)
       == ["BOLT supported [ann] []", "COUPON supported [ann] []", "WING supported [ann] []"]
     expect quinn.get("/lookback?as_of=2027-03-01").json_at("findings") == "[]"
     expect quinn.get("/lookback?as_of=2027-03-02").json_at("findings") == found
-  })
-}
-
-// Each step's report, discipline and engineer.
-fn planned(client: TestClient) -> List<Text> {
-  json.decode<PlanReply>(client.get("/plan").body).steps.map(step => {
-    "{step.report} {step.discipline} {step.engineer else "nobody"}"
   })
 }
 
@@ -81,7 +68,7 @@ test "the plan puts cited reports first, and shares the work" {
     _ = sign_on_paper(quinn, "ann", "AIRFRAME")
     expect planned(quinn) == []
     _ = withdraw(quinn, "ann", "stress")
-    expect planned(quinn) == ["COUPON stress bo", "WING stress cy", "AIRFRAME stress bo"]
+    expect planned(quinn) == ["COUPON 0 stress bo", "WING 2 stress cy", "AIRFRAME 4 stress bo"]
     expect quinn.get("/plan?as_of=2027-02-01").status() == 400
   })
 }
@@ -96,9 +83,9 @@ test "nobody is proposed rather than an author, someone who has left or someone 
     _ = sign_on_paper(quinn, "ann", "TR-1")
     _ = withdraw(quinn, "ann", "stress")
     _ = scene.set_role(quinn, "bo", "outsider")
-    expect planned(quinn) == ["TR-1 stress nobody"]
+    expect planned(quinn) == ["TR-1 0 stress nobody"]
     move_clock(24h)
-    expect planned(quinn) == ["TR-1 stress cy"]
+    expect planned(quinn) == ["TR-1 0 stress cy"]
   })
 }
 
@@ -112,9 +99,9 @@ test "a signature that races a withdrawal is either refused or found" {
     })
 
     if signed.status() == 201 {
-      expect summary(quinn) == ["TR-1 unsupported [ann] []"]
+      expect findings(quinn) == ["TR-1 unsupported [ann] []"]
     } else {
-      expect scene.refusal(signed) == "403 no_authority" and summary(quinn) == []
+      expect scene.refusal(signed) == "403 no_authority" and findings(quinn) == []
     }
   })
 }
@@ -129,7 +116,7 @@ test "setting the clock back doesn't get someone proposed whose authority has en
     kill()
     move_clock(-23h)
     start([])
-    expect planned(quinn) == ["COUPON stress nobody", "WING stress nobody"]
+    expect planned(quinn) == ["COUPON 0 stress nobody", "WING 2 stress nobody"]
     expect quinn.get("/people/bo/authority").json_at("holds") == "[]"
   })
 }

@@ -43,7 +43,7 @@ fn decide(manager: Manager, request: Request, name: Str, kind: Kind, new: NewDec
 
   database.write(request, manager, (state, tx) => {
     engineer = access.person(tx.members, name).name
-    access.require_other_manager(tx, engineer)
+    access.require_other_manager(tx, [engineer])
     decision = Decision {
       kind,
       discipline: new.discipline,

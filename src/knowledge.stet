@@ -6,8 +6,9 @@ import server/store
 import ./access { Insider }
 import ./authority { Authorities, Decision }
 import ./citations { Survey }
+import ./corrections { Correction }
 import ./records { Records }
-import ./state { database, kept_rows, values_under, State }
+import ./state { database, kept_rows, rows_under, values_under, State }
 import ./support { Assessment, Report, Signature }
 
 // The records that had been made by `as_of`, or all of them if that's none.
@@ -63,10 +64,44 @@ pub fn Knowledge.page_of_reports(self, cursor: Str, limit: Int) -> store.Page<(T
   store.Page { items: page.items.map(((number, report, _)) => (number, report)), next: page.next }
 }
 
+// The corrections to a report, in the order that they were recorded.
+pub fn Knowledge.corrections(self, number: Str) -> List<Correction> {
+  claim result == @records().corrections_to(number)
+
+  values_under(@state.corrections, number, correction => @includes(correction.recorded_at))
+}
+
+// The signatures that were entered on one report, with their keys.
+data Entries { standing: List<((Text, Text), Signature)>, voided: List<Signature> }
+
+fn Knowledge.entries(self, number: Str) -> Entries {
+  spec known = @records()
+  claim result.standing == known.entered_on(number).filter(row => not known.void(number, row.0.1))
+  claim result.voided == known.voided_on(number)
+
+  voided_ids = Set.of(@corrections(number).filter_map(correction => correction.voided_id()))
+  var rows = rows_under(@state.signatures, number, signature => @includes(signature.recorded_at))
+  voided = rows.filter(row => voided_ids.has(row.0.1)).map(row => row.1)
+  rows.retain(row => not voided_ids.has(row.0.1))
+  Entries { standing: rows, voided }
+}
+
+// The signatures on a report that haven't been voided.
 pub fn Knowledge.signatures(self, number: Str) -> List<Signature> {
   claim result == @records().signatures_on(number)
 
-  values_under(@state.signatures, number, signature => @includes(signature.recorded_at))
+  @entries(number).standing.map(row => row.1)
+}
+
+// The first of them that's wanted, with its id.
+pub fn Knowledge.find_signature(
+  self,
+  number: Str,
+  is_wanted: pure fn(Signature) -> Bool,
+) -> (Text, Signature)? {
+  entries = @entries(number)
+  ((_, id), signature) = try entries.standing.first_where(row => is_wanted(row.1))
+  (id, signature)
 }
 
 pub fn Knowledge.assessment(self, number: Str) -> Assessment? {
@@ -106,14 +141,15 @@ fn Knowledge.assess_one(
   claim result.number == number and result.report == old report
   claim @records().bear_out(result)
 
-  signatures = @signatures(number)
+  Entries { standing, voided } = @entries(number)
+  signatures = standing.map(row => row.1)
   for at, signature in signatures {
     invariant every done in 0..at { signers.histories.has(signatures[done].signer) }
 
     _ = signers.histories.get_or_insert_by(signature.signer, () => @history(signature.signer))
   }
 
-  support.assess(number, report, signatures, signers)
+  support.assess(number, report, signatures, voided, signers)
 }
 
 spec fn Knowledge.agrees_with(self, authorities: Authorities) -> Bool {

@@ -11,8 +11,8 @@ pub data Finding is Json {
   affected_citations: List<ReportNumber>,
 }
 
-// Returns a finding for each report that has an unsupported signature, or cites an affected report.
-// `assessments` has every report, each after those that it cites.
+// Returns a finding for each report that is unsupported, has an unsupported signature, or cites an
+// affected report. `assessments` has every report, each after those that it cites.
 pub fn findings(assessments: [Assessment]) -> List<Finding> {
   // No unsupported signature is missed.
   claim every assessment in assessments {
@@ -20,6 +20,13 @@ pub fn findings(assessments: [Assessment]) -> List<Finding> {
       verdict.is_valid or any found in result {
         found.report == assessment.number and found.unsupported_signatures.has(verdict.signature)
       }
+    }
+  }
+
+  // Nor is an unsupported report, even if its signatures were all voided.
+  claim every assessment in assessments {
+    if assessment.status is :unsupported {
+      any found in result { found.report == assessment.number }
     }
   }
 
@@ -68,7 +75,8 @@ spec fn is_finding_for(found: Finding, assessment: Assessment, assessments: [Ass
     and found.status == assessment.status
     and found.lost == assessment.lost
     and found.unsupported_signatures == invalid.map(verdict => verdict.signature)
-    and not (found.unsupported_signatures.is_empty() and found.affected_citations.is_empty())
+    and (found.status is :unsupported
+      or not (found.unsupported_signatures.is_empty() and found.affected_citations.is_empty()))
     and every cited in found.affected_citations {
       assessment.report.cites.has(cited) and names_affected(assessments, cited)
     }
@@ -116,7 +124,8 @@ fn finding(assessment: Assessment, affected: Set<Text>) -> Finding? {
   unsupported_signatures =
     assessment.verdicts.filter(verdict => not verdict.is_valid).map(verdict => verdict.signature)
   affected_citations = assessment.report.cites.filter(cited => affected.has(cited))
-  if unsupported_signatures.is_empty() and affected_citations.is_empty() { return none }
+  is_sound = assessment.status is not :unsupported and unsupported_signatures.is_empty()
+  if is_sound and affected_citations.is_empty() { return none }
   Finding {
     report: assessment.number,
     status: assessment.status,

@@ -1,9 +1,10 @@
 // Signature Authority Lookback records who may sign which test reports, and traces what has to be
 // signed again when that authority is withdrawn retroactively. NOTES.md lists its rules.
 //
-// authority, support, citations, lookback and plan have the logic, as pure functions. state stores
-// the records, knowledge reads them as of a time, and access says who may do what. records has the
-// terms that claims use, and queries lists each route's parameters. The other modules are routes.
+// authority, support, corrections, citations, lookback and plan have the logic, as pure functions.
+// state stores the records, knowledge reads them as of a time, and access says who may do what.
+// records has the terms that claims use, and queries lists each route's parameters. The other
+// modules are routes.
 
 import cores
 import settings
@@ -16,6 +17,7 @@ import server/saved_state
 import ./access
 import ./accounts
 import ./audit
+import ./correcting
 import ./decisions
 import ./queries
 import ./reports
@@ -27,6 +29,7 @@ fn add_routes(edit router: http.Router<Text>) {
   decisions.add_routes(edit router)
   reports.add_routes(edit router)
   signing.add_routes(edit router)
+  correcting.add_routes(edit router)
   audit.add_routes(edit router)
   router.health("/healthz", () => true)
 }

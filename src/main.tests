@@ -24,6 +24,12 @@ fn set_up(name: Str) -> Customer {
   expect register(engineer, "{name}-2", cites: ["{name}-1"], authors: [name]).status() == 201
   expect sign(engineer, "{name}-1").status() == 201
   expect sign_on_paper(manager, name, "{name}-1").status() == 201
+  expect register(engineer, "{name}-3", authors: [name]).status() == 201
+  for day in ["2026-03-07", "2026-07-03"] {
+    expect sign_on_paper(manager, outsider.name, "{name}-3", on: day).status() == 201
+  }
+
+  expect scene.void_paper(manager, outsider.name, "{name}-3", on: "2026-03-07").status() == 201
   as_of = withdraw(manager, name, "stress").text_at("recorded_at")
   for path in ["/people/{name}/authority", "/reports", "/reports/{name}-1", "/lookback"] {
     expect engineer.get("{path}?as_of={as_of}").status() == 200
@@ -34,6 +40,7 @@ fn set_up(name: Str) -> Customer {
     refused: [
       (engineer, "POST PUT /people/*"),
       (engineer, "/reports/:number/paper-signatures"),
+      (engineer, "/reports/:number/voids"),
       (outsider, "/* except /join /login /logout /me/password /healthz"),
     ],
   }
@@ -90,7 +97,7 @@ test "no route ignores a query parameter, or saves anything when it refuses one"
         is_public = pattern is "/join" | "/login"
         is_about_account = is_public or pattern is "/logout" | "/me/password"
         is_for_managers =
-          method != "GET" and (pattern.starts_with("/people") or pattern.contains("paper"))
+          method != "GET" and ["/people", "/paper", "/voids"].any(part => pattern.contains(part))
         match caller.name {
           "guest" if not is_public => expect reply.status() == 401
           "wes" if not is_about_account => expect reply.status() == 403

@@ -3,6 +3,7 @@
 import server/store
 import ./authority { Code, Decision, Scope }
 import ./citations { Depths, Survey }
+import ./corrections { Correction }
 import ./state { only_adds, State }
 import ./support { Assessment, Report, Signature, Status }
 
@@ -11,6 +12,7 @@ pub spec data Records {
   decisions: List<((Text, Text), Decision)>,
   reports: List<(Text, Report)>,
   signatures: List<((Text, Text), Signature)>,
+  corrections: List<((Text, Text), Correction)>,
 }
 
 // The records that had been made by `as_of`, or all of them if that's none.
@@ -19,6 +21,7 @@ pub spec fn made_by(state: State, as_of: Moment?) -> Records {
     decisions: state.decisions.entries().filter(row => is_by(row.1.recorded_at, as_of)),
     reports: state.reports.entries().filter(row => is_by(row.1.recorded_at, as_of)),
     signatures: state.signatures.entries().filter(row => is_by(row.1.recorded_at, as_of)),
+    corrections: state.corrections.entries().filter(row => is_by(row.1.recorded_at, as_of)),
   }
 }
 
@@ -30,14 +33,40 @@ pub spec fn Records.history(self, engineer: Str) -> [Decision] {
   @decisions.filter(row => row.0.0 == engineer).map(row => row.1)
 }
 
+pub spec fn Records.corrections_to(self, number: Str) -> [Correction] {
+  @corrections.filter(row => row.0.0 == number).map(row => row.1)
+}
+
+// Every signature that was entered on the report, with its key.
+pub spec fn Records.entered_on(self, number: Str) -> [((Text, Text), Signature)] {
+  @signatures.filter(row => row.0.0 == number)
+}
+
+pub spec fn Records.void(self, number: Str, id: Str) -> Bool {
+  any correction in @corrections_to(number) {
+    correction.change is :void(voided, _) and voided == id
+  }
+}
+
+// Those that still stand.
 pub spec fn Records.signatures_on(self, number: Str) -> [Signature] {
-  @signatures.filter(row => row.0.0 == number).map(row => row.1)
+  @entered_on(number).filter(row => not @void(number, row.0.1)).map(row => row.1)
+}
+
+pub spec fn Records.voided_on(self, number: Str) -> [Signature] {
+  @entered_on(number).filter(row => @void(number, row.0.1)).map(row => row.1)
+}
+
+// Someone signed the report for the discipline, even if that has since been voided.
+pub spec fn Records.show_signed(self, number: Str, discipline: Code) -> Bool {
+  any row in @entered_on(number) { row.1.discipline == discipline }
 }
 
 // The assessment has all of the report's signatures, each judged by its signer's whole history.
 pub spec fn Records.bear_out(self, assessment: Assessment) -> Bool {
   signatures = @signatures_on(assessment.number)
   assessment.follows_from_verdicts()
+    and assessment.voided == @voided_on(assessment.number)
     and assessment.verdicts.size == signatures.size
     and every i, verdict in assessment.verdicts {
       verdict.signature == signatures[i]
@@ -56,11 +85,11 @@ pub spec fn Records.cover(self, number: Str, report: Report, discipline: Code) -
   }
 }
 
-// The report requires the discipline and was signed for it, but by nobody who had the authority.
+// The report requires the discipline and was signed for it, but no signature for it counts.
 pub spec fn Records.show_lost(self, number: Str, report: Report, discipline: Code) -> Bool {
   report.disciplines.has(discipline)
     and not @cover(number, report, discipline)
-    and any signature in @signatures_on(number) { signature.discipline == discipline }
+    and @show_signed(number, discipline)
 }
 
 // This is the status that the report deserves.
@@ -84,8 +113,7 @@ pub proof fn status_is_right(records: Records, assessment: Assessment) {
   }
 
   prove every it: Code {
-    support.has_any(assessment.verdicts, it)
-      == any signature in records.signatures_on(number) { signature.discipline == it }
+    support.has_any(assessment.verdicts, assessment.voided, it) == records.show_signed(number, it)
   }
 }
 
@@ -160,6 +188,7 @@ pub proof fn past_is_fixed(earlier: State, later: State, moment: Moment) {
   same_rows(earlier.decisions, later.decisions, it => is_by(it.recorded_at, moment))
   same_rows(earlier.reports, later.reports, it => is_by(it.recorded_at, moment))
   same_rows(earlier.signatures, later.signatures, it => is_by(it.recorded_at, moment))
+  same_rows(earlier.corrections, later.corrections, it => is_by(it.recorded_at, moment))
 }
 
 proof fn same_rows<K: store.SavedKey, V: Copy + Owned>(

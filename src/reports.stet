@@ -16,7 +16,7 @@ pub fn add_routes(edit router: http.Router<Text>) {
   router.write("GET /reports/:number", show)
 }
 
-data SignatureReply is Json {
+pub data SignatureReply is Json {
   signer: Text,
   discipline: Code,
   signed_at: Moment,
@@ -37,7 +37,7 @@ fn SignatureReply.of(verdict: Verdict) -> SignatureReply {
   }
 }
 
-data ReportReply is Json {
+pub data ReportReply is Json {
   number: Text,
   title: Text,
   part_family: Code,
@@ -53,7 +53,7 @@ data ReportReply is Json {
 }
 
 fn ReportReply.of(assessment: Assessment) -> ReportReply {
-  Assessment { number, report, verdicts, status, lost, unsigned } = assessment
+  Assessment { number, report, verdicts, status, lost, unsigned, .. } = assessment
   ReportReply {
     number,
     title: report.title,
@@ -93,7 +93,7 @@ proof fn reply_is_true(known: Records, assessment: Assessment) {
   records.status_is_right(known, assessment)
 }
 
-fn describe(state: State, number: Str, as_of: Moment? = none) -> ReportReply? {
+pub fn describe(state: State, number: Str, as_of: Moment? = none) -> ReportReply? {
   spec known = records.made_by(state, as_of)
   claim (result is none) == every row in known.reports { row.0 != number }
   claim if result is some(reply) { reply.number == number and reply.is_true_to(known) }

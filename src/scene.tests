@@ -2,7 +2,9 @@
 import json
 import tasks
 import server/scenarios { Reply, TestClient, anonymous, as_user, set_disk_fault, wait }
+import ./lookback { Finding }
 import ./main
+import ./plan { Step }
 
 pub const settings = ["ADMIN_NAME=quinn", "ADMIN_PASSWORD=quinn password"]
 
@@ -127,4 +129,40 @@ pub fn sign_on_paper(
     .put("signed_at", "{on}T00:00:00Z")
     .finish()
   manager.post("/reports/{number}/paper-signatures", body)
+}
+
+pub fn void_paper(
+  manager: TestClient,
+  signer: Str,
+  number: Str,
+  discipline: Str = "stress",
+  on: Str = "2026-09-01",
+) -> Reply {
+  void_at(manager, signer, number, discipline, "{on}T00:00:00Z")
+}
+
+pub fn void_at(manager: TestClient, signer: Str, number: Str, discipline: Str, at: Str) -> Reply {
+  body = json.object()
+    .put("signer", signer)
+    .put("discipline", discipline)
+    .put("signed_at", at)
+    .put("reason", "mistyped")
+    .finish()
+  manager.post("/reports/{number}/voids", body)
+}
+
+// Each finding's report, status, unsupported signers and affected citations.
+pub fn findings(client: TestClient, as_of: Moment? = none) -> List<Text> {
+  reply = client.get("/lookback{as_of.map(moment => "?as_of={moment}") else ""}")
+  json.decode<List<Finding>>(reply.json_at("findings")).map(found => {
+    signers = found.unsupported_signatures.map(signature => signature.signer).join(",")
+    "{found.report} {found.status} [{signers}] [{found.affected_citations.join(",")}]"
+  })
+}
+
+// Each step's report, depth, discipline and engineer.
+pub fn planned(client: TestClient) -> List<Text> {
+  json.decode<List<Step>>(client.get("/plan").json_at("steps")).map(step => {
+    "{step.report} {step.depth} {step.discipline} {step.engineer else "nobody"}"
+  })
 }

@@ -78,7 +78,7 @@ fn record_paper(
   signed_at = paper.signed_at.moment()
   database.write(request, manager, (state, tx) => {
     signer = access.person(tx.members, paper.signer).name
-    access.require_other_manager(tx, signer)
+    access.require_other_manager(tx, [signer])
     now = state.advance_clock(tx.now)
     latest = min(now, machine_time(tx) + max_lead)
     error.check(signed_at <= latest, "signed_at must be in the past", code: "not_past")

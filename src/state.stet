@@ -3,6 +3,8 @@ import server/saved_state { Tx }
 import server/store
 import ./access
 import ./authority { Decision }
+import ./corrections { Correction }
+import ./knowledge { Knowledge }
 import ./support { Report, Signature }
 
 // People are recorded by their account's name, so an account must never be renamed or removed.
@@ -12,6 +14,8 @@ pub type State {
   pub reports: store.Table<Text, Report> = store.Table(),  // By number.
   // By report, and then in the order that they were recorded.
   pub signatures: store.Table<(Text, Text), Signature> = store.Table(),
+  // By report, and then in the order that they were recorded.
+  pub corrections: store.Table<(Text, Text), Correction> = store.Table(),
   // No record will ever be stamped earlier than this. Unlike the machine's clock, it can't go back.
   pub readonly clock: Moment = Moment.epoch(),
 }
@@ -32,7 +36,23 @@ pub fn State.advance_clock(edit self, machine_time: Moment) -> Moment {
 // Whether all that will ever be stamped with this moment, or an earlier one, is already here.
 pub fn State.is_settled(self, moment: Moment) -> Bool { moment < @clock }
 
-// The decisions about one engineer, or the signatures on one report, that `keep` is true of.
+// The rows about one engineer or one report that `keep` is true of.
+pub fn rows_under<V: Copy + Owned>(
+  table: store.Table<(Text, Text), V>,
+  owner: Str,
+  keep: pure fn(V) -> Bool,
+) -> List<((Text, Text), V)> {
+  spec kept = table.entries().filter(row => keep(row.1))
+  claim identical(result, kept.filter(row => row.0.0 == owner))
+
+  rows = kept_rows(table.all().under(owner), keep)
+  prove every row in rows { row.0.0 == owner }
+  prove kept.strictly_sorted((a, b) => a.0 < b.0)
+  proof same_members_sorted(rows, kept.filter(row => row.0.0 == owner), (a, b) => a.0 < b.0)
+  rows
+}
+
+// The same, without their keys.
 pub fn values_under<V: Copy + Owned>(
   table: store.Table<(Text, Text), V>,
   owner: Str,
@@ -41,11 +61,7 @@ pub fn values_under<V: Copy + Owned>(
   spec kept = table.entries().filter(row => keep(row.1))
   claim identical(result, kept.filter(row => row.0.0 == owner).map(row => row.1))
 
-  rows = kept_rows(table.all().under(owner), keep)
-  prove every row in rows { row.0.0 == owner }
-  prove kept.strictly_sorted((a, b) => a.0 < b.0)
-  proof same_members_sorted(rows, kept.filter(row => row.0.0 == owner), (a, b) => a.0 < b.0)
-  rows.map(row => row.1)
+  rows_under(table, owner, keep).map(row => row.1)
 }
 
 // The rows of a walk that `keep` is true of. It holds no others, so that a question about the past
@@ -105,6 +121,7 @@ pub spec fn State.follows(self, earlier: State) -> Bool {
     and only_adds(@decisions, earlier.decisions, it => it.recorded_at >= earlier.clock)
     and only_adds(@reports, earlier.reports, it => it.recorded_at >= earlier.clock)
     and only_adds(@signatures, earlier.signatures, it => it.recorded_at >= earlier.clock)
+    and only_adds(@corrections, earlier.corrections, it => it.recorded_at >= earlier.clock)
 }
 
 pub spec fn only_adds<K: store.SavedKey, V: Copy + Owned>(
@@ -128,13 +145,14 @@ pub State is saved_state.Stored {
 
   fn rules(before: State, after: State, edit tx: Tx) {
     // A new table won't compile until it's listed here.
-    State { decisions, reports, signatures, clock } = after
+    State { decisions, reports, signatures, corrections, clock } = after
     caller = access.caller_name(tx)
     is_manager = tx.role >= access.manager_rank
 
     is_append_only = decisions.all_old_rows(before.decisions, _ => false)
       and reports.all_old_rows(before.reports, _ => false)
       and signatures.all_old_rows(before.signatures, _ => false)
+      and corrections.all_old_rows(before.corrections, _ => false)
     kept_is_append_only = tx.keeps_rule("no record is edited or removed", is_append_only)
     proved require kept_is_append_only
 
@@ -142,6 +160,7 @@ pub State is saved_state.Stored {
       and decisions.all_new_values(before.decisions, it => it.recorded_at, at => at == clock)
       and reports.all_new_values(before.reports, it => it.recorded_at, at => at == clock)
       and signatures.all_new_values(before.signatures, it => it.recorded_at, at => at == clock)
+      and corrections.all_new_values(before.corrections, it => it.recorded_at, at => at == clock)
     kept_leaves_the_past = tx.keeps_rule("nothing is recorded in the past", leaves_the_past)
     proved require kept_leaves_the_past
 
@@ -150,6 +169,7 @@ pub State is saved_state.Stored {
       and decisions.all_new_values(before.decisions, it => it.recorded_at, at => at >= tx.now)
       and reports.all_new_values(before.reports, it => it.recorded_at, at => at >= tx.now)
       and signatures.all_new_values(before.signatures, it => it.recorded_at, at => at >= tx.now)
+      and corrections.all_new_values(before.corrections, it => it.recorded_at, at => at >= tx.now)
     kept_keeps_time = tx.keeps_rule("the records keep the machine's time", keeps_time)
     proved require kept_keeps_time
 
@@ -204,6 +224,28 @@ pub State is saved_state.Stored {
 
     kept_has_authority = tx.keeps_rule("whoever signs now has authority now", has_authority)
     proved require kept_has_authority
+
+    is_impartial = corrections.all_changes(before.corrections, ((number, _), _, row) => {
+      correction = row else return false
+      known = Knowledge(before)
+      is_manager
+        and caller == correction.recorded_by
+        and known.report(number) is some(report)
+        and not report.authors.has(correction.recorded_by)
+        and known.signatures(number).all(signature => signature.signer != correction.recorded_by)
+    })
+
+    kept_is_impartial =
+      tx.keeps_rule("a report is corrected by a manager who didn't write or sign it", is_impartial)
+    proved require kept_is_impartial
+
+    voids_paper = corrections.all_changes(before.corrections, ((number, _), _, row) => {
+      if row?.change is not some(:void(id, signature)) { return true }
+      before.signatures.get((number, id)) == signature and signature.recorded_by != signature.signer
+    })
+
+    kept_voids_paper = tx.keeps_rule("only a paper signature is voided", voids_paper)
+    proved require kept_voids_paper
 
     // Only tests can skip a proof, since package.stet forbids it.
     if not tx.skips_proof {

@@ -3,7 +3,6 @@
 // State.
 import tasks
 import server/members
-import ./knowledge { Knowledge }
 
 const start = Moment.epoch() + 24h
 
@@ -18,6 +17,12 @@ fn broken_rule(
   for engineer in ["ann", "max"] { before.decisions.insert((engineer, "1"), decision()) }
   before.reports.insert("TR-1", report())
   before.signatures.insert(("TR-1", "1"), signature())
+  before.reports.insert("WRITTEN", Report { ..report(), authors: ["max"] })
+  before.reports.insert("SIGNED", report())
+  before.signatures.insert(("SIGNED", "1"), Signature { ..signature(), signer: "max" })
+  before.signatures.insert(("TR-1", "here"), signed_here())
+  before.signatures.insert(("TR-1", "void"), signature())
+  before.corrections.insert(("TR-1", "1"), correction(:void("void", signature())))
 
   var after = copy before, tx = saved_state.fake_tx("", now, rank)
   caller = members.add_account(edit tx, "max", members.no_password(), database).id
@@ -62,6 +67,21 @@ fn signature() -> Signature {
   }
 }
 
+fn signed_here() -> Signature { Signature { ..signature(), recorded_by: "ann" } }
+
+fn correction(take change: corrections.Change = :void("1", signature())) -> Correction {
+  Correction { change, reason: "mistyped", recorded_by: "max", recorded_at: start }
+}
+
+fn rule_broken_by_correction(
+  new: Correction,
+  number: Str = "TR-1",
+  rank: Int = access.manager_rank,
+  now: Moment = start,
+) -> Text {
+  broken_rule(state => state.corrections.insert((number, "2"), new), rank, now)
+}
+
 fn rule_broken_by(new: Signature, rank: Int = access.manager_rank) -> Text {
   broken_rule(state => state.signatures.insert(("TR-1", "2"), new), rank)
 }
@@ -70,6 +90,7 @@ test "no record is edited or removed" {
   rule = "no record is edited or removed"
   expect broken_rule(state => state.reports.remove("TR-1")) == rule
   expect broken_rule(state => state.signatures.remove(("TR-1", "1"))) == rule
+  expect broken_rule(state => state.corrections.remove(("TR-1", "1"))) == rule
   expect broken_rule(state => state.decisions.remove(("ann", "1"))) == rule
   expect broken_rule(state => state.decisions.put(("ann", "1"), Decision {
     ..decision(),
@@ -85,6 +106,7 @@ test "nothing is recorded in the past" {
   backdated_report = Report { ..report(), recorded_at: start - 1ms }
   expect broken_rule(state => state.reports.insert("TR-2", backdated_report)) == rule
   expect rule_broken_by(Signature { ..signature(), recorded_at: start - 1ms }) == rule
+  expect rule_broken_by_correction(Correction { ..correction(), recorded_at: start - 1ms }) == rule
 }
 
 test "the records keep the machine's time" {
@@ -97,6 +119,7 @@ test "the records keep the machine's time" {
     expect broken_rule(it => it.decisions.insert(("ann", "2"), decision()), now: now) == expected
     expect broken_rule(it => it.reports.insert("TR-2", report()), now: now) == expected
     expect broken_rule(it => it.signatures.insert(("TR-1", "2"), signature()), now: now) == expected
+    expect rule_broken_by_correction(correction(), now: now) == expected
   }
 }
 
@@ -160,6 +183,21 @@ test "whoever signs now has authority now" {
   }
 }
 
+test "a report is corrected by a manager who didn't write or sign it" {
+  rule = "a report is corrected by a manager who didn't write or sign it"
+  expect rule_broken_by_correction(correction()) == ""
+  expect rule_broken_by_correction(correction(), rank: 1) == rule
+  expect rule_broken_by_correction(Correction { ..correction(), recorded_by: "quinn" }) == rule
+  expect rule_broken_by_correction(correction(), each("WRITTEN", "SIGNED", "UNKNOWN")) == rule
+}
+
+test "only a paper signature is voided" {
+  rule = "only a paper signature is voided"
+  expect rule_broken_by_correction(correction(:void("here", signed_here()))) == rule
+  expect rule_broken_by_correction(correction(:void("here", signature()))) == rule
+  expect rule_broken_by_correction(correction(:void("unknown", signature()))) == rule
+}
+
 // Adds a record to every table, all under the same engineer and report where that's possible.
 fn add_records(edit state: State, id: Str, machine_time: Moment) {
   recorded_at = state.advance_clock(machine_time)
@@ -167,6 +205,7 @@ fn add_records(edit state: State, id: Str, machine_time: Moment) {
   state.decisions.insert(("ann", id), Decision { ..decision(), recorded_by, recorded_at })
   state.reports.insert("TR-{id}", Report { ..report(), recorded_by, recorded_at })
   state.signatures.insert(("TR-0", id), Signature { ..signature(), recorded_by, recorded_at })
+  state.corrections.insert(("TR-0", id), Correction { ..correction(), recorded_by, recorded_at })
 }
 
 // Otherwise a question that was once answered would one day be refused, which no proof would
@@ -176,12 +215,13 @@ test "reading the past takes no memory for the records that came later" {
   add_records(edit state, "0", start)
   for id in 1..=2_000 { add_records(edit state, "{id}", start + 1ms) }
 
-  fetch = each("history", "signatures", "page", "one report", "all reports")
+  fetch = each("history", "signatures", "corrections", "page", "one report", "all reports")
   found = tasks.isolated(limits: tasks.Limits { memory: 1 << 20 }, () => {
     past = Knowledge(state, start)
     match fetch {
       "history" => past.history("ann").size
       "signatures" => past.signatures("TR-0").size
+      "corrections" => past.corrections("TR-0").size
       "page" => past.page_of_reports("", 200).items.size
       "one report" => past.assessment("TR-0")?.verdicts.size else 0
       else => past.assess_all().assessments.size

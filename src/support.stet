@@ -42,6 +42,8 @@ pub data Signature is Json {
   recorded_at: Moment,
 } where signed_at <= recorded_at
 
+pub fn Signature.is_on_paper(self) -> Bool { @recorded_by != @signer }
+
 pub data Verdict { signature: Signature, is_valid: Bool }
 
 pub type Status = supported | unsupported | awaiting_signatures
@@ -51,21 +53,25 @@ pub data Assessment {
   number: ReportNumber,
   report: Report,
   verdicts: List<Verdict>,
+  voided: List<Signature>,  // These get no verdict, but people have relied on them.
   status: Status,
   lost: List<Code>,      // The required disciplines that were signed, but have no valid signature.
   unsigned: List<Code>,  // Those that nobody has signed yet.
 }
 
-// Its report and its verdicts decide the rest, down to the order of each list.
+// Its report, its verdicts and what was voided decide the rest, down to the order of each list.
 pub spec fn Assessment.follows_from_verdicts(self) -> Bool {
-  @lost == @report.disciplines.filter(it => has_any(@verdicts, it) and not has_valid(@verdicts, it))
-    and @unsigned == @report.disciplines.filter(it => not has_any(@verdicts, it))
+  @lost == @report.disciplines.filter(
+    it => has_any(@verdicts, @voided, it) and not has_valid(@verdicts, it)
+  )
+    and @unsigned == @report.disciplines.filter(it => not has_any(@verdicts, @voided, it))
     and (@status is :supported) == @report.disciplines.all(it => has_valid(@verdicts, it))
     and (@status is :unsupported) == not @lost.is_empty()
 }
 
-pub spec fn has_any(verdicts: [Verdict], discipline: Code) -> Bool {
+pub spec fn has_any(verdicts: [Verdict], voided: [Signature], discipline: Code) -> Bool {
   any verdict in verdicts { verdict.signature.discipline == discipline }
+    or any signature in voided { signature.discipline == discipline }
 }
 
 pub spec fn has_valid(verdicts: [Verdict], discipline: Code) -> Bool {
@@ -92,9 +98,10 @@ pub fn assess(
   number: ReportNumber,
   take report: Report,
   signatures: [Signature],
+  voided: [Signature],
   authorities: Authorities,
 ) -> Assessment {
-  claim result.number == number and result.report == old report
+  claim result.number == number and result.report == old report and result.voided == voided
   claim result.verdicts.size == signatures.size
   claim every i, verdict in result.verdicts {
     verdict.signature == signatures[i]
@@ -109,14 +116,14 @@ pub fn assess(
   claim every discipline: Code {
     result.lost.has(discipline)
       == (result.report.disciplines.has(discipline)
-        and signatures.any(signature => signature.discipline == discipline)
+        and (signatures + voided).any(signature => signature.discipline == discipline)
         and not is_covered(discipline, result.report, signatures, authorities))
   }
 
   claim every discipline: Code {
     result.unsigned.has(discipline)
       == (result.report.disciplines.has(discipline)
-        and every signature in signatures { signature.discipline != discipline })
+        and every signature in signatures + voided { signature.discipline != discipline })
   }
 
   claim result.follows_from_verdicts()
@@ -127,10 +134,10 @@ pub fn assess(
   })
 
   lost = report.disciplines.filter(discipline => {
-    is_signed(signatures, discipline) and not is_approved(verdicts, discipline)
+    is_signed(signatures, voided, discipline) and not is_approved(verdicts, discipline)
   })
 
-  unsigned = report.disciplines.filter(discipline => not is_signed(signatures, discipline))
+  unsigned = report.disciplines.filter(discipline => not is_signed(signatures, voided, discipline))
   status: Status = if not lost.is_empty() {
     :unsupported
   } else if unsigned.is_empty() {
@@ -141,19 +148,20 @@ pub fn assess(
 
   proof filter_same(
     report.disciplines,
-    it => not is_signed(signatures, it),
-    it => not has_any(verdicts, it),
+    it => not is_signed(signatures, voided, it),
+    it => not has_any(verdicts, voided, it),
   )
   proof filter_same(
     report.disciplines,
-    it => is_signed(signatures, it) and not is_approved(verdicts, it),
-    it => has_any(verdicts, it) and not has_valid(verdicts, it),
+    it => is_signed(signatures, voided, it) and not is_approved(verdicts, it),
+    it => has_any(verdicts, voided, it) and not has_valid(verdicts, it),
   )
-  Assessment { number, report, verdicts, status, lost, unsigned }
+  Assessment { number, report, verdicts, voided, status, lost, unsigned }
 }
 
-fn is_signed(signatures: [Signature], discipline: Str) -> Bool {
+fn is_signed(signatures: [Signature], voided: [Signature], discipline: Str) -> Bool {
   signatures.any(signature => signature.discipline == discipline)
+    or voided.any(signature => signature.discipline == discipline)
 }
 
 fn is_approved(verdicts: [Verdict], discipline: Str) -> Bool {

@@ -1,0 +1,148 @@
+import tasks
+import server/scenarios { TestClient, checkpoint, kill, move_clock, start, stored_rows }
+import ./scene {
+  admin, admit, findings, log_in, planned, qualified, refusal, register, sign, sign_on_paper,
+  void_paper, with_server, withdraw,
+}
+import ./stopped_clock { Dial, MachineTime, with_stopped_clock }
+
+with scenarios, MachineTime = Dial {}
+
+// Returns the admin. Max is a manager, and Ann, Bo and Cy may sign for stress on wings.
+fn set_up_staff() -> TestClient {
+  quinn = admin()
+  _ = admit(quinn, "max", "manager")
+  for name in ["ann", "bo", "cy"] { _ = qualified(quinn, name) }
+  _ = admit(quinn, "wes")
+  quinn
+}
+
+// Returns a moment that's after every record so far, and before any other.
+fn note_moment() -> Moment {
+  moment = Moment.from_ms(checkpoint().at)
+  move_clock(1s)
+  moment
+}
+
+// A report's status, its lost and unsigned disciplines, and whether each signature is valid.
+fn standing(reply: scenarios.Reply) -> Text {
+  verdicts = List.filled_by(reply.int_at("signatures.size"), i => {
+    "{reply.text_at("signatures.{i}.signer")}={reply.json_at("signatures.{i}.is_valid")}"
+  })
+
+  "{reply.text_at("status")} {reply.json_at("lost")} {reply.json_at("unsigned")} [{verdicts.join(",")}]"
+}
+
+test "a signature with the wrong date is voided, and its approval is lost until it's signed again" {
+  with_server(() => {
+    quinn = set_up_staff()
+    bo = log_in("bo")
+    _ = register(quinn, "TR-1")
+    _ = register(quinn, "TR-2", cites: ["TR-1"])
+    _ = sign(bo, "TR-2")
+    _ = sign_on_paper(quinn, "ann", "TR-1", on: "2026-03-07")
+    _ = withdraw(quinn, "ann", "stress")
+    expect findings(quinn) == []
+    before = note_moment()
+
+    voided = void_paper(quinn, "ann", "TR-1", on: "2026-03-07")
+    expect voided.status() == 201 and voided.body == quinn.get("/reports/TR-1").body
+    expect standing(voided) == `unsupported ["stress"] [] []`
+    expect findings(quinn) == ["TR-1 unsupported [] []", "TR-2 supported [] [TR-1]"]
+    expect planned(quinn) == ["TR-1 0 stress bo"]
+
+    expect sign_on_paper(quinn, "ann", "TR-1", on: "2026-07-03").status() == 201
+    expect sign(bo, "TR-1").status() == 201
+    expect findings(quinn) == ["TR-1 supported [ann] []"]
+    expect quinn.get("/lookback").text_at("findings.0.unsupported_signatures.0.signed_at")
+      == "2026-07-03T00:00:00.000Z"
+
+    for _ in 0..2 {
+      believed = quinn.get("/reports/TR-1?as_of={before}")
+      expect standing(believed) == "supported [] [] [ann=true]"
+      expect believed.text_at("signatures.0.signed_at") == "2026-03-07T00:00:00.000Z"
+      expect findings(quinn, before) == []
+      kill()
+      start([])
+    }
+  })
+}
+
+// With the clock stopped, nothing tells Ann's two entries apart.
+test "a voided signature blocks nothing, and only one on paper can be voided" {
+  with_stopped_clock(() => {
+    quinn = set_up_staff()
+    _ = register(quinn, "TR-1")
+    _ = sign_on_paper(quinn, "ann", "TR-1", on: "2026-03-07")
+    expect void_paper(quinn, "ann", "TR-1", on: "2026-03-07").status() == 201
+    expect refusal(void_paper(quinn, "ann", "TR-1", on: "2026-03-07")) == "404 no_such_signature"
+    expect sign_on_paper(quinn, "ann", "TR-1", on: "2026-03-07").status() == 201
+    expect standing(quinn.get("/reports/TR-1")) == "supported [] [] [ann=true]"
+    expect findings(quinn) == []
+
+    signed_at = sign(log_in("bo"), "TR-1").text_at("signed_at")
+    expect refusal(scene.void_at(quinn, "bo", "TR-1", "stress", signed_at)) == "409 not_paper"
+    voided = void_paper(quinn, "ann", "TR-1", on: "2026-03-07")
+    expect voided.status() == 201 and standing(voided) == "supported [] [] [bo=true]"
+    expect sign(log_in("ann"), "TR-1").status() == 201
+  })
+}
+
+test "a void has to name a signature exactly, but for the case of a name and the time zone" {
+  with_server(() => {
+    quinn = set_up_staff()
+    for number in ["TR-1", "TR-10"] { _ = register(quinn, number, ["stress", "fire"]) }
+    _ = sign_on_paper(quinn, "ann", "TR-1")
+    rows = stored_rows()
+    for reply in [
+      void_paper(quinn, "bo", "TR-1"),
+      void_paper(quinn, "zed", "TR-1"),
+      void_paper(quinn, "ann", "TR-10"),
+      void_paper(quinn, "ann", "TR-1", "fire"),
+      scene.void_at(quinn, "ann", "TR-1", "stress", "2026-09-01T00:00:00.001Z"),
+    ] {
+      expect refusal(reply) == "404 no_such_signature"
+    }
+
+    expect refusal(void_paper(quinn, "ann", "TR-2")) == "404 not_found"
+    details = `"signer":"ann","discipline":"stress","signed_at":"2026-09-01T00:00:00Z"`
+    for reason in ["", `,"reason":" "`] {
+      expect quinn.post("/reports/TR-1/voids", "\{{details}{reason}}").status() == 400
+    }
+
+    expect stored_rows() == rows
+    voided = scene.void_at(quinn, "ANN", "TR-1", "stress", "2026-08-31T19:00:00-05:00")
+    expect standing(voided) == `unsupported ["stress"] ["fire"] []`
+  })
+}
+
+test "when two managers void a signature at once, only one succeeds" {
+  with_server(() => {
+    managers = [set_up_staff(), log_in("max")]
+    _ = register(managers[0], "TR-1")
+    _ = sign_on_paper(managers[0], "ann", "TR-1")
+    statuses = simulate(only: [], () => {
+      tasks.map_index(2, i => void_paper(managers[i], "ann", "TR-1").status())
+    })
+
+    expect statuses.sorted() == [201, 404]
+  })
+}
+
+test "a manager can't correct a report that they wrote or signed" {
+  with_server(() => {
+    (quinn, max, ann) = (set_up_staff(), log_in("max"), log_in("ann"))
+    _ = register(quinn, "TR-1", authors: ["max"])
+    _ = register(quinn, "TR-2")
+    _ = sign_on_paper(quinn, "ann", "TR-1")
+    _ = sign_on_paper(quinn, "max", "TR-2")
+    rows = stored_rows()
+    for (signer, number) in [("ann", "TR-1"), ("max", "TR-2")] {
+      expect refusal(void_paper(max, signer, number)) == "403 own_record"
+      expect void_paper(ann, signer, number).status() == 403
+    }
+
+    expect stored_rows() == rows
+    expect void_paper(quinn, "max", "TR-2").status() == 201
+  })
+}
