@@ -1,20 +1,22 @@
-// The routes that correct a report or a paper signature.
+// The routes that correct a report or a paper signature, and show what was corrected.
 import error
 import json { Json }
 import time { Timestamp }
 import server/http { Created, Reply, Request, Response }
 import server/saved_state { Tx }
 import server/verbs { Verbs }
-import ./access { Manager }
+import ./access { Insider, Manager }
 import ./authority { Code, Reason }
 import ./corrections { Change, Correction }
-import ./knowledge { Knowledge }
+import ./knowledge { AsOfQuery, Knowledge }
+import ./records
 import ./reports
 import ./state { database, State }
-import ./support { Report, ReportNumber }
+import ./support { Report, ReportNumber, Signature }
 
 pub fn add_routes(edit router: http.Router<Text>) {
   router.write("POST /reports/:number/voids", void)
+  router.write("GET /reports/:number/corrections", list)
 }
 
 data NewVoid is Json { signer: Text, discipline: Code, signed_at: Timestamp, reason: Reason }
@@ -55,4 +57,62 @@ fn record(edit state: State, edit tx: Tx, number: Str, take change: Change, reas
   }
 
   state.corrections.insert((number, tx.new_id()), correction)
+}
+
+type Kind = void
+
+data CorrectionReply is Json {
+  kind: Kind,
+  reason: Reason,
+  recorded_by: Text,
+  recorded_at: Moment,
+  signature: Signature? = none,
+}
+
+fn CorrectionReply.of(correction: Correction) -> CorrectionReply {
+  Correction { change, reason, recorded_by, recorded_at } = correction
+  match change {
+    :void(_, signature) => CorrectionReply {
+      kind: :void,
+      reason,
+      recorded_by,
+      recorded_at,
+      signature,
+    }
+  }
+}
+
+data CorrectionsReply is Json { corrections: List<CorrectionReply> }
+
+fn list(
+  insider: Insider,
+  request: Request,
+  number: ReportNumber,
+  asked: AsOfQuery,
+) -> CorrectionsReply {
+  as_of = asked.settle(insider)
+  error.found(database.read(request, state => corrections_of(state, number, as_of)))
+}
+
+// Returns none if the report wasn't known.
+fn corrections_of(state: State, number: Str, as_of: Moment?) -> CorrectionsReply? {
+  spec made = records.made_by(state, as_of)
+  claim (result is none) == every row in made.reports { row.0 != number }
+  claim if result is some(reply) {
+    reply.corrections == made.corrections_to(number).map(it => CorrectionReply.of(it))
+  }
+
+  known = Knowledge(state, as_of)
+  _ = try known.report(number)
+  CorrectionsReply { corrections: known.corrections(number).map(CorrectionReply.of) }
+}
+
+pub proof fn past_corrections_stand(earlier: State, later: State, number: Str, as_of: Moment) {
+  require earlier.is_settled(as_of), later.follows(earlier)
+  claim if corrections_of(earlier, number, as_of) returns first
+      and corrections_of(later, number, as_of) returns second {
+    first == second
+  }
+
+  records.past_is_fixed(earlier, later, as_of)
 }

@@ -62,6 +62,7 @@ test "a signature with the wrong date is voided, and its approval is lost until 
       expect standing(believed) == "supported [] [] [ann=true]"
       expect believed.text_at("signatures.0.signed_at") == "2026-03-07T00:00:00.000Z"
       expect findings(quinn, before) == []
+      expect quinn.get("/reports/TR-1/corrections?as_of={before}").body == `{"corrections":[]}`
       kill()
       start([])
     }
@@ -85,6 +86,32 @@ test "a voided signature blocks nothing, and only one on paper can be voided" {
     voided = void_paper(quinn, "ann", "TR-1", on: "2026-03-07")
     expect voided.status() == 201 and standing(voided) == "supported [] [] [bo=true]"
     expect sign(log_in("ann"), "TR-1").status() == 201
+  })
+}
+
+test "a void is listed with its signature as that was recorded" {
+  with_server(() => {
+    quinn = set_up_staff()
+    before_report = note_moment()
+    _ = register(quinn, "TR-1")
+    entered = sign_on_paper(quinn, "ann", "TR-1")
+    move_clock(1s)
+    _ = void_paper(log_in("max"), "ann", "TR-1")
+    move_clock(1s)
+    _ = sign_on_paper(quinn, "ann", "TR-1")
+
+    listed = log_in("ann").get("/reports/TR-1/corrections")
+    expected = json.object()
+      .put("kind", "void")
+      .put("reason", "mistyped")
+      .put("recorded_by", "max")
+      .put("recorded_at", listed.text_at("corrections.0.recorded_at"))
+      .put("signature", json.decode<Signature>(entered.body))
+      .finish()
+    expect listed.json_at("corrections") == "[{expected}]"
+    expect quinn.get("/reports/TR-1/corrections?as_of={before_report}").status() == 404
+    expect quinn.get("/reports/TR-2/corrections").status() == 404
+    expect refusal(quinn.get("/reports/TR-1/corrections?as_of=9999-01-01")) == "400 not_past"
   })
 }
 
@@ -140,6 +167,7 @@ test "a manager can't correct a report that they wrote or signed" {
     for (signer, number) in [("ann", "TR-1"), ("max", "TR-2")] {
       expect refusal(void_paper(max, signer, number)) == "403 own_record"
       expect void_paper(ann, signer, number).status() == 403
+      expect ann.get("/reports/{number}/corrections").json_at("corrections") == "[]"
     }
 
     expect stored_rows() == rows

@@ -31,7 +31,13 @@ fn set_up(name: Str) -> Customer {
 
   expect scene.void_paper(manager, outsider.name, "{name}-3", on: "2026-03-07").status() == 201
   as_of = withdraw(manager, name, "stress").text_at("recorded_at")
-  for path in ["/people/{name}/authority", "/reports", "/reports/{name}-1", "/lookback"] {
+  for path in [
+    "/people/{name}/authority",
+    "/reports",
+    "/reports/{name}-1",
+    "/reports/{name}-3/corrections",
+    "/lookback",
+  ] {
     expect engineer.get("{path}?as_of={as_of}").status() == 200
   }
 
@@ -65,6 +71,7 @@ const documented: List<(Text, List<Text>)> = [
       "GET /people/:name/authority",
       "GET /reports",
       "GET /reports/:number",
+      "GET /reports/:number/corrections",
       "GET /lookback",
       "GET /plan",
     ],

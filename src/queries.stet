@@ -7,13 +7,14 @@ import server/http
 // These are the fields of each handler's `http.Query` inputs. The plan takes `as_of` only to give
 // it a refusal of its own.
 table takes(method: Str, route: Str, parameter: Str) -> Bool {
-  "GET" or "HEAD" | "/people"                 | "cursor"                       => true
-  "GET"           | "/people/:name/authority" | "as_of" or "at"                => true
-  "GET"           | "/reports"                | "as_of" or "cursor" or "limit" => true
-  "GET"           | "/reports/:number"        | "as_of"                        => true
-  "GET"           | "/lookback"               | "as_of"                        => true
-  "GET" or "HEAD" | "/plan"                   | "as_of"                        => true
-  _               | _                         | _                              => false
+  "GET" or "HEAD" | "/people"                      | "cursor"                       => true
+  "GET"           | "/people/:name/authority"      | "as_of" or "at"                => true
+  "GET"           | "/reports"                     | "as_of" or "cursor" or "limit" => true
+  "GET"           | "/reports/:number"             | "as_of"                        => true
+  "GET"           | "/reports/:number/corrections" | "as_of"                        => true
+  "GET"           | "/lookback"                    | "as_of"                        => true
+  "GET" or "HEAD" | "/plan"                        | "as_of"                        => true
+  _               | _                              | _                              => false
 }
 
 fn first_unknown(request: http.Request, route: Str) -> Text? {
