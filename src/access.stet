@@ -39,6 +39,11 @@ pub fn person(everyone: Members, name: Str) -> Member {
   everyone.by_name(name) else fail error.new(404, "nobody has that name", code: "unknown_person")
 }
 
+// Each of these people once, as their account spells their name.
+pub fn account_names(everyone: Members, names: [Text]) -> List<Text> {
+  Set.of(names.map(name => person(everyone, name).name)).keys()
+}
+
 // Everyone whose role lets them sign, which leaves out those who have left.
 pub fn insider_names(everyone: Members) -> List<Text> {
   everyone.list().items.filter(member => member.role >= engineer_rank).map(member => member.name)

@@ -34,10 +34,10 @@ fn show_lookback(insider: Insider, request: Request, asked: AsOfQuery) -> Respon
 fn look_back(state: State, as_of: Moment?) -> LookbackReply {
   spec known = records.made_by(state, as_of)
 
-  // No signature that was made without authority goes unreported.
+  // No signature that was made without authority, or by an author, goes unreported.
   claim every (number, report) in known.reports {
     every signature in known.signatures_on(number) {
-      known.authorize(signature, report) or any found in result.findings {
+      known.uphold(signature, report) or any found in result.findings {
         found.report == number and found.unsupported_signatures.has(signature)
       }
     }
@@ -56,7 +56,7 @@ fn look_back(state: State, as_of: Moment?) -> LookbackReply {
       found.report == number
         and known.give_status(number, report, found.status)
         and every signature in found.unsupported_signatures {
-          known.signatures_on(number).has(signature) and not known.authorize(signature, report)
+          known.signatures_on(number).has(signature) and not known.uphold(signature, report)
         }
     }
   }
@@ -92,8 +92,7 @@ fn look_back(state: State, as_of: Moment?) -> LookbackReply {
       found.report == it.number
         and found.status == it.status
         and every signature in found.unsupported_signatures {
-          known.signatures_on(it.number).has(signature)
-            and not known.authorize(signature, it.report)
+          known.signatures_on(it.number).has(signature) and not known.uphold(signature, it.report)
         }
     }
   }

@@ -7,15 +7,16 @@ import server/saved_state { Tx }
 import server/verbs { Verbs }
 import ./access { Insider, Manager }
 import ./authority { Code, Reason }
-import ./corrections { Change, Correction }
+import ./corrections { Change, Correction, Details }
 import ./knowledge { AsOfQuery, Knowledge }
 import ./records
-import ./reports
+import ./reports { Authors, Disciplines }
 import ./state { database, State }
-import ./support { Report, ReportNumber, Signature }
+import ./support { Report, ReportNumber, Signature, Title }
 
 pub fn add_routes(edit router: http.Router<Text>) {
   router.write("POST /reports/:number/voids", void)
+  router.write("POST /reports/:number/corrections", correct_details)
   router.write("GET /reports/:number/corrections", list)
 }
 
@@ -40,6 +41,41 @@ fn void(manager: Manager, request: Request, number: ReportNumber, new: NewVoid) 
   })
 }
 
+data NewDetails {
+  reason: Reason,
+  title: Title?,
+  part_family: Code?,
+  disciplines: Disciplines?,
+  authors: Authors?,
+}
+
+// A null is refused, as it is in registering, since its sender may have meant to clear the field.
+NewDetails is Json { null_is_none = false }
+
+fn correct_details(
+  manager: Manager,
+  request: Request,
+  number: ReportNumber,
+  new: NewDetails,
+) -> Response {
+  if new is NewDetails { title: none, part_family: none, disciplines: none, authors: none, .. } {
+    fail error.bad_request("a correction needs a field to correct", code: "empty_correction")
+  }
+
+  database.write(request, manager, (state, tx) => {
+    report = report_to_correct(Knowledge(state), tx, number)
+    after = Details {
+      title: new.title,
+      part_family: new.part_family,
+      disciplines: new.disciplines.map(codes => Set.of(codes).keys()),
+      authors: new.authors.map(names => access.account_names(tx.members, names)),
+    }
+
+    record(edit state, edit tx, number, :details(after.replaced_in(report), after), new.reason)
+    Created(error.found(reports.describe(state, number))).respond()
+  })
+}
+
 // Fails unless the report exists, and the caller is a manager who neither wrote nor signed it.
 fn report_to_correct(known: Knowledge, tx: Tx, number: Str) -> Report {
   report = error.found(known.report(number))
@@ -59,7 +95,7 @@ fn record(edit state: State, edit tx: Tx, number: Str, take change: Change, reas
   state.corrections.insert((number, tx.new_id()), correction)
 }
 
-type Kind = void
+type Kind = void | details
 
 data CorrectionReply is Json {
   kind: Kind,
@@ -67,6 +103,8 @@ data CorrectionReply is Json {
   recorded_by: Text,
   recorded_at: Moment,
   signature: Signature? = none,
+  before: Details? = none,
+  after: Details? = none,
 }
 
 fn CorrectionReply.of(correction: Correction) -> CorrectionReply {
@@ -78,6 +116,14 @@ fn CorrectionReply.of(correction: Correction) -> CorrectionReply {
       recorded_by,
       recorded_at,
       signature,
+    }
+    :details(before, after) => CorrectionReply {
+      kind: :details,
+      reason,
+      recorded_by,
+      recorded_at,
+      before,
+      after,
     }
   }
 }

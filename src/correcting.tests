@@ -1,8 +1,8 @@
 import tasks
 import server/scenarios { TestClient, checkpoint, kill, move_clock, start, stored_rows }
 import ./scene {
-  admin, admit, findings, log_in, planned, qualified, refusal, register, sign, sign_on_paper,
-  void_paper, with_server, withdraw,
+  admin, admit, correct, findings, log_in, planned, qualified, refusal, register, sign,
+  sign_on_paper, void_paper, with_server, withdraw,
 }
 import ./stopped_clock { Dial, MachineTime, with_stopped_clock }
 
@@ -166,11 +166,128 @@ test "a manager can't correct a report that they wrote or signed" {
     rows = stored_rows()
     for (signer, number) in [("ann", "TR-1"), ("max", "TR-2")] {
       expect refusal(void_paper(max, signer, number)) == "403 own_record"
+      expect refusal(correct(max, number, `"authors":["wes"]`)) == "403 own_record"
       expect void_paper(ann, signer, number).status() == 403
+      expect correct(ann, number, `"title":"Fit test"`).status() == 403
       expect ann.get("/reports/{number}/corrections").json_at("corrections") == "[]"
     }
 
     expect stored_rows() == rows
     expect void_paper(quinn, "max", "TR-2").status() == 201
+    expect correct(max, "TR-2", `"title":"Fit test"`).text_at("title") == "Fit test"
+
+    // It's the current authors who count.
+    expect correct(quinn, "TR-1", `"authors":["wes"]`).status() == 201
+    expect correct(max, "TR-1", `"authors":["wes","max"]`).status() == 201
+    expect refusal(correct(max, "TR-1", `"authors":["wes"]`)) == "403 own_record"
+  })
+}
+
+test "a signature doesn't count while its signer is an author" {
+  with_server(() => {
+    quinn = set_up_staff()
+    _ = register(quinn, "TR-1")
+    _ = sign(log_in("ann"), "TR-1")
+    corrected = correct(quinn, "TR-1", `"authors":["wes","ann","bo"]`)
+    expect corrected.status() == 201 and corrected.body == quinn.get("/reports/TR-1").body
+    expect standing(corrected) == `unsupported ["stress"] [] [ann=false]`
+    expect findings(quinn) == ["TR-1 unsupported [ann] []"]
+    expect planned(quinn) == ["TR-1 0 stress cy"]
+    expect refusal(sign(log_in("bo"), "TR-1")) == "403 own_report"
+    expect refusal(sign_on_paper(quinn, "bo", "TR-1")) == "403 own_report"
+    between = note_moment()
+
+    expect standing(correct(quinn, "TR-1", `"authors":["wes"]`)) == "supported [] [] [ann=true]"
+    expect findings(quinn) == []
+    listed = quinn.get("/reports/TR-1/corrections")
+    expect listed.int_at("corrections.size") == 2
+    for i in 0..2 { expect listed.text_at("corrections.{i}.kind") == "details" }
+    expect listed.json_at("corrections.0.before") == `{"authors":["wes"]}`
+    expect listed.json_at("corrections.0.after") == `{"authors":["wes","ann","bo"]}`
+    expect quinn.get("/reports/TR-1?as_of={between}").body == corrected.body
+    expect quinn.get("/reports/TR-1/corrections?as_of={between}").int_at("corrections.size") == 1
+  })
+}
+
+test "signatures are judged by the corrected disciplines and part family" {
+  with_server(() => {
+    quinn = set_up_staff()
+    _ = register(quinn, "TR-1", ["stress", "fire"])
+    _ = sign(log_in("ann"), "TR-1")
+    _ = sign_on_paper(quinn, "bo", "TR-1", "fire", on: "2026-03-07")
+    expect standing(quinn.get("/reports/TR-1")) == `unsupported ["fire"] [] [ann=true,bo=false]`
+
+    expect standing(correct(quinn, "TR-1", `"disciplines":["stress"]`))
+      == "supported [] [] [ann=true,bo=false]"
+    expect planned(quinn) == [] and findings(quinn) == ["TR-1 supported [bo] []"]
+    expect refusal(sign_on_paper(quinn, "cy", "TR-1", "fire")) == "409 not_required"
+
+    expect standing(correct(quinn, "TR-1", `"part_family":"gear"`))
+      == `unsupported ["stress"] [] [ann=false,bo=false]`
+    expect planned(quinn) == ["TR-1 0 stress nobody"]
+    expect refusal(sign(log_in("cy"), "TR-1")) == "403 no_authority"
+
+    expect standing(correct(quinn, "TR-1", `"disciplines":["fatigue"]`))
+      == `awaiting_signatures [] ["fatigue"] [ann=false,bo=false]`
+    expect planned(quinn) == []
+  })
+}
+
+test "a voided approval is lost again when its discipline is put back" {
+  with_server(() => {
+    quinn = set_up_staff()
+    _ = register(quinn, "TR-1")
+    _ = sign_on_paper(quinn, "ann", "TR-1")
+    _ = correct(quinn, "TR-1", `"disciplines":["fire"]`)
+    expect standing(void_paper(quinn, "ann", "TR-1")) == `awaiting_signatures [] ["fire"] []`
+    expect findings(quinn) == []
+    expect standing(correct(quinn, "TR-1", `"disciplines":["fire","stress"]`))
+      == `unsupported ["stress"] ["fire"] []`
+  })
+}
+
+test "a correction has the limits of registering, and saves nothing if it's refused" {
+  with_server(() => {
+    quinn = set_up_staff()
+    _ = register(quinn, "TR-1")
+    rows = stored_rows()
+    for body in [`{"reason":"mistyped"}`, `{"title":"Fit"}`, `{"reason":" ","title":"Fit"}`] {
+      expect quinn.post("/reports/TR-1/corrections", body).status() == 400
+    }
+
+    for fields in [
+      `"title":"Fit","number":"TR-2"`,
+      `"title":"Fit","authors":null`,
+      `"title":" "`,
+      `"part_family":"Wing"`,
+      `"disciplines":[]`,
+      `"authors":[]`,
+      "\"disciplines\":{json.encode(List.filled(33, Text("fire")))}",
+      "\"authors\":{json.encode(List.filled(101, Text("wes")))}",
+    ] {
+      expect correct(quinn, "TR-1", fields).status() == 400
+    }
+
+    expect refusal(correct(quinn, "TR-1", `"authors":["wes","zed"]`)) == "404 unknown_person"
+    expect refusal(correct(quinn, "TR-2", `"title":"Fit"`)) == "404 not_found"
+    expect stored_rows() == rows
+
+    _ = correct(quinn, "TR-1", `"disciplines":["fire","fire"],"authors":["ANN","ann"]`)
+    expect quinn.get("/reports/TR-1/corrections").json_at("corrections.0.after")
+      == `{"disciplines":["fire"],"authors":["ann"]}`
+  })
+}
+
+test "nobody can slip in a signature or a correction while they're being made an author" {
+  is_signing = each(false, true)
+  with_server(() => {
+    (quinn, ann, max) = (set_up_staff(), log_in("ann"), log_in("max"))
+    _ = register(quinn, "TR-1")
+    refused = scene.while_saving(
+      () => correct(quinn, "TR-1", `"authors":["ann","max"]`),
+      () => if is_signing { sign(ann, "TR-1") } else { correct(max, "TR-1", `"authors":["wes"]`) },
+    )
+
+    expect refusal(refused) == if is_signing { "403 own_report" } else { "403 own_record" }
   })
 }

@@ -1,12 +1,63 @@
 // Corrections to reports. Each is a new record, and what it corrects stays as it was recorded.
-import ./authority { Reason }
-import ./support { Signature }
+import json { Json }
+import ./authority { Code, Reason }
+import ./support { Report, Signature, Title }
 
 pub data Correction { change: Change, reason: Reason, recorded_by: Text, recorded_at: Moment }
 
 // A void names its signature by id, since the same details may be entered anew.
-pub type Change = void(signature_id: Text, signature: Signature)
+pub type Change =
+  | void(signature_id: Text, signature: Signature)
+  | details(before: Details, after: Details)
+
+// Some of a report's fields. Those that a correction leaves alone are none.
+pub data Details is Json {
+  title: Title? = none,
+  part_family: Code? = none,
+  disciplines: List<Code>? = none,
+  authors: List<Text>? = none,
+} where if disciplines is some(codes) { not codes.is_empty() }
+
+// What the report now has in each field that these details would replace.
+pub fn Details.replaced_in(self, report: Report) -> Details {
+  Details {
+    title: @title.map(_ => report.title),
+    part_family: @part_family.map(_ => report.part_family),
+    disciplines: @disciplines.map(_ => report.disciplines),
+    authors: @authors.map(_ => report.authors),
+  }
+}
 
 pub fn Correction.voided_id(self) -> Text? {
   if @change is :void(signature_id, _) { signature_id } else { none }
+}
+
+// `corrections` are the report's own, in the order that they were recorded.
+pub fn apply(edit report: Report, corrections: [Correction]) {
+  claim report == corrected(old report, corrections)
+
+  for correction in corrections {
+    :details(_, after) = correction.change else continue
+    if after.title is some(title) { report.title = title }
+    if after.part_family is some(part_family) { report.part_family = part_family }
+    if after.disciplines is some(disciplines) { report.disciplines = disciplines }
+    if after.authors is some(authors) { report.authors = authors }
+  }
+}
+
+// Each field is as the last correction to give it has it, or else as it was registered.
+pub spec fn corrected(report: Report, corrections: [Correction]) -> Report {
+  Report {
+    ..report,
+    title: latest(corrections, it => it.title) else report.title,
+    part_family: latest(corrections, it => it.part_family) else report.part_family,
+    disciplines: latest(corrections, it => it.disciplines) else report.disciplines,
+    authors: latest(corrections, it => it.authors) else report.authors,
+  }
+}
+
+spec fn latest<T: Exact>(corrections: [Correction], field: fn(Details) -> T?) -> T? {
+  last = try corrections.last()
+  if last.change is :details(_, after) and field(after) is some(value) { return value }
+  latest(corrections[..corrections.size - 1], field)
 }

@@ -47,8 +47,14 @@ pub fn Knowledge.report(self, number: Str) -> Report? {
     (result == report) == @records().reports.has((number, report))
   }
 
-  report = try @state.reports.get(number)
-  if @includes(report.recorded_at) { report } else { none }
+  @as_known(number, try @state.reports.get(number))
+}
+
+// A stored report with the corrections that had been made to it, or none if it came later.
+fn Knowledge.as_known(self, number: Str, take report: Report) -> Report? {
+  if not @includes(report.recorded_at) { return none }
+  corrections.apply(edit report, @corrections(number))
+  report
 }
 
 pub fn Knowledge.page_of_reports(self, cursor: Str, limit: Int) -> store.Page<(Text, Report)> {
@@ -58,7 +64,7 @@ pub fn Knowledge.page_of_reports(self, cursor: Str, limit: Int) -> store.Page<(T
   // The store ends a page by the memory that its items take. Reports used to hold one more Int, so
   // without this 0, a past page could end at a different report than it did then.
   page = @state.reports.all().page<(Text, Report, Int)>(cursor, limit, (number, report) => {
-    if @includes(report.recorded_at) { (number, report, 0) } else { none }
+    (number, try @as_known(number, report), 0)
   })
 
   store.Page { items: page.items.map(((number, report, _)) => (number, report)), next: page.next }
@@ -172,8 +178,8 @@ fn Knowledge.reports(self) -> List<(Text, Report)> {
   claim identical(result, @records().reports)
   claim result.strictly_sorted((a, b) => a.0 < b.0)
 
-  reports = kept_rows(@state.reports.all(), report => @includes(report.recorded_at))
-  proof same_members_sorted(reports, @records().reports, (a, b) => a.0 < b.0)
+  var reports = kept_rows(@state.reports.all(), report => @includes(report.recorded_at))
+  for edit (number, report) in reports { corrections.apply(edit report, @corrections(number)) }
   reports
 }
 

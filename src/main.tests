@@ -30,6 +30,8 @@ fn set_up(name: Str) -> Customer {
   }
 
   expect scene.void_paper(manager, outsider.name, "{name}-3", on: "2026-03-07").status() == 201
+  details = `"title":"Fit test","part_family":"gear","disciplines":["fire"],"authors":["quinn"]`
+  expect scene.correct(manager, "{name}-3", details).status() == 201
   as_of = withdraw(manager, name, "stress").text_at("recorded_at")
   for path in [
     "/people/{name}/authority",
@@ -47,6 +49,7 @@ fn set_up(name: Str) -> Customer {
       (engineer, "POST PUT /people/*"),
       (engineer, "/reports/:number/paper-signatures"),
       (engineer, "/reports/:number/voids"),
+      (engineer, "POST /reports/:number/corrections"),
       (outsider, "/* except /join /login /logout /me/password /healthz"),
     ],
   }
@@ -103,8 +106,8 @@ test "no route ignores a query parameter, or saves anything when it refuses one"
         reply = caller.call(method, "{path}?x=", "")
         is_public = pattern is "/join" | "/login"
         is_about_account = is_public or pattern is "/logout" | "/me/password"
-        is_for_managers =
-          method != "GET" and ["/people", "/paper", "/voids"].any(part => pattern.contains(part))
+        is_for_managers = method != "GET"
+          and ["/people", "/paper", "/voids", "/corrections"].any(part => pattern.contains(part))
         match caller.name {
           "guest" if not is_public => expect reply.status() == 401
           "wes" if not is_about_account => expect reply.status() == 403

@@ -7,7 +7,7 @@ import ./corrections { Correction }
 import ./state { only_adds, State }
 import ./support { Assessment, Report, Signature, Status }
 
-// The rows of each table, in the order of their keys.
+// The rows of each table, in the order of their keys. The reports have their corrected details.
 pub spec data Records {
   decisions: List<((Text, Text), Decision)>,
   reports: List<(Text, Report)>,
@@ -17,12 +17,20 @@ pub spec data Records {
 
 // The records that had been made by `as_of`, or all of them if that's none.
 pub spec fn made_by(state: State, as_of: Moment?) -> Records {
+  corrections_made = state.corrections.entries().filter(row => is_by(row.1.recorded_at, as_of))
+  registered = state.reports.entries().filter(row => is_by(row.1.recorded_at, as_of))
   Records {
     decisions: state.decisions.entries().filter(row => is_by(row.1.recorded_at, as_of)),
-    reports: state.reports.entries().filter(row => is_by(row.1.recorded_at, as_of)),
+    reports: registered.map(
+      row => (row.0, corrections.corrected(row.1, under(corrections_made, row.0)))
+    ),
     signatures: state.signatures.entries().filter(row => is_by(row.1.recorded_at, as_of)),
-    corrections: state.corrections.entries().filter(row => is_by(row.1.recorded_at, as_of)),
+    corrections: corrections_made,
   }
+}
+
+spec fn under(rows: [((Text, Text), Correction)], number: Str) -> [Correction] {
+  rows.filter(row => row.0.0 == number).map(row => row.1)
 }
 
 spec fn is_by(recorded_at: Moment, as_of: Moment?) -> Bool {
@@ -34,7 +42,7 @@ pub spec fn Records.history(self, engineer: Str) -> [Decision] {
 }
 
 pub spec fn Records.corrections_to(self, number: Str) -> [Correction] {
-  @corrections.filter(row => row.0.0 == number).map(row => row.1)
+  under(@corrections, number)
 }
 
 // Every signature that was entered on the report, with its key.
@@ -70,18 +78,20 @@ pub spec fn Records.bear_out(self, assessment: Assessment) -> Bool {
     and assessment.verdicts.size == signatures.size
     and every i, verdict in assessment.verdicts {
       verdict.signature == signatures[i]
-        and verdict.is_valid == @authorize(signatures[i], assessment.report)
+        and verdict.is_valid == @uphold(signatures[i], assessment.report)
     }
 }
 
-pub spec fn Records.authorize(self, signature: Signature, report: Report) -> Bool {
+// Its signer didn't write the report, and had the authority to sign it when they did.
+pub spec fn Records.uphold(self, signature: Signature, report: Report) -> Bool {
   scope = Scope { discipline: signature.discipline, part_family: report.part_family }
-  authority.has_standing_grant(@history(signature.signer), scope, signature.signed_at)
+  not report.authors.has(signature.signer)
+    and authority.has_standing_grant(@history(signature.signer), scope, signature.signed_at)
 }
 
 pub spec fn Records.cover(self, number: Str, report: Report, discipline: Code) -> Bool {
   any signature in @signatures_on(number) {
-    signature.discipline == discipline and @authorize(signature, report)
+    signature.discipline == discipline and @uphold(signature, report)
   }
 }
 

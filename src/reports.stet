@@ -81,7 +81,7 @@ spec fn ReportReply.is_true_to(self, known: Records) -> Bool {
         shown.signer == signatures[i].signer
           and shown.discipline == signatures[i].discipline
           and shown.signed_at == signatures[i].signed_at
-          and shown.is_valid == known.authorize(signatures[i], report)
+          and shown.is_valid == known.uphold(signatures[i], report)
       }
   }
 }
@@ -117,8 +117,8 @@ pub proof fn past_report_stands(earlier: State, later: State, number: Str, as_of
   }
 }
 
-type Disciplines = List<Code> where 1 <= it.size <= 32, "must have 1 to 32 disciplines"
-type Authors = List<Text> where 1 <= it.size <= 100, "must have 1 to 100 names"
+pub type Disciplines = List<Code> where 1 <= it.size <= 32, "must have 1 to 32 disciplines"
+pub type Authors = List<Text> where 1 <= it.size <= 100, "must have 1 to 100 names"
 type Citations = List<ReportNumber> where it.size <= 500, "must have at most 500 reports"
 
 data NewReport is Json {
@@ -132,7 +132,7 @@ data NewReport is Json {
 
 fn register(insider: Insider, request: Request, new: NewReport) -> Response {
   database.write(request, insider.caller, (state, tx) => {
-    authors = Set.of(new.authors.map(name => access.person(tx.members, name).name)).keys()
+    authors = access.account_names(tx.members, new.authors)
     access.require_author_or_manager(tx, authors)
     if state.reports.has(new.number) {
       fail error.conflict("a report already has that number", code: "number_taken")

@@ -151,6 +151,11 @@ pub fn void_at(manager: TestClient, signer: Str, number: Str, discipline: Str, a
   manager.post("/reports/{number}/voids", body)
 }
 
+// `fields` is some of a JSON object's members, such as `"title":"Fit test"`.
+pub fn correct(manager: TestClient, number: Str, fields: Str) -> Reply {
+  manager.post("/reports/{number}/corrections", "\{\"reason\":\"mistyped\",{fields}}")
+}
+
 // Each finding's report, status, unsupported signers and affected citations.
 pub fn findings(client: TestClient, as_of: Moment? = none) -> List<Text> {
   reply = client.get("/lookback{as_of.map(moment => "?as_of={moment}") else ""}")

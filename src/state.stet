@@ -206,7 +206,7 @@ pub State is saved_state.Stored {
 
     is_independent = signatures.all_changes(before.signatures, ((number, _), _, row) => {
       row is some(signature)
-        and reports.get(number) is some(report)
+        and Knowledge(after).report(number) is some(report)
         and not report.authors.has(signature.signer)
     })
 
@@ -218,7 +218,7 @@ pub State is saved_state.Stored {
       signature = row else return false
       if caller != signature.signer { return true }
       history = values_under(decisions, signature.signer, _ => true)
-      reports.get(number) is some(report)
+      Knowledge(after).report(number) is some(report)
         and authority.is_authorized(history, report.scope(signature.discipline), clock)
     })
 

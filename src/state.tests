@@ -3,6 +3,7 @@
 // State.
 import tasks
 import server/members
+import ./corrections { Change, Details }
 
 const start = Moment.epoch() + 24h
 
@@ -69,8 +70,12 @@ fn signature() -> Signature {
 
 fn signed_here() -> Signature { Signature { ..signature(), recorded_by: "ann" } }
 
-fn correction(take change: corrections.Change = :void("1", signature())) -> Correction {
+fn correction(take change: Change = :void("1", signature())) -> Correction {
   Correction { change, reason: "mistyped", recorded_by: "max", recorded_at: start }
+}
+
+fn correction_to(take after: Details) -> Correction {
+  correction(:details(after.replaced_in(report()), after))
 }
 
 fn rule_broken_by_correction(
@@ -161,6 +166,12 @@ test "a signature is made now by its signer, or recorded by a manager" {
 test "nobody signs a report that they wrote" {
   rule = "nobody signs a report that they wrote"
   expect rule_broken_by(Signature { ..signature(), signer: "wes" }) == rule
+  for (author, expected) in [("ann", rule), ("bo", "")] {
+    expect broken_rule(state => {
+      state.corrections.insert(("TR-1", "2"), correction_to(Details { authors: [author] }))
+      state.signatures.insert(("TR-1", "2"), signature())
+    }) == expected
+  }
 }
 
 test "whoever signs now has authority now" {
@@ -172,6 +183,11 @@ test "whoever signs now has authority now" {
   expect broken_rule(state => {
     state.reports.insert("TR-2", Report { ..report(), part_family: "gear" })
     state.signatures.insert(("TR-2", "1"), own)
+  }) == rule
+
+  expect broken_rule(state => {
+    state.corrections.insert(("TR-1", "2"), correction_to(Details { part_family: "gear" }))
+    state.signatures.insert(("TR-1", "2"), own)
   }) == rule
 
   for (delay, expected) in [(24h - 1ms, ""), (24h, rule)] {

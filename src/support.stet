@@ -130,7 +130,9 @@ pub fn assess(
 
   verdicts = signatures.map(signature => {
     scope = report.scope(signature.discipline)
-    Verdict { signature, is_valid: authorities.allow(signature.signer, scope, signature.signed_at) }
+    is_valid = not report.authors.has(signature.signer)
+      and authorities.allow(signature.signer, scope, signature.signed_at)
+    Verdict { signature, is_valid }
   })
 
   lost = report.disciplines.filter(discipline => {
@@ -168,10 +170,12 @@ fn is_approved(verdicts: [Verdict], discipline: Str) -> Bool {
   verdicts.any(verdict => verdict.is_valid and verdict.signature.discipline == discipline)
 }
 
-// Its signer had authority for its discipline and the report's part family when they signed.
+// Its signer isn't an author, and had authority for its discipline and the report's part family
+// when they signed.
 spec fn counts(signature: Signature, report: Report, authorities: Authorities) -> Bool {
   scope = Scope { discipline: signature.discipline, part_family: report.part_family }
-  authorities.histories.get(signature.signer) is some(history)
+  not report.authors.has(signature.signer)
+    and authorities.histories.get(signature.signer) is some(history)
     and authority.has_standing_grant(history, scope, signature.signed_at)
 }
 
