@@ -14,7 +14,7 @@ import ./records { Records }
 import ./state { database, State }
 import ./support { Assessment, Report }
 
-const whole_archive = http.Options { cpu: 30s, time_limit: 60s, memory: 1 << 30 }
+pub const whole_archive = http.Options { cpu: 30s, time_limit: 60s, memory: 1 << 30 }
 
 pub fn add_routes(edit router: http.Router<Text>) {
   router.with(whole_archive, group => {

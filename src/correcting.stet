@@ -6,18 +6,24 @@ import server/http { Created, Reply, Request, Response }
 import server/saved_state { Tx }
 import server/verbs { Verbs }
 import ./access { Insider, Manager }
+import ./audit
 import ./authority { Code, Reason }
 import ./corrections { Change, Correction, Details }
 import ./knowledge { AsOfQuery, Knowledge }
 import ./records
-import ./reports { Authors, Disciplines }
+import ./reports { Authors, Citations, Disciplines }
 import ./state { database, State }
 import ./support { Report, ReportNumber, Signature, Title }
 
 pub fn add_routes(edit router: http.Router<Text>) {
   router.write("POST /reports/:number/voids", void)
-  router.write("POST /reports/:number/corrections", correct_details)
   router.write("GET /reports/:number/corrections", list)
+
+  // Looking for a cycle may read every report.
+  router.with(
+    audit.whole_archive,
+    group => group.write("POST /reports/:number/corrections", correct_details),
+  )
 }
 
 data NewVoid is Json { signer: Text, discipline: Code, signed_at: Timestamp, reason: Reason }
@@ -47,6 +53,7 @@ data NewDetails {
   part_family: Code?,
   disciplines: Disciplines?,
   authors: Authors?,
+  cites: Citations?,
 }
 
 // A null is refused, as it is in registering, since its sender may have meant to clear the field.
@@ -58,7 +65,14 @@ fn correct_details(
   number: ReportNumber,
   new: NewDetails,
 ) -> Response {
-  if new is NewDetails { title: none, part_family: none, disciplines: none, authors: none, .. } {
+  if new is NewDetails {
+    title: none,
+    part_family: none,
+    disciplines: none,
+    authors: none,
+    cites: none,
+    ..,
+  } {
     fail error.bad_request("a correction needs a field to correct", code: "empty_correction")
   }
 
@@ -69,9 +83,14 @@ fn correct_details(
       part_family: new.part_family,
       disciplines: new.disciplines.map(codes => Set.of(codes).keys()),
       authors: new.authors.map(names => access.account_names(tx.members, names)),
+      cites: new.cites.map(numbers => reports.registered(state, numbers)),
     }
 
     record(edit state, edit tx, number, :details(after.replaced_in(report), after), new.reason)
+    if new.cites is not none and Knowledge(state).rests_on_itself(number) {
+      fail error.conflict("the report would rest on itself", code: "citation_cycle")
+    }
+
     Created(error.found(reports.describe(state, number))).respond()
   })
 }

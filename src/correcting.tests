@@ -1,8 +1,8 @@
 import tasks
 import server/scenarios { TestClient, checkpoint, kill, move_clock, start, stored_rows }
 import ./scene {
-  admin, admit, correct, findings, log_in, planned, qualified, refusal, register, sign,
-  sign_on_paper, void_paper, with_server, withdraw,
+  admin, admit, correct, correct_citations, findings, log_in, planned, qualified, refusal, register,
+  sign, sign_on_paper, void_paper, with_server, withdraw,
 }
 import ./stopped_clock { Dial, MachineTime, with_stopped_clock }
 
@@ -262,6 +262,8 @@ test "a correction has the limits of registering, and saves nothing if it's refu
       `"part_family":"Wing"`,
       `"disciplines":[]`,
       `"authors":[]`,
+      `"title":"Fit","cites":null`,
+      "\"cites\":{json.encode(List.filled(501, Text("TR-1")))}",
       "\"disciplines\":{json.encode(List.filled(33, Text("fire")))}",
       "\"authors\":{json.encode(List.filled(101, Text("wes")))}",
     ] {
@@ -269,6 +271,7 @@ test "a correction has the limits of registering, and saves nothing if it's refu
     }
 
     expect refusal(correct(quinn, "TR-1", `"authors":["wes","zed"]`)) == "404 unknown_person"
+    expect refusal(correct(quinn, "TR-1", `"title":"Fit","cites":["TR-1"]`)) == "409 citation_cycle"
     expect refusal(correct(quinn, "TR-2", `"title":"Fit"`)) == "404 not_found"
     expect stored_rows() == rows
 
@@ -289,5 +292,79 @@ test "nobody can slip in a signature or a correction while they're being made an
     )
 
     expect refusal(refused) == if is_signing { "403 own_report" } else { "403 own_record" }
+  })
+}
+
+test "the lookback and the plan follow the corrected citations" {
+  with_server(() => {
+    (quinn, ann) = (set_up_staff(), log_in("ann"))
+    _ = register(quinn, "A")
+    _ = register(quinn, "B", cites: ["A"])
+    _ = register(quinn, "C")
+    for number in ["A", "B", "C"] { _ = sign(ann, number) }
+    _ = withdraw(quinn, "ann", "stress")
+    expect planned(quinn) == ["A 0 stress bo", "C 0 stress cy", "B 1 stress bo"]
+    before = note_moment()
+
+    expect correct_citations(quinn, "A", ["C", "C"]).json_at("cites") == `["C"]`
+    expect planned(quinn) == ["C 0 stress bo", "A 1 stress cy", "B 2 stress bo"]
+    expect findings(quinn)
+      == ["C unsupported [ann] []", "A unsupported [ann] [C]", "B unsupported [ann] [A]"]
+    expect findings(quinn, before)
+      == ["A unsupported [ann] []", "C unsupported [ann] []", "B unsupported [ann] [A]"]
+
+    for cited in ["B", "C"] {
+      expect refusal(correct_citations(quinn, "C", [cited])) == "409 citation_cycle"
+    }
+
+    expect refusal(correct_citations(quinn, "C", ["Z"])) == "404 unknown_citation"
+    expect correct_citations(quinn, "A", []).status() == 201
+    expect correct_citations(quinn, "C", ["B"]).status() == 201
+    expect planned(quinn) == ["A 0 stress bo", "B 1 stress cy", "C 2 stress bo"]
+
+    // A new report goes by them too.
+    _ = register(quinn, "D", cites: ["C"])
+    _ = sign_on_paper(quinn, "ann", "D")
+    expect planned(quinn).last() == "D 3 stress cy"
+  })
+}
+
+test "of corrections at the same moment that would make a cycle, just one is refused" {
+  count = each(2, 3)
+  with_server(() => {
+    managers = [set_up_staff(), log_in("max")]
+    for i in 0..count { _ = register(managers[0], "TR-{i}") }
+    replies = simulate(only: [], () => tasks.map_index(count, i => {
+      correct_citations(managers[i % 2], "TR-{i}", ["TR-{(i + 1) % count}"])
+    }))
+
+    expect replies.filter(reply => reply.status() != 201).map(refusal) == ["409 citation_cycle"]
+  })
+}
+
+test "whatever fails, a retried correction is saved once, and a past answer stands" {
+  with_server(() => {
+    quinn = set_up_staff()
+    for number in ["A", "B"] { _ = register(quinn, number) }
+    _ = sign_on_paper(quinn, "ann", "B")
+    question = "/lookback?as_of={Moment.from_ms(checkpoint().at)}"
+    citing = quinn.with_header("idempotency-key", "cite")
+    voiding = quinn.with_header("idempotency-key", "void")
+    (_, _, believed) = simulate(
+      () => tasks.all(
+        () => correct_citations(citing, "A", ["B"]),
+        () => void_paper(voiding, "ann", "B"),
+        () => quinn.get(question),
+      )
+    )
+
+    expect correct_citations(citing, "A", ["B"]).status() == 201
+    expect void_paper(voiding, "ann", "B").status() == 201
+    for number in ["A", "B"] {
+      expect quinn.get("/reports/{number}/corrections").int_at("corrections.size") == 1
+    }
+
+    expect findings(quinn) == ["B unsupported [] []", "A awaiting_signatures [] [B]"]
+    if believed.end is :status(200) { expect quinn.get(question).body == believed.body }
   })
 }

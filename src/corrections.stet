@@ -1,7 +1,7 @@
 // Corrections to reports. Each is a new record, and what it corrects stays as it was recorded.
 import json { Json }
 import ./authority { Code, Reason }
-import ./support { Report, Signature, Title }
+import ./support { Report, ReportNumber, Signature, Title }
 
 pub data Correction { change: Change, reason: Reason, recorded_by: Text, recorded_at: Moment }
 
@@ -16,6 +16,7 @@ pub data Details is Json {
   part_family: Code? = none,
   disciplines: List<Code>? = none,
   authors: List<Text>? = none,
+  cites: List<ReportNumber>? = none,
 } where if disciplines is some(codes) { not codes.is_empty() }
 
 // What the report now has in each field that these details would replace.
@@ -25,7 +26,12 @@ pub fn Details.replaced_in(self, report: Report) -> Details {
     part_family: @part_family.map(_ => report.part_family),
     disciplines: @disciplines.map(_ => report.disciplines),
     authors: @authors.map(_ => report.authors),
+    cites: @cites.map(_ => report.cites),
   }
+}
+
+pub fn Correction.new_citations(self) -> List<ReportNumber>? {
+  if @change is :details(_, after) { after.cites } else { none }
 }
 
 pub fn Correction.voided_id(self) -> Text? {
@@ -42,6 +48,7 @@ pub fn apply(edit report: Report, corrections: [Correction]) {
     if after.part_family is some(part_family) { report.part_family = part_family }
     if after.disciplines is some(disciplines) { report.disciplines = disciplines }
     if after.authors is some(authors) { report.authors = authors }
+    if after.cites is some(cites) { report.cites = cites }
   }
 }
 
@@ -53,6 +60,7 @@ pub spec fn corrected(report: Report, corrections: [Correction]) -> Report {
     part_family: latest(corrections, it => it.part_family) else report.part_family,
     disciplines: latest(corrections, it => it.disciplines) else report.disciplines,
     authors: latest(corrections, it => it.authors) else report.authors,
+    cites: latest(corrections, it => it.cites) else report.cites,
   }
 }
 

@@ -1,5 +1,6 @@
 // What the service knew at a given time. Routes read records only through a `Knowledge`.
 import error
+import graph
 import time
 import server/http
 import server/store
@@ -55,6 +56,17 @@ fn Knowledge.as_known(self, number: Str, take report: Report) -> Report? {
   if not @includes(report.recorded_at) { return none }
   corrections.apply(edit report, @corrections(number))
   report
+}
+
+pub fn Knowledge.rests_on_itself(self, number: Str) -> Bool {
+  claim result or every links: Int { not @records().rests_on(number, number, links) }
+
+  graph.reachable(@citations(number), cited => @citations(cited)).has(number)
+}
+
+fn Knowledge.citations(self, number: Str) -> List<Text> {
+  report = @report(number) else panic("a cited report isn't registered")
+  report.cites
 }
 
 pub fn Knowledge.page_of_reports(self, cursor: Str, limit: Int) -> store.Page<(Text, Report)> {

@@ -25,13 +25,14 @@ fn set_up(name: Str) -> Customer {
   expect sign(engineer, "{name}-1").status() == 201
   expect sign_on_paper(manager, name, "{name}-1").status() == 201
   expect register(engineer, "{name}-3", authors: [name]).status() == 201
-  for day in ["2026-03-07", "2026-07-03"] {
-    expect sign_on_paper(manager, outsider.name, "{name}-3", on: day).status() == 201
-  }
+  expect sign_on_paper(manager, outsider.name, "{name}-3").status() == 201
+  expect scene.void_paper(manager, outsider.name, "{name}-3").status() == 201
 
-  expect scene.void_paper(manager, outsider.name, "{name}-3", on: "2026-03-07").status() == 201
+  // This leaves a signature for the generated tests to void.
+  expect sign_on_paper(manager, outsider.name, "{name}-3").status() == 201
   details = `"title":"Fit test","part_family":"gear","disciplines":["fire"],"authors":["quinn"]`
   expect scene.correct(manager, "{name}-3", details).status() == 201
+  expect scene.correct_citations(manager, "{name}-3", ["{name}-2"]).status() == 201
   as_of = withdraw(manager, name, "stress").text_at("recorded_at")
   for path in [
     "/people/{name}/authority",

@@ -119,7 +119,7 @@ pub proof fn past_report_stands(earlier: State, later: State, number: Str, as_of
 
 pub type Disciplines = List<Code> where 1 <= it.size <= 32, "must have 1 to 32 disciplines"
 pub type Authors = List<Text> where 1 <= it.size <= 100, "must have 1 to 100 names"
-type Citations = List<ReportNumber> where it.size <= 500, "must have at most 500 reports"
+pub type Citations = List<ReportNumber> where it.size <= 500, "must have at most 500 reports"
 
 data NewReport is Json {
   number: ReportNumber,
@@ -154,7 +154,7 @@ fn register(insider: Insider, request: Request, new: NewReport) -> Response {
 }
 
 // Returns the citations with no repeats, and fails unless each is of a registered report.
-fn registered(state: State, cites: [ReportNumber]) -> List<ReportNumber> {
+pub fn registered(state: State, cites: [ReportNumber]) -> List<ReportNumber> {
   claim if succeeds {
     every number in result { state.reports.row(number) is not none }
   }

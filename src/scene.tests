@@ -156,6 +156,10 @@ pub fn correct(manager: TestClient, number: Str, fields: Str) -> Reply {
   manager.post("/reports/{number}/corrections", "\{\"reason\":\"mistyped\",{fields}}")
 }
 
+pub fn correct_citations(manager: TestClient, number: Str, cites: List<Text>) -> Reply {
+  correct(manager, number, "\"cites\":{json.encode(cites)}")
+}
+
 // Each finding's report, status, unsupported signers and affected citations.
 pub fn findings(client: TestClient, as_of: Moment? = none) -> List<Text> {
   reply = client.get("/lookback{as_of.map(moment => "?as_of={moment}") else ""}")

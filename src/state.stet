@@ -247,6 +247,16 @@ pub State is saved_state.Stored {
     kept_voids_paper = tx.keeps_rule("only a paper signature is voided", voids_paper)
     proved require kept_voids_paper
 
+    // A new report can't close a cycle, since nothing cites it yet.
+    has_no_cycle = corrections.all_changes(before.corrections, ((number, _), _, row) => {
+      cites = row?.new_citations() else return true
+      cites.all(cited => before.reports.has(cited)) and not Knowledge(after).rests_on_itself(number)
+    })
+
+    kept_has_no_cycle =
+      tx.keeps_rule("corrected citations are registered, and make no cycle", has_no_cycle)
+    proved require kept_has_no_cycle
+
     // Only tests can skip a proof, since package.stet forbids it.
     if not tx.skips_proof {
       proved require if before.is_valid() { after.is_valid() }

@@ -18,7 +18,7 @@ fn broken_rule(
   for engineer in ["ann", "max"] { before.decisions.insert((engineer, "1"), decision()) }
   before.reports.insert("TR-1", report())
   before.signatures.insert(("TR-1", "1"), signature())
-  before.reports.insert("WRITTEN", Report { ..report(), authors: ["max"] })
+  before.reports.insert("WRITTEN", Report { ..report(), authors: ["max"], cites: ["TR-1"] })
   before.reports.insert("SIGNED", report())
   before.signatures.insert(("SIGNED", "1"), Signature { ..signature(), signer: "max" })
   before.signatures.insert(("TR-1", "here"), signed_here())
@@ -212,6 +212,14 @@ test "only a paper signature is voided" {
   expect rule_broken_by_correction(correction(:void("here", signed_here()))) == rule
   expect rule_broken_by_correction(correction(:void("here", signature()))) == rule
   expect rule_broken_by_correction(correction(:void("unknown", signature()))) == rule
+}
+
+test "corrected citations are registered, and make no cycle" {
+  rule = "corrected citations are registered, and make no cycle"
+  expect rule_broken_by_correction(correction_to(Details { cites: ["SIGNED"] })) == ""
+  expect rule_broken_by_correction(correction_to(Details { cites: ["UNKNOWN"] })) == rule
+  expect rule_broken_by_correction(correction_to(Details { cites: ["TR-1"] })) == rule
+  expect rule_broken_by_correction(correction_to(Details { cites: ["SIGNED", "WRITTEN"] })) == rule
 }
 
 // Adds a record to every table, all under the same engineer and report where that's possible.

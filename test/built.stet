@@ -77,3 +77,8 @@ pub fn sign(engineer: web.Client, number: Str) {
   body = json.object().put("discipline", "stress").finish()
   _ = engineer.post_json<Recorded>("/reports/{number}/signatures", body)
 }
+
+pub fn correct_citations(manager: web.Client, number: Str, cites: List<Text>) {
+  body = json.object().put("cites", cites).put("reason", "r".repeat(2_000)).finish()
+  _ = manager.post_json<Recorded>("/reports/{number}/corrections", body)
+}

@@ -5,7 +5,7 @@
 import exec
 import io
 import web
-import ./built { client, start }
+import ./built { client, correct_citations, start }
 
 const old_data = embed "old_data/"
 
@@ -26,5 +26,12 @@ fn main() {
   var server = start()
   quinn = client("/login", "quinn")
   compare_answers(quinn, _ => true)
+
+  correct_citations(quinn, "A", ["C"])
+  _ = exec.stop(server, :kill, 0s)
+  server = start()
+  compare_answers(quinn, path => path.contains("as_of"))
+  order = quinn.get_json<built.Lookback>("/lookback").findings.map(found => found.report)
+  if order != ["C", "A", "B"] { panic("the lookback ignores the correction") }
   _ = exec.stop(server, :kill, 0s)
 }
