@@ -17,13 +17,12 @@ import ./support { Report, ReportNumber, Signature, Title }
 
 pub fn add_routes(edit router: http.Router<Text>) {
   router.write("POST /reports/:number/voids", void)
-  router.write("GET /reports/:number/corrections", list)
 
-  // Looking for a cycle may read every report.
-  router.with(
-    audit.whole_archive,
-    group => group.write("POST /reports/:number/corrections", correct_details),
-  )
+  // Looking for a cycle may read every report, and the list has no pages.
+  router.with(audit.whole_archive, group => {
+    group.write("POST /reports/:number/corrections", correct_details)
+    group.write("GET /reports/:number/corrections", list)
+  })
 }
 
 data NewVoid is Json { signer: Text, discipline: Code, signed_at: Timestamp, reason: Reason }
@@ -86,7 +85,7 @@ fn correct_details(
       cites: new.cites.map(numbers => reports.registered(state, numbers)),
     }
 
-    record(edit state, edit tx, number, :details(after.replaced_in(report), after), new.reason)
+    record(edit state, edit tx, number, Change.to(after, report), new.reason)
     if new.cites is not none and Knowledge(state).rests_on_itself(number) {
       fail error.conflict("the report would rest on itself", code: "citation_cycle")
     }
@@ -141,22 +140,20 @@ fn CorrectionReply.of(correction: Correction) -> CorrectionReply {
       reason,
       recorded_by,
       recorded_at,
-      before,
-      after,
+      before: before.value,
+      after: after.value,
     }
   }
 }
 
 data CorrectionsReply is Json { corrections: List<CorrectionReply> }
 
-fn list(
-  insider: Insider,
-  request: Request,
-  number: ReportNumber,
-  asked: AsOfQuery,
-) -> CorrectionsReply {
+fn list(insider: Insider, request: Request, number: ReportNumber, asked: AsOfQuery) -> Response {
   as_of = asked.settle(insider)
-  error.found(database.read(request, state => corrections_of(state, number, as_of)))
+  database.read(
+    request,
+    state => http.json_of(200, error.found(corrections_of(state, number, as_of))),
+  )
 }
 
 // Returns none if the report wasn't known.

@@ -5,10 +5,11 @@ import ./support { Report, ReportNumber, Signature, Title }
 
 pub data Correction { change: Change, reason: Reason, recorded_by: Text, recorded_at: Moment }
 
-// A void names its signature by id, since the same details may be entered anew.
+// A void names its signature by id, since the same details may be entered anew. Details are
+// shared and not copied, since each read of a report fetches all of its corrections.
 pub type Change =
   | void(signature_id: Text, signature: Signature)
-  | details(before: Details, after: Details)
+  | details(before: Frozen<Details>, after: Frozen<Details>)
 
 // Some of a report's fields. Those that a correction leaves alone are none.
 pub data Details is Json {
@@ -19,15 +20,17 @@ pub data Details is Json {
   cites: List<ReportNumber>? = none,
 } where if disciplines is some(codes) { not codes.is_empty() }
 
-// What the report now has in each field that these details would replace.
-pub fn Details.replaced_in(self, report: Report) -> Details {
-  Details {
-    title: @title.map(_ => report.title),
-    part_family: @part_family.map(_ => report.part_family),
-    disciplines: @disciplines.map(_ => report.disciplines),
-    authors: @authors.map(_ => report.authors),
-    cites: @cites.map(_ => report.cites),
+// The change that gives a report these details.
+pub fn Change.to(take after: Details, report: Report) -> Change {
+  before = Details {
+    title: after.title.map(_ => report.title),
+    part_family: after.part_family.map(_ => report.part_family),
+    disciplines: after.disciplines.map(_ => report.disciplines),
+    authors: after.authors.map(_ => report.authors),
+    cites: after.cites.map(_ => report.cites),
   }
+
+  :details(Frozen.of(before), Frozen.of(after))
 }
 
 pub fn Correction.new_citations(self) -> List<ReportNumber>? {
@@ -42,14 +45,23 @@ pub fn Correction.voided_id(self) -> Text? {
 pub fn apply(edit report: Report, corrections: [Correction]) {
   claim report == corrected(old report, corrections)
 
-  for correction in corrections {
-    :details(_, after) = correction.change else continue
-    if after.title is some(title) { report.title = title }
-    if after.part_family is some(part_family) { report.part_family = part_family }
-    if after.disciplines is some(disciplines) { report.disciplines = disciplines }
-    if after.authors is some(authors) { report.authors = authors }
-    if after.cites is some(cites) { report.cites = cites }
+  if last_given(corrections, it => it.title) is some(title) { report.title = title }
+  if last_given(corrections, it => it.part_family) is some(code) { report.part_family = code }
+  if last_given(corrections, it => it.disciplines) is some(codes) { report.disciplines = codes }
+  if last_given(corrections, it => it.authors) is some(authors) { report.authors = authors }
+  if last_given(corrections, it => it.cites) is some(cites) { report.cites = cites }
+}
+
+fn last_given<T: Owned>(corrections: [Correction], field: pure fn(Details) -> T?) -> T? {
+  claim identical(result, latest(corrections, field))
+
+  for correction in reverse corrections {
+    if correction.change is :details(_, after) and field(after.value) is some(value) {
+      return value
+    }
   }
+
+  none
 }
 
 // Each field is as the last correction to give it has it, or else as it was registered.
@@ -66,6 +78,6 @@ pub spec fn corrected(report: Report, corrections: [Correction]) -> Report {
 
 spec fn latest<T: Exact>(corrections: [Correction], field: fn(Details) -> T?) -> T? {
   last = try corrections.last()
-  if last.change is :details(_, after) and field(after) is some(value) { return value }
+  if last.change is :details(_, after) and field(after.value) is some(value) { return value }
   latest(corrections[..corrections.size - 1], field)
 }

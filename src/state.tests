@@ -74,9 +74,7 @@ fn correction(take change: Change = :void("1", signature())) -> Correction {
   Correction { change, reason: "mistyped", recorded_by: "max", recorded_at: start }
 }
 
-fn correction_to(take after: Details) -> Correction {
-  correction(:details(after.replaced_in(report()), after))
-}
+fn correction_to(take after: Details) -> Correction { correction(Change.to(after, report())) }
 
 fn rule_broken_by_correction(
   new: Correction,
