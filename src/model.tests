@@ -42,11 +42,14 @@ fn Ruling.scopes(self) -> List<(Text, Text)> {
 data Signed { signer: Text, discipline: Text, day: Int, is_on_paper: Bool, recorded_at: Text = "" }
 
 data Paper {
+  title: Text = "Load test",
   family: Text,
   needs: List<Text>,
   authors: List<Text>,
   cites: List<Text>,
-  signatures: List<Signed> = [],
+  signatures: List<Signed> = [],   // A void takes one out.
+  ever_signed: Set<Text> = Set(),  // Disciplines.
+  corrections: List<CorrectionSeen> = [],
   recorded_at: Text = "",
 }
 
@@ -75,7 +78,8 @@ fn Model.apply(edit self, ruling: Ruling) -> Bool {
 }
 
 fn Model.counts(self, paper: Paper, signed: Signed) -> Bool {
-  @calendar.has((signed.signer, signed.discipline, paper.family, signed.day))
+  not paper.authors.has(signed.signer)
+    and @calendar.has((signed.signer, signed.discipline, paper.family, signed.day))
 }
 
 fn Model.is_covered(self, paper: Paper, discipline: Str) -> Bool {
@@ -83,10 +87,7 @@ fn Model.is_covered(self, paper: Paper, discipline: Str) -> Bool {
 }
 
 fn Model.lost(self, paper: Paper) -> List<Text> {
-  paper.needs.filter(
-    need => paper.signatures.any(signed => signed.discipline == need)
-      and not @is_covered(paper, need)
-  )
+  paper.needs.filter(need => paper.ever_signed.has(need) and not @is_covered(paper, need))
 }
 
 fn Model.status(self, paper: Paper) -> Text {
@@ -131,8 +132,8 @@ data World { rng: Rng, quinn: TestClient, clients: List<TestClient>, model: Mode
 fn World.pick(edit self, choices: [Text]) -> Text { choices[@rng.below(choices.size)] }
 
 // When a new record says that it was made, which has to be just now.
-fn stamp(reply: Reply) -> Text {
-  (recorded_at, now) = (reply.text_at("recorded_at"), Moment.from_ms(checkpoint().at))
+fn stamp(reply: Reply, field: Str = "recorded_at") -> Text {
+  (recorded_at, now) = (reply.text_at(field), Moment.from_ms(checkpoint().at))
   expect time.parse_moment(recorded_at) is some(at) and now - 1s < at <= now
   recorded_at
 }
@@ -176,21 +177,25 @@ fn World.leave_or_return(edit self) {
   }
 }
 
-fn World.register(edit self) {
-  // The random part keeps the numbers' order apart from the citations'.
-  number = "TR-{@rng.below(10)}-{@model.papers.size}"
+fn World.random_paper(edit self) -> Paper {
   needs: List<Text> = if @rng.below(2) == 0 { disciplines } else { [@pick(disciplines)] }
   cites = @model.papers.keys().filter(_ => @rng.below(3) == 0)
   var authors: List<Text> = [@pick(engineers)]
   if @rng.below(2) == 0 { authors.push_unique(@pick(engineers)) }
-  paper = Paper { family: @pick(families), needs, authors, cites }
+  Paper { family: @pick(families), needs, authors, cites }
+}
+
+fn World.register(edit self) {
+  // The random part keeps the numbers' order apart from the citations'.
+  number = "TR-{@rng.below(10)}-{@model.papers.size}"
+  paper = @random_paper()
   body = json.object()
     .put("number", number)
     .put("title", "Load test")
     .put("part_family", paper.family)
-    .put("disciplines", needs)
-    .put("authors", authors)
-    .put("cites", cites)
+    .put("disciplines", paper.needs)
+    .put("authors", paper.authors)
+    .put("cites", paper.cites)
     .finish()
   reply = @quinn.post("/reports", body)
   expect reply.status() == 201
@@ -210,12 +215,89 @@ fn World.add_signature(edit self, number: Str, signed: Signed) {
   expect if is_accepted { reply.status() == 201 } else { reply.status() is 403 | 409 }
   if is_accepted {
     stamped = Signed { ..signed, recorded_at: stamp(reply) }
-    @model.papers[number] = Paper { ..paper, signatures: paper.signatures + [stamped] }
+    ever_signed = paper.ever_signed.union(Set.of([signed.discipline]))
+    @model.papers[number] = Paper { ..paper, signatures: paper.signatures + [stamped], ever_signed }
   }
 }
 
+fn World.void(edit self) {
+  number = @pick(@model.papers.keys())
+  var paper = @model.paper(number)
+  if paper.signatures.is_empty() { return }
+  at = @rng.below(paper.signatures.size)
+  signed = paper.signatures.remove(at)
+  (plan, status) = (@checked_plan(), @model.status(@model.paper(number)))
+  reply = scene.void_at(@quinn, signed.signer, number, signed.discipline, signed.seen().signed_at)
+  if not signed.is_on_paper {
+    expect scene.refusal(reply) == "409 not_paper"
+    return
+  }
+
+  @keep_correction(number, paper, CorrectionSeen { kind: "void", signature: signed.seen() }, reply)
+  steps = @checked_plan().map(step => (step.report, step.discipline))
+  expect plan.all(step => steps.has((step.report, step.discipline)))
+  expect status == "supported" or reply.text_at("status") != "supported"
+}
+
+// Corrects a random few of a report's fields.
+fn World.correct(edit self) {
+  number = @pick(@model.papers.keys())
+  var paper = @model.paper(number), before = DetailsSeen {}, after = DetailsSeen {}
+  wanted = @random_paper()
+  if @rng.below(3) == 0 {
+    after.title = "Test {paper.corrections.size}"
+    before.title = replace(edit paper.title, "Test {paper.corrections.size}")
+  }
+
+  if @rng.below(3) == 0 {
+    (before.part_family, after.part_family) =
+      (replace(edit paper.family, wanted.family), wanted.family)
+  }
+
+  if @rng.below(3) == 0 {
+    (before.disciplines, after.disciplines) =
+      (replace(edit paper.needs, wanted.needs), wanted.needs)
+  }
+
+  if @rng.below(3) == 0 {
+    (before.authors, after.authors) = (replace(edit paper.authors, wanted.authors), wanted.authors)
+  }
+
+  if @rng.below(2) == 0 or after == DetailsSeen {} {
+    (before.cites, after.cites) = (replace(edit paper.cites, wanted.cites), wanted.cites)
+  }
+
+  reply = scene.correct(@quinn, number, json.encode(after).trim_chars(ascii_set("\{}")))
+  if paper.cites.any(cited => @model.sources(cited).has(number)) {
+    expect scene.refusal(reply) == "409 citation_cycle"
+  } else {
+    @keep_correction(number, paper, CorrectionSeen { kind: "details", before, after }, reply)
+  }
+}
+
+fn World.keep_correction(
+  edit self,
+  number: Str,
+  take paper: Paper,
+  made: CorrectionSeen,
+  reply: Reply,
+) {
+  expect reply.status() == 201
+  listed = @quinn.get("/reports/{number}/corrections")
+  recorded_at = stamp(listed, "corrections.{paper.corrections.size}.recorded_at")
+  paper.corrections.push(CorrectionSeen {
+    ..made,
+    reason: "mistyped",
+    recorded_by: "quinn",
+    recorded_at,
+  })
+
+  @model.papers[number] = paper
+  expect json.decode_strict<ReportSeen>(reply.body) == @model.report(number)
+}
+
 fn World.take_random_step(edit self) {
-  match @rng.below(24) {
+  match @rng.below(32) {
     0 => {
       power_loss()
       start([])
@@ -227,6 +309,8 @@ fn World.take_random_step(edit self) {
     }
     5..=7 => @register()
     8..=13 => @decide()
+    14..=16 => @void()
+    17..=21 => @correct()
     else => {
       number = @pick(@model.papers.keys())
       discipline = @pick(@model.paper(number).needs)
@@ -291,6 +375,25 @@ data FindingSeen is Json {
   affected_citations: List<Text>,
 }
 
+data DetailsSeen is Json {
+  title: Text? = none,
+  part_family: Text? = none,
+  disciplines: List<Text>? = none,
+  authors: List<Text>? = none,
+  cites: List<Text>? = none,
+}
+
+data CorrectionSeen is Json {
+  kind: Text,
+  reason: Text = "",
+  recorded_by: Text = "",
+  recorded_at: Text = "",
+  signature: SignatureSeen? = none,
+  before: DetailsSeen? = none,
+  after: DetailsSeen? = none,
+}
+
+data CorrectionsSeen is Json { corrections: List<CorrectionSeen> }
 data PageSeen is Json { reports: List<ReportSeen>, next: Text? }
 data LookbackSeen is Json { as_of: Moment?, findings: List<FindingSeen> }
 data StepSeen is Json { report: Text, depth: Int, discipline: Text, engineer: Text? }
@@ -322,7 +425,7 @@ fn Model.report(self, number: Str) -> ReportSeen {
   paper = @paper(number)
   ReportSeen {
     number,
-    title: "Load test",
+    title: paper.title,
     part_family: paper.family,
     disciplines: paper.needs,
     authors: paper.authors,
@@ -331,7 +434,7 @@ fn Model.report(self, number: Str) -> ReportSeen {
     recorded_at: paper.recorded_at,
     status: @status(paper),
     lost: @lost(paper),
-    unsigned: paper.needs.filter(need => paper.signatures.all(signed => signed.discipline != need)),
+    unsigned: paper.needs.filter(need => not paper.ever_signed.has(need)),
     signatures: paper.signatures.map(signed => {
       SignatureSeen { ..signed.seen(), is_valid: @counts(paper, signed) }
     }),
@@ -345,7 +448,10 @@ fn Model.finding(self, number: Str) -> FindingSeen? {
     @sources(cited).any(source => @status(@paper(source)) == "unsupported")
   })
 
-  if invalid.is_empty() and affected_citations.is_empty() { return none }
+  if @lost(paper).is_empty() and invalid.is_empty() and affected_citations.is_empty() {
+    return none
+  }
+
   FindingSeen {
     report: number,
     status: @status(paper),
@@ -365,6 +471,8 @@ fn checked_answers(client: TestClient, model: Model, as_of: Moment?) -> List<Tex
   for engineer in engineers { auditor.check_authority(model, engineer) }
   for number in model.papers.keys() {
     expect auditor.ask<ReportSeen>("/reports/{number}") == model.report(number)
+    expect auditor.ask<CorrectionsSeen>("/reports/{number}/corrections")?.corrections
+      == model.paper(number).corrections
   }
 
   auditor.check_pages(model)
@@ -470,7 +578,7 @@ test "the server agrees with the model, and never changes a past answer" with sc
     world.register()
 
     var beliefs = List<Belief>()
-    for _ in 0..75 {
+    for _ in 0..100 {
       world.take_random_step()
       _ = checked_answers(quinn, world.model, none)
       _ = world.checked_plan()
@@ -506,6 +614,7 @@ test "the server agrees with the model, and never changes a past answer" with sc
       if belief.answers is some(earlier) { expect answers == earlier }
       for later in world.model.papers.keys().filter(number => not belief.model.papers.has(number)) {
         expect quinn.get("/reports/{later}?as_of={belief.as_of}").status() == 404
+        expect quinn.get("/reports/{later}/corrections?as_of={belief.as_of}").status() == 404
       }
     }
   })
