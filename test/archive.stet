@@ -3,13 +3,13 @@ import exec
 import json { Json }
 import tasks
 import web
-import ./built { Lookback, admit, client, decide, register, sign, start }
+import ./built { Lookback, admit, client, correct_citations, decide, register, sign, start }
 
 // The archive is made of chains, in which each report cites the one before it.
 const chains = 20
 const chain_length = 1_000
 
-data Step is Json { report: Text, engineer: Text? }
+data Step is Json { report: Text, depth: Int, engineer: Text? }
 data Plan is Json { steps: List<Step> }
 
 fn report_number(chain: Int, link: Int) -> Text { "TR-{chain}-{link}".pad_end(64, '_') }
@@ -34,6 +34,36 @@ fn fill_archive(author: web.Client, signer: web.Client) {
   sign(signer, "LARGEST")
 }
 
+fn has_deepest(reader: web.Client, depth: Int) -> Bool {
+  reader.get_json<Plan>("/plan").steps.last()?.depth == depth
+}
+
+// Joins the chains into one, and then corrects its foot.
+fn correct_archive(manager: web.Client) {
+  for chain in 1..chains {
+    correct_citations(manager, report_number(chain, 0), [
+      report_number(chain - 1, chain_length - 1),
+    ])
+  }
+
+  (foot, top) = (report_number(0, 0), report_number(chains - 1, chain_length - 1))
+  if not has_deepest(manager, chains * chain_length - 1) { panic("the chains weren't joined") }
+  register(manager, "BASE", ["stress"], [])
+  correct_citations(manager, foot, ["BASE"])
+  if not has_deepest(manager, chains * chain_length) { panic("the top didn't rise") }
+  correct_citations(manager, foot, [])
+  if not has_deepest(manager, chains * chain_length - 1) { panic("the top didn't fall") }
+
+  // These have to look through the whole chain.
+  correct_citations(manager, "LARGEST", List.filled_by(500, i => report_number(chains - 1, i)))
+  correct_citations(manager, foot, [top]) catch e {
+    if e.code == "409" { return }
+    fail e
+  }
+
+  panic("a report rests on itself")
+}
+
 fn main() {
   var server = start()
   quinn = client("/login", "quinn")
@@ -54,5 +84,14 @@ fn main() {
   if steps.size != chains * chain_length { panic("the plan has the wrong steps") }
   if not steps.all(step => step.engineer == "bo") { panic("the plan has the wrong engineer") }
   if steps.last()?.report != "LARGEST" { panic("the plan is out of order") }
+
+  // Quinn wrote them all, so someone else has to correct them.
+  max = client("/join", "max")
+  built.set_role(quinn, "max", "manager")
+  correct_archive(max)
+  if quinn.get_json<Lookback>("/lookback?as_of={withdrawn_at}") != believed {
+    panic("a correction changed a past answer")
+  }
+
   if exec.stop(server, :term, 10s) is not :exited(0) { panic("the server didn't stop cleanly") }
 }
