@@ -53,31 +53,34 @@ pub fn apply(edit report: Report, corrections: [Correction]) {
 }
 
 fn last_given<T: Owned>(corrections: [Correction], field: pure fn(Details) -> T?) -> T? {
-  claim identical(result, latest(corrections, field))
-
-  for correction in reverse corrections {
-    if correction.change is :details(_, after) and field(after.value) is some(value) {
-      return value
-    }
-  }
-
-  none
+  last = try corrections.last_where(
+    it => it.change is :details(_, after) and field(after.value) is not none
+  )
+  if last.change is :details(_, after) { field(after.value) } else { none }
 }
 
 // Each field is as the last correction to give it has it, or else as it was registered.
 pub spec fn corrected(report: Report, corrections: [Correction]) -> Report {
+  opaque
+
+  claim result.disciplines == report.disciplines or any it in corrections {
+    it.change is :details(_, after) and after.disciplines == result.disciplines
+  }
+
   Report {
     ..report,
-    title: latest(corrections, it => it.title) else report.title,
-    part_family: latest(corrections, it => it.part_family) else report.part_family,
-    disciplines: latest(corrections, it => it.disciplines) else report.disciplines,
-    authors: latest(corrections, it => it.authors) else report.authors,
-    cites: latest(corrections, it => it.cites) else report.cites,
+    title: latest(corrections, it => it.title is not none)?.title else report.title,
+    part_family: latest(corrections, it => it.part_family is not none)?.part_family
+      else report.part_family,
+    disciplines: latest(corrections, it => it.disciplines is not none)?.disciplines
+      else report.disciplines,
+    authors: latest(corrections, it => it.authors is not none)?.authors else report.authors,
+    cites: latest(corrections, it => it.cites is not none)?.cites else report.cites,
   }
 }
 
-spec fn latest<T: Exact>(corrections: [Correction], field: fn(Details) -> T?) -> T? {
-  last = try corrections.last()
-  if last.change is :details(_, after) and field(after.value) is some(value) { return value }
-  latest(corrections[..corrections.size - 1], field)
+spec fn latest(corrections: [Correction], is_wanted: fn(Details) -> Bool) -> Details? {
+  last =
+    try corrections.last_where(it => it.change is :details(_, after) and is_wanted(after.value))
+  if last.change is :details(_, after) { after.value } else { none }
 }

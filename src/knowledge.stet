@@ -1,6 +1,5 @@
 // What the service knew at a given time. Routes read records only through a `Knowledge`.
 import error
-import graph
 import time
 import server/http
 import server/store
@@ -53,6 +52,11 @@ pub fn Knowledge.report(self, number: Str) -> Report? {
 
 // A stored report with the corrections that had been made to it, or none if it came later.
 fn Knowledge.as_known(self, number: Str, take report: Report) -> Report? {
+  claim (result is not none) == @includes((old report).recorded_at)
+  claim if result is some(known) {
+    known == corrections.corrected(old report, @records().corrections_to(number))
+  }
+
   if not @includes(report.recorded_at) { return none }
   corrections.apply(edit report, @corrections(number))
   report
@@ -61,10 +65,41 @@ fn Knowledge.as_known(self, number: Str, take report: Report) -> Report? {
 pub fn Knowledge.rests_on_itself(self, number: Str) -> Bool {
   claim result or every links: Int { not @records().rests_on(number, number, links) }
 
-  graph.reachable(@citations(number), cited => @citations(cited)).has(number)
+  var sources = Set<Text>(), pending: List<Text> = [number]
+  while pending.pop() is some(citing) {
+    invariant every name: Text {
+      if name == number or sources.has(name) {
+        pending.has(name) or @records().cite_within(name, sources)
+      }
+    }
+
+    cites = @citations(citing)
+    for at, cited in cites {
+      invariant every done in 0..at { sources.has(cites[done]) }
+      invariant every name: Text {
+        if name == number or sources.has(name) {
+          name == citing or pending.has(name) or @records().cite_within(name, sources)
+        }
+      }
+
+      if sources.add(cited) { pending.push(cited) }
+    }
+  }
+
+  prove every links: Int {
+    if @records().rests_on(number, number, links) { sources.has(number) }
+  } by {
+    records.stays_within(@records(), sources, number, number, links)
+  }
+
+  sources.has(number)
 }
 
 fn Knowledge.citations(self, number: Str) -> List<Text> {
+  claim every cited: Text {
+    if @records().cite(number, cited) { result.has(cited) }
+  }
+
   report = @report(number) else panic("a cited report isn't registered")
   report.cites
 }
@@ -73,13 +108,19 @@ pub fn Knowledge.page_of_reports(self, cursor: Str, limit: Int) -> store.Page<(T
   // Which of them are on which page is only tested.
   claim every item in result.items { @records().reports.has(item) }
 
-  // The store ends a page by the memory that its items take. Reports used to hold one more Int, so
-  // without this 0, a past page could end at a different report than it did then.
-  page = @state.reports.all().page<(Text, Report, Int)>(cursor, limit, (number, report) => {
-    (number, try @as_known(number, report), 0)
-  })
-
+  page = @state.reports.all().page(cursor, limit, (number, report) => @page_item(number, report))
   store.Page { items: page.items.map(((number, report, _)) => (number, report)), next: page.next }
+}
+
+// The store ends a page by the memory that its items take. Reports used to hold one more Int, so
+// without this 0, a past page could end at a different report than it did then.
+fn Knowledge.page_item(self, number: Text, report: Report) -> (Text, Report, Int)? {
+  claim if identical(@state.reports.row(number), some(report)) and result is some(item) {
+    @records().reports.has((item.0, item.1))
+  }
+
+  proof records.lists_report(@state, @as_of, number)
+  (number, try @as_known(number, report), 0)
 }
 
 // The corrections to a report, in the order that they were recorded.
@@ -99,6 +140,14 @@ fn Knowledge.entries(self, number: Str) -> Entries {
 
   voided_ids = Set.of(@corrections(number).filter_map(correction => correction.voided_id()))
   var rows = rows_under(@state.signatures, number, signature => @includes(signature.recorded_at))
+  prove identical(rows, known.entered_on(number))
+  prove every id: Text { voided_ids.has(id) == known.void(number, id) }
+  proof filter_same(rows, row => voided_ids.has(row.0.1), row => known.void(number, row.0.1))
+  proof filter_same(
+    rows,
+    row => not voided_ids.has(row.0.1),
+    row => not known.void(number, row.0.1),
+  )
   voided = rows.filter(row => voided_ids.has(row.0.1)).map(row => row.1)
   rows.retain(row => not voided_ids.has(row.0.1))
   Entries { standing: rows, voided }
@@ -117,6 +166,8 @@ pub fn Knowledge.find_signature(
   number: Str,
   is_wanted: pure fn(Signature) -> Bool,
 ) -> (Text, Signature)? {
+  claim if result is some((id, found)) { @records().signatures.has(((number, id), found)) }
+
   entries = @entries(number)
   ((_, id), signature) = try entries.standing.first_where(row => is_wanted(row.1))
   (id, signature)
@@ -181,9 +232,15 @@ pub fn Knowledge.assess_all(self) -> Survey {
   claim if @is_of_valid_state() { support.has_no_repeats(result.assessments) }
 
   var reports = @reports()
-  depths = citations.depths_of(reports)
-  reports.sort_by_int(((number, _)) => depths[number])
-  Survey { assessments: @assess(reports), depths }
+  depths = citations.sort_by_depth(edit reports)
+  survey = Survey { assessments: @assess(reports), depths }
+  proof records.is_in_order(@records(), survey)
+  prove if @is_of_valid_state() { support.has_no_repeats(survey.assessments) } by {
+    records.disciplines_are_distinct(@state, @as_of)
+    records.has_no_repeats(@records(), survey)
+  }
+
+  survey
 }
 
 fn Knowledge.reports(self) -> List<(Text, Report)> {
@@ -191,7 +248,16 @@ fn Knowledge.reports(self) -> List<(Text, Report)> {
   claim result.strictly_sorted((a, b) => a.0 < b.0)
 
   var reports = kept_rows(@state.reports.all(), report => @includes(report.recorded_at))
-  for edit (number, report) in reports { corrections.apply(edit report, @corrections(number)) }
+  spec registered = reports
+  proof same_members_sorted(reports, records.registered_by(@state, @as_of), (a, b) => a.0 < b.0)
+  for at, edit (number, report) in reports {
+    invariant reports.size == registered.size
+    invariant every i in 0..at { identical(reports[i], @records().reports[i]) }
+    invariant every i in at..reports.size { identical(reports[i], registered[i]) }
+
+    corrections.apply(edit report, @corrections(number))
+  }
+
   reports
 }
 

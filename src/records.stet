@@ -2,7 +2,7 @@
 // Nothing here runs. It checks `Knowledge`, so it mustn't call it.
 import server/store
 import ./authority { Code, Decision, Scope }
-import ./citations { Depths, Survey }
+import ./citations { comes_before, Depths, Survey }
 import ./corrections { Correction }
 import ./state { only_adds, State }
 import ./support { Assessment, Report, Signature, Status }
@@ -18,15 +18,17 @@ pub spec data Records {
 // The records that had been made by `as_of`, or all of them if that's none.
 pub spec fn made_by(state: State, as_of: Moment?) -> Records {
   corrections_made = state.corrections.entries().filter(row => is_by(row.1.recorded_at, as_of))
-  registered = state.reports.entries().filter(row => is_by(row.1.recorded_at, as_of))
   Records {
     decisions: state.decisions.entries().filter(row => is_by(row.1.recorded_at, as_of)),
-    reports: registered.map(
-      row => (row.0, corrections.corrected(row.1, under(corrections_made, row.0)))
-    ),
+    reports: registered_by(state, as_of)
+      .map(row => (row.0, corrections.corrected(row.1, under(corrections_made, row.0)))),
     signatures: state.signatures.entries().filter(row => is_by(row.1.recorded_at, as_of)),
     corrections: corrections_made,
   }
+}
+
+pub spec fn registered_by(state: State, as_of: Moment?) -> [(Text, Report)] {
+  state.reports.entries().filter(row => is_by(row.1.recorded_at, as_of))
 }
 
 spec fn under(rows: [((Text, Text), Correction)], number: Str) -> [Correction] {
@@ -108,6 +110,58 @@ pub spec fn Records.give_status(self, number: Str, report: Report, status: Statu
     and (status is :unsupported) == report.disciplines.any(it => @show_lost(number, report, it))
 }
 
+pub proof fn lists_report(state: State, as_of: Moment?, number: Text) {
+  spec known = made_by(state, as_of)
+  claim if state.reports.row(number) is some(report) and is_by(report.recorded_at, as_of) {
+    known.reports.has((number, corrections.corrected(report, known.corrections_to(number))))
+  }
+}
+
+pub proof fn disciplines_are_distinct(state: State, as_of: Moment?) {
+  require state.is_valid()
+  claim every (_, report) in made_by(state, as_of).reports {
+    report.disciplines.all_distinct(it => it)
+  }
+
+  prove every (number, report) in state.reports.entries() {
+    corrections.corrected(report, made_by(state, as_of).corrections_to(number)).disciplines
+      .all_distinct(it => it)
+  } by {
+    corrections_are_stored(state, as_of, number)
+  }
+}
+
+pub proof fn corrections_are_stored(state: State, as_of: Moment?, number: Text) {
+  claim every correction in made_by(state, as_of).corrections_to(number) {
+    any key: (Text, Text) {
+      key.0 == number and identical(state.corrections.row(key), some(correction))
+    }
+  }
+}
+
+// A chain of citations can't leave a set that has all that its members cite.
+pub proof fn stays_within(
+  records: Records,
+  sources: Set<Text>,
+  number: Str,
+  source: Str,
+  links: Int,
+) {
+  require records.cite_within(number, sources)
+  require every member in sources { records.cite_within(member, sources) }
+  require records.rests_on(number, source, links)
+  decreases max(links, 0)
+  claim sources.has(source)
+
+  prove every next: Text {
+    if records.cite(number, next) and records.rests_on(next, source, links - 1) {
+      sources.has(source)
+    }
+  } by {
+    stays_within(records, sources, next, source, links - 1)
+  }
+}
+
 pub proof fn status_is_right(records: Records, assessment: Assessment) {
   require records.bear_out(assessment)
 
@@ -127,13 +181,25 @@ pub proof fn status_is_right(records: Records, assessment: Assessment) {
   }
 }
 
+pub spec fn Records.cite(self, number: Str, cited: Str) -> Bool {
+  opaque
+  any (citing, report) in @reports {
+    citing == number and any it in report.cites { it == cited }
+  }
+}
+
+pub spec fn Records.cite_within(self, number: Str, sources: Set<Text>) -> Bool {
+  every cited: Text {
+    if @cite(number, cited) { sources.has(cited) }
+  }
+}
+
 // A chain of at most `links` citations leads from one report to the other.
 pub spec fn Records.rests_on(self, number: Str, source: Str, links: Int) -> Bool {
   decreases max(links, 0)
 
-  links > 0 and any (citing, report) in @reports {
-    citing == number
-      and any cited in report.cites { cited == source or @rests_on(cited, source, links - 1) }
+  links > 0 and any next: Text {
+    @cite(number, next) and (next == source or @rests_on(next, source, links - 1))
   }
 }
 
@@ -147,6 +213,20 @@ pub proof fn sources_are_shallower(
   require citations.are_depths_of(depths, records.reports), records.rests_on(number, source, links)
   decreases max(links, 0)
   claim citations.depth(depths, source) < citations.depth(depths, number)
+
+  prove every next: Text {
+    if records.cite(number, next) {
+      citations.depth(depths, next) < citations.depth(depths, number)
+    }
+  }
+
+  prove every next: Text {
+    if records.rests_on(next, source, links - 1) {
+      citations.depth(depths, source) < citations.depth(depths, next)
+    }
+  } by {
+    sources_are_shallower(records, depths, next, source, links - 1)
+  }
 }
 
 // Each report is assessed once, in the order of their depths and then their numbers.
@@ -163,8 +243,15 @@ pub spec fn Records.are_assessed_in(self, survey: Survey) -> Bool {
     }
 }
 
-pub spec fn comes_before(a: Text, b: Text, depths: Depths) -> Bool {
-  (citations.depth(depths, a), a) < (citations.depth(depths, b), b)
+pub proof fn is_in_order(records: Records, survey: Survey) {
+  require records.are_assessed_in(survey)
+  claim support.has_cited_first(survey.assessments)
+}
+
+pub proof fn has_no_repeats(records: Records, survey: Survey) {
+  require records.are_assessed_in(survey)
+  require every (_, report) in records.reports { report.disciplines.all_distinct(it => it) }
+  claim support.has_no_repeats(survey.assessments)
 }
 
 // The records leave only one way to assess a report.
@@ -177,6 +264,8 @@ pub proof fn same_assessments(records: Records, first: Survey, second: Survey) {
   require records.are_assessed_in(first), records.are_assessed_in(second)
   claim first.assessments == second.assessments
 
+  citations.same_depths(records.reports, first.depths, second.depths)
+  prove second.assessments.strictly_sorted((a, b) => comes_before(a.number, b.number, first.depths))
   prove every a in first.assessments {
     every b in second.assessments {
       if a.number == b.number and a.report == b.report { a == b }

@@ -106,10 +106,19 @@ pub fn kept_rows<K: store.SavedKey, V: Copy + Owned>(
 pub spec fn State.is_valid(self) -> Bool {
   every number: Text {
     if @reports.row(number) is some(report) {
-      report.disciplines.all_distinct(discipline => discipline)
-        and every citation in report.cites { @reports.row(citation) is not none }
+      report.disciplines.all_distinct(discipline => discipline) and @has_reports(report.cites)
     }
   }
+    and every key: (Text, Text) {
+      if @corrections.row(key)?.change is some(:details(_, after)) {
+        (if after.disciplines is some(codes) { codes.all_distinct(code => code) })
+          and (if after.cites is some(cites) { @has_reports(cites) })
+      }
+    }
+}
+
+pub spec fn State.has_reports(self, numbers: [Text]) -> Bool {
+  every number in numbers { @reports.row(number) is not none }
 }
 
 pub proof fn new_state_is_valid() { claim State {}.is_valid() }
