@@ -79,7 +79,7 @@ pub spec fn corrected(report: Report, corrections: [Correction]) -> Report {
   }
 }
 
-spec fn latest(corrections: [Correction], is_wanted: fn(Details) -> Bool) -> Details? {
+pub spec fn latest(corrections: [Correction], is_wanted: fn(Details) -> Bool) -> Details? {
   last =
     try corrections.last_where(it => it.change is :details(_, after) and is_wanted(after.value))
   if last.change is :details(_, after) { after.value } else { none }

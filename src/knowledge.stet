@@ -63,7 +63,7 @@ fn Knowledge.as_known(self, number: Str, take report: Report) -> Report? {
 }
 
 pub fn Knowledge.rests_on_itself(self, number: Str) -> Bool {
-  claim result or every links: Int { not @records().rests_on(number, number, links) }
+  claim result or @records().have_no_cycle_through(number)
 
   var sources = Set<Text>(), pending: List<Text> = [number]
   while pending.pop() is some(citing) {

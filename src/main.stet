@@ -21,6 +21,7 @@ import ./correcting
 import ./decisions
 import ./queries
 import ./reports
+import ./safeguards
 import ./signing
 import ./state { database }
 

@@ -31,7 +31,7 @@ pub spec fn registered_by(state: State, as_of: Moment?) -> [(Text, Report)] {
   state.reports.entries().filter(row => is_by(row.1.recorded_at, as_of))
 }
 
-spec fn under(rows: [((Text, Text), Correction)], number: Str) -> [Correction] {
+pub spec fn under(rows: [((Text, Text), Correction)], number: Str) -> [Correction] {
   rows.filter(row => row.0.0 == number).map(row => row.1)
 }
 
@@ -201,6 +201,14 @@ pub spec fn Records.rests_on(self, number: Str, source: Str, links: Int) -> Bool
   links > 0 and any next: Text {
     @cite(number, next) and (next == source or @rests_on(next, source, links - 1))
   }
+}
+
+pub spec fn Records.have_no_cycle_through(self, number: Str) -> Bool {
+  every links: Int { not @rests_on(number, number, links) }
+}
+
+pub spec fn Records.have_no_cycle(self) -> Bool {
+  every number: Text { @have_no_cycle_through(number) }
 }
 
 pub proof fn sources_are_shallower(

@@ -5,6 +5,7 @@ import ./access
 import ./authority { Decision }
 import ./corrections { Correction }
 import ./knowledge { Knowledge }
+import ./records
 import ./support { Report, Signature }
 
 // People are recorded by their account's name, so an account must never be renamed or removed.
@@ -121,7 +122,9 @@ pub spec fn State.has_reports(self, numbers: [Text]) -> Bool {
   every number in numbers { @reports.row(number) is not none }
 }
 
-pub proof fn new_state_is_valid() { claim State {}.is_valid() }
+pub proof fn new_state_is_valid() {
+  claim State {}.is_valid() and records.made_by(State {}, none).have_no_cycle()
+}
 
 // This is true of a state and any earlier one. `State.rules` proves it for one change, and
 // `follows_in_turn` for any number of them.
@@ -142,6 +145,22 @@ pub spec fn only_adds<K: store.SavedKey, V: Copy + Owned>(
     identical(table.row(key), earlier.row(key))
       or (earlier.row(key) is none and table.row(key) is some(added) and is_new(added))
   }
+}
+
+// Each new citation is of an earlier report, and no report with corrected ones is on a cycle.
+pub spec fn State.cites_soundly(self, before: State) -> Bool {
+  every number: Text {
+    if before.reports.row(number) is none and @reports.row(number) is some(report) {
+      before.has_reports(report.cites)
+    }
+  }
+    and every key: (Text, Text) {
+      if before.corrections.row(key) is none
+          and @corrections.row(key)?.change is some(:details(_, after))
+          and after.cites is some(cites) {
+        before.has_reports(cites) and records.made_by(self, none).have_no_cycle_through(key.0)
+      }
+    }
 }
 
 pub proof fn follows_in_turn(first: State, second: State, third: State) {
@@ -270,6 +289,7 @@ pub State is saved_state.Stored {
     if not tx.skips_proof {
       proved require if before.is_valid() { after.is_valid() }
       proved require after.follows(before)
+      proved require after.cites_soundly(before)
     }
   }
 }
