@@ -98,6 +98,11 @@ pub fn describe(state: State, number: Str, as_of: Moment? = none) -> ReportReply
   claim (result is none) == every row in known.reports { row.0 != number }
   claim if result is some(reply) { reply.number == number and reply.is_true_to(known) }
 
+  // No author is shown as having approved their own work.
+  claim if result is some(reply) {
+    every shown in reply.signatures { not (shown.is_valid and reply.authors.has(shown.signer)) }
+  }
+
   assessment = try Knowledge(state, as_of).assessment(number)
   proof reply_is_true(known, assessment)
   ReportReply.of(assessment)

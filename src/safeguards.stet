@@ -1,7 +1,9 @@
 // Proofs that corrections do no harm, however many are made. Nothing here runs.
+import ./authority { Code }
 import ./corrections { Correction, Details }
 import ./records { made_by, Records }
 import ./state { State }
+import ./support { Report }
 
 // `State.rules` proves what this requires of every change, so no report ever rests on itself.
 pub proof fn no_change_makes_a_cycle(before: State, after: State) {
@@ -147,6 +149,50 @@ proof fn more_links(known: Records, number: Text, source: Text, links: Int, more
   } by {
     more_links(known, next, source, links - 1, more - 1)
   }
+}
+
+// The plan has a step for each lost approval, and a report is supported if all are covered. So no
+// run of voids takes a step off the plan, or makes a report supported.
+pub proof fn voids_mend_nothing(
+  before: State,
+  after: State,
+  number: Text,
+  report: Report,
+  discipline: Code,
+) {
+  require after.follows(before), identical(after.reports, before.reports)
+  require identical(after.decisions, before.decisions),
+    identical(after.signatures, before.signatures)
+  require every key: (Text, Text) {
+    if before.corrections.row(key) is none and after.corrections.row(key) is some(added) {
+      added.change is :void(_, _)
+    }
+  }
+
+  spec was = made_by(before, none)
+  spec now = made_by(after, none)
+  claim now.reports.has((number, report)) == was.reports.has((number, report))
+  claim if was.show_lost(number, report, discipline) { now.show_lost(number, report, discipline) }
+  claim if now.cover(number, report, discipline) { was.cover(number, report, discipline) }
+
+  same_latest(before, after, number, it => it.title is not none)
+  same_latest(before, after, number, it => it.part_family is not none)
+  same_latest(before, after, number, it => it.disciplines is not none)
+  same_latest(before, after, number, it => it.authors is not none)
+  same_latest(before, after, number, it => it.cites is not none)
+  prove if before.reports.row(number) is some(registered) {
+    corrections.corrected(registered, now.corrections_to(number))
+      == corrections.corrected(registered, was.corrections_to(number))
+  }
+
+  records.lists_report(before, none, number)
+  records.lists_report(after, none, number)
+  prove every row in was.corrections { now.corrections.has(row) }
+  prove every id: Text {
+    if was.void(number, id) { now.void(number, id) }
+  }
+
+  prove every signature in now.signatures_on(number) { was.signatures_on(number).has(signature) }
 }
 
 // If no new correction to a report gives a field, the last one to give it is still the same.
