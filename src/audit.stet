@@ -158,6 +158,11 @@ fn make_plan(state: State, insiders: [Text], now: Moment) -> PlanReply {
     }
   }
 
+  // Each step has the depth that `Knowledge.assess_all` is proved to find.
+  claim if Knowledge(state).assess_all() returns all {
+    every step in result.steps { all.depths.get(step.report) == step.depth }
+  }
+
   known = Knowledge(state)
   staff = known.authorities(insiders)
   Survey { assessments, depths } = known.assess_all()

@@ -3,8 +3,8 @@
 //
 // authority, support, corrections, citations, lookback and plan have the logic, as pure functions.
 // state stores the records, knowledge reads them as of a time, and access says who may do what.
-// records has the terms that claims use, and queries lists each route's parameters. The other
-// modules are routes.
+// records has the terms that claims use, safeguards has proofs about corrections, and queries lists
+// each route's parameters. The other modules are routes.
 
 import cores
 import settings
