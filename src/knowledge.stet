@@ -109,7 +109,8 @@ pub fn Knowledge.page_of_reports(self, cursor: Str, limit: Int) -> store.Page<(T
   claim every item in result.items { @records().reports.has(item) }
 
   page = @state.reports.all().page(cursor, limit, (number, report) => @page_item(number, report))
-  store.Page { items: page.items.map(((number, report, _)) => (number, report)), next: page.next }
+  prove every item in page.items { @records().reports.has((item.0, item.1)) }
+  store.Page { items: page.items.map(item => (item.0, item.1)), next: page.next }
 }
 
 // The store ends a page by the memory that its items take. Reports used to hold one more Int, so
