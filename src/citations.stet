@@ -97,6 +97,7 @@ pub proof fn same_depths(reports: [(Text, Report)], first: Depths, second: Depth
     is_no_deeper(reports, first, second, row.0)
   }
 
+  // The same goes the other way round.
   prove every row in reports { depth(second, row.0) <= depth(first, row.0) } by {
     is_no_deeper(reports, second, first, row.0)
   }

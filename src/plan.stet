@@ -49,21 +49,8 @@ pub fn propose(
 
   var steps = List<Step>(), rota = Rota { staff, now }
   for at, assessment in assessments {
-    invariant if is_by_depth(assessments, depths) {
-      every step in steps {
-        every later in at..assessments.size {
-          step.depth <= citations.depth(depths, assessments[later].number)
-        }
-      }
-    }
-
     invariant every step in steps {
       any done in 0..at { assessments[done].number == step.report }
-    }
-
-    invariant if support.has_no_repeats(assessments) { has_each_once(steps) }
-    invariant if support.has_cited_first(assessments) and support.has_no_repeats(assessments) {
-      signs_cited_first(steps, assessments)
     }
 
     steps.append(rota.steps_for(assessment, depths[assessment.number]))

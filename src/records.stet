@@ -223,12 +223,6 @@ pub proof fn sources_are_shallower(
   claim citations.depth(depths, source) < citations.depth(depths, number)
 
   prove every next: Text {
-    if records.cite(number, next) {
-      citations.depth(depths, next) < citations.depth(depths, number)
-    }
-  }
-
-  prove every next: Text {
     if records.rests_on(next, source, links - 1) {
       citations.depth(depths, source) < citations.depth(depths, next)
     }

@@ -108,20 +108,12 @@ proof fn cycle_is_old(
     chains_join(now, number, start, number, links, whole - links)
   }
 
-  prove not now.have_no_cycle_through(number)
-  prove is_safe(was, now, number)
-  prove every next: Text {
-    if now.cite(number, next) { was.cite(number, next) }
-  }
-
   prove every next: Text {
     if now.cite(number, next) and next != start and now.rests_on(next, start, links - 1) {
       was.rests_on(next, start, links - 1)
     }
   } by {
-    prove now.rests_on(number, next, 1)
     if number != start { chains_join(now, start, number, next, whole - links, 1) }
-    prove now.rests_on(start, next, whole - links + 1)
     cycle_is_old(was, now, start, next, links - 1, whole)
   }
 }
