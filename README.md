@@ -12,6 +12,7 @@ the service stamps it with when it became known (`recorded_at`).
     ADMIN_NAME=quinn ADMIN_PASSWORD='a long password' tmp/main
 
 It listens on `HOST` (127.0.0.1) and `PORT` (8080), and keeps its data in the folder `DATA` (data).
+Back that up before you upgrade from a build that has no corrections, which can't open it afterward.
 
 In another shell, with curl and jq, admit two engineers and let them sign for stress on wings:
 
@@ -75,7 +76,10 @@ counting those whose replies it hasn't read, and gets 429 for any more.
 | `GET /reports/:number` | engineer | `as_of?` | Shows its status, and whether each signature is valid |
 | `POST /reports/:number/signatures` | engineer | `discipline` | Signs it now, as the caller |
 | `POST /reports/:number/paper-signatures` | manager | `signer`, `discipline`, `signed_at` | Records a signature that was made earlier |
-| `GET /lookback` | engineer | `as_of?` | Lists reports that have an unsupported signature, or whose citations lead to an unsupported report |
+| `POST /reports/:number/voids` | manager | `signer`, `discipline`, `signed_at`, `reason` | Voids a paper signature |
+| `POST /reports/:number/corrections` | manager | `reason`, `title?`, `part_family?`, `disciplines?`, `authors?`, `cites?` | Replaces each field that's sent, and needs at least one |
+| `GET /reports/:number/corrections` | engineer | `as_of?` | Lists both kinds of correction, oldest first |
+| `GET /lookback` | engineer | `as_of?` | Lists reports that are unsupported, have an unsupported signature, or whose citations lead to an unsupported report |
 | `GET /plan` | engineer | | Lists the approvals to redo, cited reports first, with an engineer for each, or null if nobody is eligible |
 | `GET /healthz` | anyone | | Says that the server is up |
 
@@ -91,8 +95,28 @@ if one of them is `lost`, which means that it was signed but has no valid signat
 
 A report may have 32 disciplines, 100 authors and 500 citations. The lookback and the plan read every
 report, and may each use 1 GiB and 30 s. With 300 engineers and 100,000 reports, all unsupported, they
-take 1 to 3 s and about 200 MB. There's no quota on storage, so an archive can outgrow them: where each
-report cited 500 unsupported ones, today's lookback failed at 15,000 reports, and the plan at 25,000.
+take 1 to 3 s and about 200 MB, and a thousand corrections add nothing noticeable. There's no quota on
+storage, so an archive can outgrow them: where each report cited 500 unsupported ones, today's lookback
+failed at 15,000 reports, and the plan at 25,000.
+
+### Correcting a mistake
+
+Both kinds of correction return the report as it then stands. From then on, every answer and every request
+to sign goes by it, but an earlier `as_of` gets the answer that it always did. A manager who's among the
+report's current authors or signers gets 403 `own_record`.
+
+- **A voided signature** leaves the report and the lookback, never counts again, and may be entered anew.
+  Its discipline, while required, is `lost` until it has a valid signature. The request gets 404
+  `no_such_signature` if none stands, and 409 `not_paper` if its signer made it in the service.
+- **Corrected details** have the limits and refusals of registering, and a request with none gets 400
+  `empty_correction`. A signature is judged for the corrected part family, and is invalid while its signer
+  is an author. One for a dropped discipline is still judged and listed, but doesn't affect the status.
+- **Corrected citations** may name any registered report, and the lookback's order and the plan's `depth`
+  follow them. If the report would then rest on itself, the request gets 409 `citation_cycle`. Other writes
+  wait while that's looked into, which takes about 0.3 s if it rests on 100,000 reports.
+
+Each listed correction has `kind`, `reason`, `recorded_by` and `recorded_at`. Kind `void` also has the
+`signature`, and kind `details` has `before` and `after`, with just the fields that were sent.
 
 ### If the machine's clock has run fast
 
@@ -111,45 +135,59 @@ A signature that's made while the machine's clock is itself wrong isn't noticed.
 The proofs trust the library that stores the rows, and what it says of the caller's name and role.
 
 **Proved of every route, and also checked on every change:**
-- No decision, report or signature is edited, removed or stamped earlier than the records' clock, and
-  that clock never goes back.
+- No decision, report, signature or correction is edited, removed or stamped earlier than the records'
+  clock, and that clock never goes back.
 - No record is stamped earlier than the machine's time, and the records' clock is never moved more than
   a millisecond past that. It stays ahead if the machine's is set back, and "now" below goes by it.
 - No new signature, on paper or not, is dated more than five minutes past the machine's time as the store
   gives it. That time stands still if the machine's clock is set back by a minute or less.
 - Only a manager decides authority or records a paper signature, and never their own.
 - Any other signature is made now by its signer, who has authority for it now.
-- No author's signature is saved on their own report.
-- A report cites only reports that were already registered, and has a greater `depth` than each.
+- No signature is saved on a report that has its signer as an author at the time.
+- Only a manager makes a correction, and never to a report that they're then an author or a signer of.
+- Only a paper signature is voided, and the void shows it as it was recorded.
+- A report cites only reports that were already registered when it was registered or corrected, and no
+  correction leaves its report resting on itself.
+
+**Proved of corrections.** No run of changes leaves any report resting on itself, directly or through
+others. No run of voids makes a lost approval stop being lost, or gives a discipline a valid signature, so
+none takes a step off the plan or makes a report supported.
 
 **Proved of the past.** Once the records' clock has passed a moment, no run of changes alters which
-records had been made by then. Nor does it alter any field of the lookback, of a single report or of an
-engineer's authority as of that moment. That the clock has passed it is checked on every such question.
+records had been made by then. Nor does it alter any field of the lookback, of a single report, of its
+corrections or of an engineer's authority as of that moment. That the clock has passed it is checked on
+every such question.
 The proofs are about the answers that are given, and not about having the time and memory to give one.
 
-**Proved of the answers,** against the stored records that had been made by `as_of`, or by now:
+**Proved of the answers,** against the stored records that had been made by `as_of`, or by now. Each
+of a report's details is taken from the last stored correction that gives it, if there is one.
 - An engineer's `decisions` are all of theirs and no others. They hold a scope exactly if a grant covers
   its discipline, part family and time, and no withdrawal that's stored after that grant does.
-- A report shows all of its signatures and no others. Each is valid exactly if its signer held that scope
-  when they signed. The report is supported exactly if the valid ones cover each required discipline, and
-  its lost and unsigned disciplines are worked out exactly.
+- A report shows all of its signatures that haven't been voided, and no others. Each is valid exactly if its
+  signer isn't an author, and held that scope when they signed. The report is supported exactly if the valid
+  ones cover each required discipline, and its lost and unsigned disciplines are worked out exactly.
+- A report's list of corrections has all of its own and no others, in the order that they're stored.
 - A page lists only reports that were known, each with the right signatures and status.
-- The lookback lists every unsupported signature, and every citation that leads to an unsupported
+- The lookback lists every unsupported report and signature, and every citation that leads to an unsupported
   report. It finds nothing else, lists no report twice, and gives each the right status.
 - The plan has one step for each lost approval, and no others. A report comes after all that it cites,
-  even through other reports. Each step names one of the staff who has authority now and didn't write
-  the report, unless the staff has no such person.
+  even through other reports, and its `depth` is its longest chain of citations. Each step names one of the
+  staff who has authority now and didn't write the report, unless the staff has no such person.
 
-What's said of citations and of repeated steps is for a store that only this service has written.
+What's said of cycles and of repeated steps is for a store that only this service has written. The lookback
+and the plan check for a cycle on every call, and would fail if they met one.
 
 **Only tested:**
 - Which reports are on which page of `GET /reports`, and its `next`. So it's only tested that a past
   page never changes.
 - What each route hands to the proved functions: its `as_of` and `at`, the time now, the account that a
   name stands for, and who is on the staff. So is writing a reply as JSON, and copying `lost`, `unsigned`
-  and a report's other details into it.
-- That a valid request is accepted and saved as it was sent, that decisions are stored in the order that
-  they were made, and that records outlast crashes, slow disks and a clock that's set back.
+  and a report's other details, or a correction's, into it.
+- That a valid request is accepted and saved as it was sent, that decisions and corrections are stored in
+  the order that they were made, and that records outlast crashes, slow disks and a clock that's set back.
+- That a void takes the signature that was asked for, that a correction's `before` is right, and that
+  `citation_cycle` is given only for a real cycle.
+- That data from before there were corrections opens, and gives the same answers and pages.
 - Signing in, giving roles, and that an outsider can't sign or learn anything of the records. Every change
   of role is tried by every role.
 - That any admin can be removed by another, and that admins who remove each other at once leave one.
@@ -159,6 +197,6 @@ What's said of citations and of repeated steps is for a store that only this ser
 - That later records add nothing to the memory that a past question takes, and the limit on an account's
   requests.
 
-Over random histories, a slow model checks every field of the reports, their pages, the engineers'
-authority, the lookback and the plan. At the end it asks about each past moment again. The built program
-is run on 20,000 reports, and with its memory nearly full.
+Over random histories, a slow model checks every field of the reports, their pages and corrections, the
+engineers' authority, the lookback and the plan. At the end it asks about each past moment again. The built
+program is run on 20,000 reports, which are then corrected into one chain, and with its memory nearly full.
