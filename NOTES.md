@@ -49,7 +49,8 @@ None.
   an unknown author, citation or signature, and then `citation_cycle` or `not_paper`.
 - A void that names a signer who has no account gets `no_such_signature`.
 - A null field in a correction is refused. One that changes nothing is accepted, and is listed.
-- A correction's `after` has the values as they were saved: names as their accounts spell them, and no repeats.
+- A correction's `after` has the values as they were saved: names as their accounts spell them,
+  and no repeats.
 - A manager may add themselves to a report's authors. After that, only another manager can correct it.
 - Signing is refused while the signer's own earlier signature is valid. A paper signature is recorded
   even without authority, and then shows as unsupported.
