@@ -1,7 +1,10 @@
 # Notes
 
 ## Open questions for the owner
-None.
+- Is it right that a step never goes back to an earlier signer who has since been named as one of the
+  report's authors? The ticket on sending steps back makes no exception for them, but rule 5 and SPEC.md
+  forbid proposing an author, and their signature would be refused. So the plan passes them over, for the
+  next earlier signer or else the usual choice.
 
 ## Rules that must always hold
 1. Asking what was believed at a past time always gives the same answer, whatever follows, whatever the
@@ -23,6 +26,8 @@ None.
 13. No correction erases a record.
 14. Only a quality manager makes a correction, and never to a report that they're an author or a signer of.
     Only a paper signature can be voided.
+15. A step of the plan has an engineer whenever anyone is eligible. Who gets a step never affects which
+    steps there are, their order or their depths.
 
 ## Other rules
 - The service is for one supplier, and everyone who's admitted sees every record.
@@ -59,9 +64,12 @@ None.
   citations. It stays supported, and has no step in the plan.
 - A report that's only awaiting signatures doesn't affect those that cite it, and the plan leaves out
   disciplines that were never signed.
-- The plan picks the eligible person with the fewest steps so far, and then goes by name. It's only a
-  proposal, so it isn't stored, has no `as_of`, and doesn't limit who signs or in what order.
-- The plan may propose the engineer whose signature was lost, if they have authority again.
+- The plan sends a step back to an eligible person with a signature on its report, for its discipline, that
+  hasn't been voided, however many steps they have. Of several, it picks the latest `signed_at`, and then
+  goes by name.
+- Any other step goes to the eligible person with the fewest steps so far, and then by name. Steps that went
+  back count, from their place in the plan on. Someone whose signature was voided may still be picked this way.
+- The plan is only a proposal, so it isn't stored, has no `as_of`, and doesn't limit who signs or in what order.
 - An `as_of` that isn't over yet, such as today's date, is refused. Asking about a recent time may save
   a marker, so that nothing can be recorded at or before it.
 - An empty `as_of` or `at` is refused.
