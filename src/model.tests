@@ -114,6 +114,18 @@ fn Model.may_sign(self, paper: Paper, engineer: Str, discipline: Str) -> Bool {
     and @calendar.has((engineer, discipline, paper.family, @today))
 }
 
+// The earlier signer who gets a step back, if any does. `engineers` is in the order of their names.
+fn Model.returns_to(self, paper: Paper, discipline: Str) -> Text? {
+  theirs = paper.signatures.filter(signed => {
+    signed.discipline == discipline and @may_sign(paper, signed.signer, discipline)
+  })
+
+  latest = try theirs.map(signed => signed.seen().signed_at).max()
+  engineers.first_where(name => {
+    theirs.any(signed => signed.signer == name and signed.seen().signed_at == latest)
+  })
+}
+
 fn Model.accepts(self, paper: Paper, signed: Signed) -> Bool {
   Signed { signer, discipline, .. } = signed
   if signed.is_on_paper {
@@ -528,16 +540,16 @@ fn Auditor.check_pages(edit self, model: Model) {
 
 fn World.checked_plan(self) -> List<StepSeen> {
   steps = json.decode_strict<List<StepSeen>>(@quinn.get("/plan").json_at("steps"))
-  for number, paper in @model.papers {
-    expect steps.filter(step => step.report == number).map(step => step.discipline)
-      == @model.lost(paper)
-  }
+  in_order = @model.papers.keys().sorted_by(number => (@model.depth(number), number[..]))
+  expect steps.map(step => (step.report, step.discipline))
+    == in_order.flat_map(number => @model.lost(@model.paper(number)).map(lost => (number, lost)))
 
   for at, step in steps {
     paper = @model.paper(step.report)
     eligible = engineers.filter(engineer => @model.may_sign(paper, engineer, step.discipline))
     least_busy = eligible.min_by(name => steps[..at].count(earlier => earlier.engineer == name))
-    expect step.engineer == least_busy and step.depth == @model.depth(step.report)
+    expect step.engineer == (@model.returns_to(paper, step.discipline) else least_busy)
+    expect step.depth == @model.depth(step.report)
     cited = paper.cites.flat_map(number => @model.sources(number))
     expect not steps[at..].any(later => cited.has(later.report))
   }

@@ -2,7 +2,7 @@
 import json { Json }
 import ./authority { Authorities, Code, Scope }
 import ./citations { Depths }
-import ./support { Assessment, Report, ReportNumber }
+import ./support { Assessment, Report, ReportNumber, Verdict }
 
 pub data Step {
   report: ReportNumber,
@@ -83,23 +83,42 @@ fn Rota.steps_for(edit self, assessment: Assessment, depth: Int) -> List<Step> {
   for at, discipline in assessment.lost {
     invariant steps.size == at and every i, step in steps { step.discipline == assessment.lost[i] }
 
-    engineer = @assign(assessment.report.scope(discipline), assessment.report.authors)
+    engineer = @assign(assessment, discipline)
     steps.push(Step { report: assessment.number, depth, discipline, engineer })
   }
 
   steps
 }
 
-// Picks whoever has the fewest steps so far, and the first of those by name.
-fn Rota.assign(edit self, scope: Scope, authors: [Text]) -> Text? {
+// Picks an earlier signer if one is eligible, since they already know the report. Otherwise it
+// picks whoever has the fewest steps so far, and the first of those by name.
+fn Rota.assign(edit self, assessment: Assessment, discipline: Code) -> Text? {
   claim identical(@staff, old @staff) and @now == old @now
-  claim is_fit_choice(result, scope, authors, @staff, @now)
+  claim is_fit_choice(
+    result,
+    assessment.report.scope(discipline),
+    assessment.report.authors,
+    @staff,
+    @now,
+  )
 
+  scope = assessment.report.scope(discipline)
   qualified = @holders.get_or_insert_by(scope, () => @staff.holders(scope, @now))
-  eligible = qualified.filter(name => not authors.has(name))
-  chosen = try eligible.min_by(name => @workload.get(name) else 0)
+
+  // A correction can make an earlier signer an author, so they have to pass this test too.
+  eligible = qualified.filter(name => not assessment.report.authors.has(name))
+  chosen = latest_signer(assessment.verdicts, discipline, eligible)
+    else try eligible.min_by(name => @workload.get(name) else 0)
   @workload.increment(chosen)
   chosen
+}
+
+// Whichever of `names` has the latest signature for the discipline, and the first of those by name.
+fn latest_signer(verdicts: [Verdict], discipline: Code, names: [Text]) -> Text? {
+  theirs =
+    verdicts.filter(it => it.signature.discipline == discipline and names.has(it.signature.signer))
+  latest = try theirs.min_by(it => (-it.signature.signed_at.micros(), it.signature.signer[..]))
+  latest.signature.signer
 }
 
 spec fn signs_cited_first(steps: [Step], assessments: [Assessment]) -> Bool {

@@ -1,0 +1,174 @@
+// Whom the plan asks. Dates are in 2026.
+import json
+import server/scenarios { TestClient }
+import ./scene {
+  admin, admit, correct, correct_citations, grant, log_in, planned, qualified, register, set_role,
+  sign, sign_on_paper, void_paper, with_server, withdraw,
+}
+
+with scenarios
+
+// Returns the admin. Ann, Bo and Cy may sign for these disciplines on wings, and Wes has written
+// these reports, which require them.
+fn set_up(numbers: List<Text>, disciplines: List<Text> = ["stress"]) -> TestClient {
+  quinn = admin()
+  for name in ["ann", "bo", "cy"] { _ = qualified(quinn, name, disciplines) }
+  wes = admit(quinn, "wes")
+  for number in numbers { expect register(wes, number, disciplines).status() == 201 }
+  quinn
+}
+
+fn signed(
+  manager: TestClient,
+  signer: Str,
+  numbers: List<Text>,
+  discipline: Str = "stress",
+  on: Str = "04-01",
+) {
+  for number in numbers {
+    expect sign_on_paper(manager, signer, number, discipline, "2026-{on}").status() == 201
+  }
+}
+
+fn withdraw_all(manager: TestClient, name: Str, from: Str, until: Str? = none) {
+  var body = json.object().put("reason", "audit").put("from", "2026-{from}T00:00:00Z")
+  if until is some(day) { body = body.put("until", "2026-{day}T00:00:00Z") }
+  expect manager.post("/people/{name}/withdrawals", body.finish()).status() == 201
+}
+
+fn find_gap(manager: TestClient, name: Str) { withdraw_all(manager, name, "03-01", until: "06-01") }
+
+// Each step's engineer.
+fn asked(client: TestClient) -> List<Text> {
+  planned(client).map(step => step.words().last() else panic("a step is blank"))
+}
+
+test "steps go back to a signer who had a gap, but anyone qualified may sign" {
+  with_server(() => {
+    quinn = set_up(["A", "B", "C"])
+    signed(quinn, "cy", ["A", "B", "C"])
+    find_gap(quinn, "cy")
+    expect planned(quinn) == ["A 0 stress cy", "B 0 stress cy", "C 0 stress cy"]
+    expect sign(log_in("bo"), "A").status() == 201
+    expect sign(log_in("cy"), "B").status() == 201
+    expect planned(quinn) == ["C 0 stress cy"]
+  })
+}
+
+test "steps go back to their signer only while they have authority and are on the staff" {
+  with_server(() => {
+    quinn = set_up(["A", "B", "C"])
+    signed(quinn, "cy", ["A", "B", "C"])
+    withdraw_all(quinn, "cy", "03-01")
+    expect asked(quinn) == ["ann", "bo", "ann"]
+    expect grant(quinn, "cy", "stress", from: "2026-09-01").status() == 201
+    expect asked(quinn) == ["cy", "cy", "cy"]
+    expect set_role(quinn, "cy", "outsider").status() == 200
+    expect asked(quinn) == ["ann", "bo", "ann"]
+  })
+}
+
+test "a step that went back counts among its signer's when the rest are shared out" {
+  with_server(() => {
+    quinn = set_up(["A", "B", "C", "D", "E"])
+    signed(quinn, "ann", ["A", "B"])
+    find_gap(quinn, "ann")
+    signed(quinn, "cy", ["C", "D", "E"])
+    withdraw_all(quinn, "cy", "03-01")
+    expect asked(quinn) == ["ann", "ann", "bo", "bo", "ann"]
+  })
+}
+
+test "a step that goes back doesn't count against its signer earlier in the plan" {
+  with_server(() => {
+    quinn = set_up(["A", "B", "C"])
+    signed(quinn, "cy", ["A"])
+    withdraw_all(quinn, "cy", "03-01")
+    signed(quinn, "ann", ["B", "C"])
+    find_gap(quinn, "ann")
+    expect asked(quinn) == ["ann", "ann", "ann"]
+  })
+}
+
+test "of several earlier signers, the latest to sign is asked, and then the first by name" {
+  with_server(() => {
+    quinn = set_up(["A", "B", "C"])
+    signed(quinn, "bo", ["A"])
+    signed(quinn, "cy", ["A"], on: "05-01")
+    signed(quinn, "cy", ["B"])
+    signed(quinn, "bo", ["B"])
+    signed(quinn, "bo", ["C"], on: "05-01")
+    signed(quinn, "cy", ["C"])
+    for name in ["bo", "cy"] { find_gap(quinn, name) }
+    expect planned(quinn) == ["A 0 stress cy", "B 0 stress bo", "C 0 stress bo"]
+    withdraw_all(quinn, "cy", "09-01")
+    expect asked(quinn) == ["bo", "bo", "bo"]
+  })
+}
+
+test "someone who signed twice goes by their later signature, until it's voided" {
+  with_server(() => {
+    quinn = set_up(["A"])
+    signed(quinn, "cy", ["A"], on: "05-01")
+    signed(quinn, "cy", ["A"], on: "03-01")
+    signed(quinn, "bo", ["A"])
+    for name in ["bo", "cy"] { find_gap(quinn, name) }
+    expect asked(quinn) == ["cy"]
+    expect void_paper(quinn, "cy", "A", on: "2026-05-01").status() == 201
+    expect asked(quinn) == ["bo"]
+  })
+}
+
+test "a step goes back only to someone who signed for its discipline" {
+  with_server(() => {
+    quinn = set_up(["A"], ["stress", "fire"])
+    signed(quinn, "cy", ["A"])
+    find_gap(quinn, "cy")
+    signed(quinn, "bo", ["A"], "fire")
+    withdraw_all(quinn, "bo", "03-01")
+    expect planned(quinn) == ["A 0 stress cy", "A 0 fire ann"]
+  })
+}
+
+test "steps that go back keep their order, and a voided signature brings none back" {
+  with_server(() => {
+    quinn = set_up(["A", "B"])
+    signed(quinn, "cy", ["A", "B"])
+    find_gap(quinn, "cy")
+    expect correct_citations(quinn, "A", ["B"]).status() == 201
+    expect planned(quinn) == ["B 0 stress cy", "A 1 stress cy"]
+    expect void_paper(quinn, "cy", "B", on: "2026-04-01").status() == 201
+    expect planned(quinn) == ["B 0 stress ann", "A 1 stress cy"]
+  })
+}
+
+test "a signature made in the service brings a step back, going by the corrected part family" {
+  with_server(() => {
+    quinn = set_up(["A"])
+    expect sign(log_in("cy"), "A").status() == 201
+    scenarios.move_clock(24h)
+    expect withdraw(quinn, "cy", "stress").status() == 201
+    expect grant(quinn, "cy", "stress", from: "2027-03-02").status() == 201
+    expect asked(quinn) == ["cy"]
+    expect correct(quinn, "A", `"part_family":"gear"`).status() == 201
+    expect asked(quinn) == ["nobody"]
+  })
+}
+
+test "a step never goes back to a signer who has since been named as an author" {
+  with_server(() => {
+    quinn = set_up(["A"])
+    signed(quinn, "bo", ["A"])
+    signed(quinn, "cy", ["A"], on: "05-01")
+    for name in ["bo", "cy"] { find_gap(quinn, name) }
+    for (authors, engineer) in [
+      (`["cy"]`, "bo"),
+      (`["cy","bo"]`, "ann"),
+      (`["cy","bo","ann"]`, "nobody"),
+      (`["wes"]`, "cy"),
+    ] {
+      expect correct(quinn, "A", "\"authors\":{authors}").status() == 201
+      expect asked(quinn) == [engineer]
+    }
+  })
+}
