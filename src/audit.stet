@@ -130,11 +130,13 @@ fn make_plan(state: State, insiders: [Text], now: Moment) -> PlanReply {
   spec stored = records.made_by(state, none)
 
   // Each step is for a lost approval, and names someone who may sign it unless there's nobody.
+  // It goes back to an earlier signer whenever one of them may.
   claim every step in result.steps {
     any (number, report) in stored.reports {
       step.report == number
         and stored.show_lost(number, report, step.discipline)
         and is_well_staffed(step, report, stored, insiders, now)
+        and is_sent_back(step, report, stored, insiders, now)
     }
   }
 
@@ -181,10 +183,12 @@ fn make_plan(state: State, insiders: [Text], now: Moment) -> PlanReply {
       if plan.is_step_for(step, it, staff, now) {
         stored.show_lost(it.number, it.report, step.discipline)
           and is_well_staffed(step, it.report, stored, insiders, now)
+          and is_sent_back(step, it.report, stored, insiders, now)
       }
     }
   } by {
     choice_is_right(step, it, staff, stored, insiders, now)
+    signer_is_right(step, it, staff, stored, insiders, now)
   }
 
   prove every it in assessments {
@@ -227,6 +231,28 @@ spec fn is_well_staffed(
   }
 }
 
+// If anyone who may sign it has a signature for it that hasn't been voided, the step goes to them,
+// or to someone whose signature comes ahead of theirs.
+spec fn is_sent_back(
+  step: Step,
+  report: Report,
+  stored: Records,
+  insiders: [Text],
+  now: Moment,
+) -> Bool {
+  scope = Scope { discipline: step.discipline, part_family: report.part_family }
+  every other in stored.signatures_on(step.report) {
+    if other.discipline == step.discipline
+        and insiders.has(other.signer)
+        and not report.authors.has(other.signer)
+        and authority.has_standing_grant(stored.history(other.signer), scope, now) {
+      any own in stored.signatures_on(step.report) {
+        step.engineer == own.signer and plan.ranks_at_least(own, other)
+      }
+    }
+  }
+}
+
 proof fn choice_is_right(
   step: Step,
   assessment: Assessment,
@@ -239,4 +265,17 @@ proof fn choice_is_right(
   require every name: Text { staff.histories.has(name) == insiders.has(name) }
   require every name, history in staff.histories { history == stored.history(name) }
   claim is_well_staffed(step, assessment.report, stored, insiders, now)
+}
+
+proof fn signer_is_right(
+  step: Step,
+  assessment: Assessment,
+  staff: Authorities,
+  stored: Records,
+  insiders: [Text],
+  now: Moment,
+) {
+  require plan.is_step_for(step, assessment, staff, now), stored.bear_out(assessment)
+  require every name in insiders { staff.histories.get(name) == stored.history(name) }
+  claim is_sent_back(step, assessment.report, stored, insiders, now)
 }

@@ -2,7 +2,7 @@
 import json { Json }
 import ./authority { Authorities, Code, Scope }
 import ./citations { Depths }
-import ./support { Assessment, Report, ReportNumber, Verdict }
+import ./support { Assessment, Report, ReportNumber, Signature, Verdict }
 
 pub data Step {
   report: ReportNumber,
@@ -22,6 +22,7 @@ pub fn propose(
   now: Moment,
 ) -> List<Step> {
   // Each step is for an approval that was lost, and names an eligible engineer unless there's none.
+  // If an earlier signer is eligible, it names the foremost of them.
   claim every step in result {
     any assessment in assessments { is_step_for(step, assessment, staff, now) }
   }
@@ -102,6 +103,8 @@ fn Rota.assign(edit self, assessment: Assessment, discipline: Code) -> Text? {
     @now,
   )
 
+  claim goes_back(result, assessment, discipline, @staff, @now)
+
   scope = assessment.report.scope(discipline)
   qualified = @holders.get_or_insert_by(scope, () => @staff.holders(scope, @now))
 
@@ -150,6 +153,34 @@ pub spec fn is_step_for(
   step.report == assessment.number
     and assessment.lost.has(step.discipline)
     and is_fit_choice(step.engineer, scope, report.authors, staff, now)
+    and goes_back(step.engineer, assessment, step.discipline, staff, now)
+}
+
+// No eligible earlier signer is passed over, except for one whose signature comes ahead of theirs.
+spec fn goes_back(
+  engineer: Text?,
+  assessment: Assessment,
+  discipline: Code,
+  staff: Authorities,
+  now: Moment,
+) -> Bool {
+  scope = Scope { discipline, part_family: assessment.report.part_family }
+  every other in assessment.verdicts {
+    if other.signature.discipline == discipline
+        and staff.allow(other.signature.signer, scope, now)
+        and not assessment.report.authors.has(other.signature.signer) {
+      any own in assessment.verdicts {
+        engineer == own.signature.signer and ranks_at_least(own.signature, other.signature)
+      }
+    }
+  }
+}
+
+// Of two signatures for one discipline, the later comes ahead, and then the first by name.
+pub spec fn ranks_at_least(own: Signature, other: Signature) -> Bool {
+  own.discipline == other.discipline
+    and (own.signed_at > other.signed_at
+      or (own.signed_at == other.signed_at and own.signer <= other.signer))
 }
 
 // Someone who is qualified and isn't an author, or none if there's no such person.
