@@ -85,6 +85,12 @@ fn main() {
   if not steps.all(step => step.engineer == "bo") { panic("the plan has the wrong engineer") }
   if steps.last()?.report != "LARGEST" { panic("the plan is out of order") }
 
+  // Once Ann has authority again, every step goes back to her.
+  _ = decide(quinn, "/people/ann/grants", from: "{Clock.now()}")
+  if quinn.get_json<Plan>("/plan").steps != steps.map(step => Step { ..step, engineer: "ann" }) {
+    panic("the steps didn't go back to their signer")
+  }
+
   // Quinn wrote them all, so someone else has to correct them.
   max = client("/join", "max")
   built.set_role(quinn, "max", "manager")

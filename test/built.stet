@@ -50,11 +50,11 @@ pub fn admit(manager: web.Client, name: Str) -> web.Client {
 }
 
 // Returns when the decision was recorded.
-pub fn decide(manager: web.Client, path: Url) -> Text {
+pub fn decide(manager: web.Client, path: Url, from: Str = "2020-01-01T00:00:00Z") -> Text {
   body = json.object()
     .put("discipline", "stress")
     .put("part_family", "wing")
-    .put("from", "2020-01-01T00:00:00Z")
+    .put("from", from)
     .put("reason", "r".repeat(2_000))
     .finish()
   manager.post_json<Recorded>(path, body).recorded_at
