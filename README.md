@@ -99,6 +99,19 @@ take 1 to 3 s and about 200 MB, and a thousand corrections add nothing noticeabl
 storage, so an archive can outgrow them: where each report cited 500 unsupported ones, today's lookback
 failed at 15,000 reports, and the plan at 25,000.
 
+### Whom the plan asks
+
+Someone is eligible for a step if they're on the staff, have authority now for its discipline and the
+report's part family, and aren't one of the report's authors. Steps are given out in the plan's order.
+
+- **A step goes back** to an eligible person who has a signature on that report for that discipline, on paper
+  or not, however many steps they have already. A voided signature doesn't count. If there are several such
+  people, it goes to the one with the latest `signed_at`, and then to the first by name.
+- **Any other step** goes to the eligible person with the fewest steps so far, counting those that went back,
+  and then to the first by name.
+
+The plan is only a proposal, and doesn't limit who signs.
+
 ### Correcting a mistake
 
 Both kinds of correction return the report as it then stands. From then on, every answer and every request
@@ -173,6 +186,8 @@ of a report's details is taken from the last stored correction that gives it, if
 - The plan has one step for each lost approval, and no others. A report comes after all that it cites,
   even through other reports, and its `depth` is its longest chain of citations. Each step names one of the
   staff who has authority now and didn't write the report, unless the staff has no such person.
+- If any such person has a signature on the step's report, for its discipline, that hasn't been voided, the
+  step goes to the one with the latest `signed_at`, and then to the first by name.
 
 What's said of cycles and of repeated steps is for a store that only this service has written. The lookback
 and the plan check for a cycle on every call, and would fail if they met one.
@@ -193,7 +208,8 @@ and the plan check for a cycle on every call, and would fail if they met one.
 - That any admin can be removed by another, and that admins who remove each other at once leave one.
 - That the five minutes also hold after a small step back of the clock, and when signing resumes.
 - That every route refuses unknown query parameters.
-- How the plan shares out work.
+- How the plan shares out the steps that don't go back to an earlier signer, and the order of steps of the
+  same depth.
 - That later records add nothing to the memory that a past question takes, and the limit on an account's
   requests.
 
