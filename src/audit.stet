@@ -187,7 +187,6 @@ fn make_plan(state: State, insiders: [Text], now: Moment) -> PlanReply {
       }
     }
   } by {
-    choice_is_right(step, it, staff, stored, insiders, now)
     signer_is_right(step, it, staff, stored, insiders, now)
   }
 
@@ -251,20 +250,6 @@ spec fn is_sent_back(
       }
     }
   }
-}
-
-proof fn choice_is_right(
-  step: Step,
-  assessment: Assessment,
-  staff: Authorities,
-  stored: Records,
-  insiders: [Text],
-  now: Moment,
-) {
-  require plan.is_step_for(step, assessment, staff, now)
-  require every name: Text { staff.histories.has(name) == insiders.has(name) }
-  require every name, history in staff.histories { history == stored.history(name) }
-  claim is_well_staffed(step, assessment.report, stored, insiders, now)
 }
 
 proof fn signer_is_right(
