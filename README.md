@@ -145,16 +145,22 @@ A signature that's made while the machine's clock is itself wrong isn't noticed.
 
 ## What's proved, and what isn't
 
-The proofs trust the library that stores the rows, and what it says of the caller's name and role.
+These limits apply to all of the proofs:
+- They trust the library that stores the rows, and what it says of the caller's name and role.
+- A person means an account. Someone with two accounts can approve their own report, or grant themselves
+  authority, and nothing detects it.
+- "Now" goes by the records' clock, which stays ahead if the machine's is set back.
+- They're about the answers that are given, and not about having the time and memory to give one.
 
 **Proved of every route, and also checked on every change:**
-- No decision, report, signature or correction is edited, removed or stamped earlier than the records'
-  clock, and that clock never goes back.
-- No record is stamped earlier than the machine's time, and the records' clock is never moved more than
-  a millisecond past that. It stays ahead if the machine's is set back, and "now" below goes by it.
-- No new signature, on paper or not, is dated more than five minutes past the machine's time as the store
-  gives it. That time stands still if the machine's clock is set back by a minute or less.
-- Only a manager decides authority or records a paper signature, and never their own.
+- No grant, withdrawal, report, signature or correction is edited or removed.
+- No new record is stamped earlier than the records' clock, or than the machine's time.
+- The records' clock never goes back, and is never moved more than a millisecond past the machine's time.
+- No new signature, on paper or not, is dated more than five minutes past the machine's time. In this rule
+  and the two above, that time stands still if the machine's clock is set back by a minute or less.
+- Only a manager grants or withdraws authority, and never their own.
+- Only a manager records a paper signature, and never one that they signed. It may be on a report that
+  they wrote.
 - Any other signature is made now by its signer, who has authority for it now.
 - No signature is saved on a report that has its signer as an author at the time.
 - Only a manager makes a correction, and never to a report that they're then an author or a signer of.
@@ -168,9 +174,8 @@ none takes a step off the plan or makes a report supported.
 
 **Proved of the past.** Once the records' clock has passed a moment, no run of changes alters which
 records had been made by then. Nor does it alter any field of the lookback, of a single report, of its
-corrections or of an engineer's authority as of that moment. That the clock has passed it is checked on
-every such question.
-The proofs are about the answers that are given, and not about having the time and memory to give one.
+corrections or of an engineer's authority as of that moment. Every question with an `as_of` checks that
+the clock has passed it.
 
 **Proved of the answers,** against the stored records that had been made by `as_of`, or by now. Each
 of a report's details is taken from the last stored correction that gives it, if there is one.
@@ -187,7 +192,8 @@ of a report's details is taken from the last stored correction that gives it, if
   even through other reports, and its `depth` is its longest chain of citations. Each step names one of the
   staff who has authority now and didn't write the report, unless the staff has no such person.
 - If any such person has a signature on the step's report, for its discipline, that hasn't been voided, the
-  step goes to the one with the latest `signed_at`, and then to the first by name.
+  step goes to the one with the latest `signed_at`, and then to the first by name. The order that's proved
+  puts capitals first, so `Bo` comes before `ann`, though names otherwise ignore case (see REVIEWS.md).
 
 What's said of cycles and of repeated steps is for a store that only this service has written. The lookback
 and the plan check for a cycle on every call, and would fail if they met one.
@@ -196,8 +202,9 @@ and the plan check for a cycle on every call, and would fail if they met one.
 - Which reports are on which page of `GET /reports`, and its `next`. So it's only tested that a past
   page never changes.
 - What each route hands to the proved functions: its `as_of` and `at`, the time now, the account that a
-  name stands for, and who is on the staff. So is writing a reply as JSON, and copying `lost`, `unsigned`
-  and a report's other details, or a correction's, into it.
+  name stands for, and who is on the staff.
+- Copying a report's details, its `lost` and `unsigned`, or a correction's details into a reply, and writing
+  the reply as JSON.
 - That a valid request is accepted and saved as it was sent, that decisions and corrections are stored in
   the order that they were made, and that records outlast crashes, slow disks and a clock that's set back.
 - That a void takes the signature that was asked for, that a correction's `before` is right, and that
