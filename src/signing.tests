@@ -1,8 +1,8 @@
 import tasks
 import time
-import server/scenarios { TestClient, kill, move_clock, start }
+import server/scenarios { TestClient, kill, move_clock, start, stored_rows }
 import ./scene {
-  admin, admit, grant, qualified, refusal, register, sign_on_paper, with_server, withdraw,
+  admin, admit, correct, grant, qualified, refusal, register, sign_on_paper, with_server, withdraw,
 }
 import ./stopped_clock { Dial, MachineTime, march, with_stopped_clock }
 
@@ -41,6 +41,71 @@ test "a paper signature is someone else's, from the past, and recorded once" {
     expect refusal(sign_on_paper(quinn, "ann", "TR-1", on: "2027-03-02")) == "400 not_past"
     expect sign_on_paper(quinn, "ann", "TR-1").text_at("recorded_by") == "quinn"
     expect refusal(sign_on_paper(quinn, "ann", "TR-1")) == "409 already_signed"
+  })
+}
+
+// Returns the admin and Max, a manager. Ann and Bo may sign for stress, and Wes writes reports.
+fn set_up_managers() -> (TestClient, TestClient) {
+  quinn = admin()
+  for name in ["ann", "bo"] { _ = qualified(quinn, name) }
+  _ = admit(quinn, "wes")
+  (quinn, admit(quinn, "max", "manager"))
+}
+
+test "no manager or admin records a paper signature on a report that they wrote" {
+  with_server(() => {
+    (quinn, max) = set_up_managers()
+    _ = register(quinn, "A", authors: ["wes", "Max"])
+    _ = register(quinn, "B", authors: ["quinn"])
+    rows = stored_rows()
+    expect refusal(sign_on_paper(max, "ann", "A")) == "403 own_record"
+    expect refusal(sign_on_paper(quinn, "ann", "B")) == "403 own_record"
+    expect stored_rows() == rows
+    unsigned = quinn.get("/reports/A")
+    expect unsigned.text_at("status") == "awaiting_signatures"
+    expect unsigned.json_at("signatures") == "[]"
+
+    expect sign_on_paper(quinn, "ann", "A").status() == 201
+    expect quinn.get("/reports/A").text_at("status") == "supported"
+    expect sign_on_paper(max, "ann", "B").status() == 201
+  })
+}
+
+test "an author's paper signature that's wrong anyway gets its usual refusal" {
+  with_server(() => {
+    (quinn, max) = set_up_managers()
+    _ = register(quinn, "A", authors: ["wes", "max"])
+    _ = sign_on_paper(quinn, "ann", "A")
+    expect refusal(sign_on_paper(max, "ann", "A", "fire")) == "409 not_required"
+    expect refusal(sign_on_paper(max, "wes", "A")) == "403 own_report"
+    expect refusal(sign_on_paper(max, "ann", "A")) == "409 already_signed"
+    expect refusal(sign_on_paper(max, "ann", "A", on: "2027-03-02")) == "400 not_past"
+    expect refusal(sign_on_paper(max, "nobody", "A")) == "404 unknown_person"
+  })
+}
+
+test "it's the current authors who can't record a signature, and what they recorded before counts" {
+  with_server(() => {
+    (quinn, max) = set_up_managers()
+    _ = register(quinn, "A")
+    expect sign_on_paper(max, "ann", "A").status() == 201
+    expect correct(quinn, "A", `"authors":["wes","max"]`).text_at("status") == "supported"
+    expect refusal(sign_on_paper(max, "bo", "A")) == "403 own_record"
+    expect correct(quinn, "A", `"authors":["wes"]`).status() == 201
+    expect sign_on_paper(max, "bo", "A").status() == 201
+  })
+}
+
+test "a manager can't slip in a paper signature while they're being made an author" {
+  with_server(() => {
+    (quinn, max) = set_up_managers()
+    _ = register(quinn, "A")
+    refused = scene.while_saving(
+      () => correct(quinn, "A", `"authors":["max"]`),
+      () => sign_on_paper(max, "ann", "A"),
+    )
+
+    expect refusal(refused) == "403 own_record"
   })
 }
 
