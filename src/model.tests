@@ -8,6 +8,9 @@ import server/scenarios { Reply, TestClient, checkpoint, move_clock, power_loss,
 import ./scene { admin, admit, sign, sign_on_paper, with_server }
 
 const engineers: List<Text> = ["ann", "bo", "cy", "di"]
+
+// They record paper signatures, and write some reports.
+const managers: List<Text> = ["max", "mia"]
 const disciplines: List<Text> = ["stress", "fatigue"]
 const families: List<Text> = ["wing", "gear"]
 
@@ -39,7 +42,14 @@ fn Ruling.scopes(self) -> List<(Text, Text)> {
   })
 }
 
-data Signed { signer: Text, discipline: Text, day: Int, is_on_paper: Bool, recorded_at: Text = "" }
+data Signed {
+  signer: Text,
+  discipline: Text,
+  day: Int,
+  is_on_paper: Bool,
+  recorded_by: Text,
+  recorded_at: Text = "",
+}
 
 data Paper {
   title: Text = "Load test",
@@ -127,10 +137,12 @@ fn Model.returns_to(self, paper: Paper, discipline: Str) -> Text? {
 }
 
 fn Model.accepts(self, paper: Paper, signed: Signed) -> Bool {
-  Signed { signer, discipline, .. } = signed
+  Signed { signer, discipline, recorded_by, .. } = signed
+  if paper.authors.has(recorded_by) { return false }
   if signed.is_on_paper {
-    return not paper.authors.has(signer)
-      and not paper.signatures.any(earlier => Signed { ..earlier, recorded_at: "" } == signed)
+    return not paper.authors.has(signer) and not paper.signatures.any(earlier => {
+      Signed { ..earlier, recorded_by, recorded_at: "" } == signed
+    })
   }
 
   @may_sign(paper, signer, discipline) and not paper.signatures.any(earlier => {
@@ -193,7 +205,7 @@ fn World.random_paper(edit self) -> Paper {
   needs: List<Text> = if @rng.below(2) == 0 { disciplines } else { [@pick(disciplines)] }
   cites = @model.papers.keys().filter(_ => @rng.below(3) == 0)
   var authors: List<Text> = [@pick(engineers)]
-  if @rng.below(2) == 0 { authors.push_unique(@pick(engineers)) }
+  if @rng.below(2) == 0 { authors.push_unique(@pick(engineers + managers)) }
   Paper { family: @pick(families), needs, authors, cites }
 }
 
@@ -216,10 +228,10 @@ fn World.register(edit self) {
 
 fn World.add_signature(edit self, number: Str, signed: Signed) {
   paper = @model.paper(number)
+  client = @clients.first_where(it => it.name == signed.recorded_by) else panic("no such person")
   reply = if signed.is_on_paper {
-    sign_on_paper(@quinn, signed.signer, number, signed.discipline, date(signed.day))
+    sign_on_paper(client, signed.signer, number, signed.discipline, date(signed.day))
   } else {
-    client = @clients.first_where(it => it.name == signed.signer) else panic("no such engineer")
     sign(client, number, signed.discipline)
   }
 
@@ -328,7 +340,9 @@ fn World.take_random_step(edit self) {
       discipline = @pick(@model.paper(number).needs)
       is_on_paper = @rng.below(3) != 0
       day = if is_on_paper { @rng.below(@model.today + 1) } else { @model.today }
-      @add_signature(number, Signed { signer: @pick(engineers), discipline, day, is_on_paper })
+      signer = @pick(engineers)
+      recorded_by = if is_on_paper { @pick(managers) } else { signer }
+      @add_signature(number, Signed { signer, discipline, day, is_on_paper, recorded_by })
     }
   }
 }
@@ -428,7 +442,7 @@ fn Signed.seen(self) -> SignatureSeen {
     signer: @signer,
     discipline: @discipline,
     signed_at: if @is_on_paper { midnight(@day) } else { @recorded_at },
-    recorded_by: if @is_on_paper { "quinn" } else { @signer },
+    recorded_by: @recorded_by,
     recorded_at: @recorded_at,
   }
 }
@@ -568,7 +582,8 @@ test "the server agrees with the model, and never changes a past answer" with sc
     var world = World {
       rng: random.new(seed),
       quinn,
-      clients: engineers.map(name => admit(quinn, name)),
+      clients: engineers.map(name => admit(quinn, name))
+        + managers.map(name => admit(quinn, name, "manager")),
     }
 
     // Di starts with no authority.
@@ -617,6 +632,7 @@ test "the server agrees with the model, and never changes a past answer" with sc
         discipline: step.discipline,
         day: world.model.today,
         is_on_paper: false,
+        recorded_by: signer,
       })
     }
 

@@ -236,9 +236,11 @@ pub State is saved_state.Stored {
       row is some(signature)
         and Knowledge(after).report(number) is some(report)
         and not report.authors.has(signature.signer)
+        and not report.authors.has(signature.recorded_by)
     })
 
-    kept_is_independent = tx.keeps_rule("nobody signs a report that they wrote", is_independent)
+    kept_is_independent =
+      tx.keeps_rule("no author makes or records a signature on their report", is_independent)
     proved require kept_is_independent
 
     // A paper signature has already been made, so it's recorded even without authority.

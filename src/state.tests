@@ -161,10 +161,11 @@ test "a signature is made now by its signer, or recorded by a manager" {
   expect rule_broken_by(Signature { ..signature(), recorded_by: "ann" }) == rule
 }
 
-test "nobody signs a report that they wrote" {
-  rule = "nobody signs a report that they wrote"
+test "no author makes or records a signature on their report" {
+  rule = "no author makes or records a signature on their report"
   expect rule_broken_by(Signature { ..signature(), signer: "wes" }) == rule
-  for (author, expected) in [("ann", rule), ("bo", "")] {
+  expect broken_rule(state => state.signatures.insert(("WRITTEN", "1"), signature())) == rule
+  for (author, expected) in [("ann", rule), ("max", rule), ("bo", "")] {
     expect broken_rule(state => {
       state.corrections.insert(("TR-1", "2"), correction_to(Details { authors: [author] }))
       state.signatures.insert(("TR-1", "2"), signature())
