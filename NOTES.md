@@ -28,6 +28,7 @@
     Only a paper signature can be voided.
 15. A step of the plan has an engineer whenever anyone is eligible. Who gets a step never affects which
     steps there are, their order or their depths.
+16. Nobody records a signature, of any kind, on a report that they're an author of at the time.
 
 ## Other rules
 - The service is for one supplier, and everyone who's admitted sees every record.
@@ -48,6 +49,8 @@
 - An engineer can register only a report that names them as an author. A manager can register any.
 - A signature is for one discipline that the report requires. One person may sign for several.
 - An author's own signature is refused, on paper too.
+- A manager who's an author gets `own_record` for someone else's paper signature only if nothing else is
+  wrong with it. One that's already recorded counts, even if whoever recorded it is an author.
 - A report's signers are those with a signature on it that hasn't been voided, even an invalid one, or one
   for a discipline that was dropped.
 - A correction is refused for the first of these that applies: its body, an unknown report, `own_record`,

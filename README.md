@@ -75,7 +75,7 @@ counting those whose replies it hasn't read, and gets 429 for any more.
 | `GET /reports` | engineer | `cursor?`, `limit?`, `as_of?` | Lists reports by number. Pass `next` as the next `cursor` until it's null, even after a short page |
 | `GET /reports/:number` | engineer | `as_of?` | Shows its status, and whether each signature is valid |
 | `POST /reports/:number/signatures` | engineer | `discipline` | Signs it now, as the caller |
-| `POST /reports/:number/paper-signatures` | manager | `signer`, `discipline`, `signed_at` | Records a signature that was made earlier |
+| `POST /reports/:number/paper-signatures` | manager | `signer`, `discipline`, `signed_at` | Records a signature that was made earlier. A manager who's its signer, or among the report's current authors, gets 403 `own_record` |
 | `POST /reports/:number/voids` | manager | `signer`, `discipline`, `signed_at`, `reason` | Voids a paper signature |
 | `POST /reports/:number/corrections` | manager | `reason`, `title?`, `part_family?`, `disciplines?`, `authors?`, `cites?` | Replaces each field that's sent, and needs at least one |
 | `GET /reports/:number/corrections` | engineer | `as_of?` | Lists both kinds of correction, oldest first |
@@ -92,6 +92,9 @@ whose role is too low, gets 401 or 403 first. An `as_of` on the plan gets `bad_a
 A report is `supported` if each discipline that it requires has a valid signature. It's `unsupported`
 if one of them is `lost`, which means that it was signed but has no valid signature. Otherwise it's
 `awaiting_signatures`.
+
+Nobody can record a signature on a report that they're an author of. A grant isn't about any one report,
+though, so a backdated grant can still restore a signature on a report that its granter wrote.
 
 A report may have 32 disciplines, 100 authors and 500 citations. The lookback and the plan read every
 report, and may each use 1 GiB and 30 s. With 300 engineers and 100,000 reports, all unsupported, they
@@ -159,10 +162,9 @@ These limits apply to all of the proofs:
 - No new signature, on paper or not, is dated more than five minutes past the machine's time. In this rule
   and the two above, that time stands still if the machine's clock is set back by a minute or less.
 - Only a manager grants or withdraws authority, and never their own.
-- Only a manager records a paper signature, and never one that they signed. It may be on a report that
-  they wrote.
+- Only a manager records a paper signature, and never one that they signed.
 - Any other signature is made now by its signer, who has authority for it now.
-- No signature is saved on a report that has its signer as an author at the time.
+- No signature is saved on a report that has its signer, or whoever records it, as an author at the time.
 - Only a manager makes a correction, and never to a report that they're then an author or a signer of.
 - Only a paper signature is voided, and the void shows it as it was recorded.
 - A report cites only reports that were already registered when it was registered or corrected, and no

@@ -12,7 +12,8 @@ import ./scene {
 
 // Sends each route a request that works, for the generated tests to vary.
 fn set_up(name: Str) -> Customer {
-  manager = admit(admit(admin(), "{name}-admin", "admin"), "{name}-manager", "manager")
+  own_admin = admit(admin(), "{name}-admin", "admin")
+  manager = admit(own_admin, "{name}-manager", "manager")
   same_password = json.object()
     .put("old_password", "{name} password")
     .put("new_password", "{name} password")
@@ -23,7 +24,7 @@ fn set_up(name: Str) -> Customer {
   expect register(manager, "{name}-1", authors: [manager.name, outsider.name]).status() == 201
   expect register(engineer, "{name}-2", cites: ["{name}-1"], authors: [name]).status() == 201
   expect sign(engineer, "{name}-1").status() == 201
-  expect sign_on_paper(manager, name, "{name}-1").status() == 201
+  expect sign_on_paper(own_admin, name, "{name}-1").status() == 201
   expect register(engineer, "{name}-3", authors: [name]).status() == 201
   expect sign_on_paper(manager, outsider.name, "{name}-3").status() == 201
   expect scene.void_paper(manager, outsider.name, "{name}-3").status() == 201

@@ -91,11 +91,13 @@ fn record_paper(
     }
 
     known = Knowledge(state)
-    _ = report_to_sign(known, number, signature)
+    report = report_to_sign(known, number, signature)
     if earlier_times(known, number, signature).has(signed_at) {
       fail error.conflict("that signature is already recorded", code: "already_signed")
     }
 
+    // This comes last, since it sends them to another manager, who'd get any other refusal too.
+    access.require_other_manager(tx, report.authors)
     state.signatures.insert((number, tx.new_id()), signature)
     Created(signature).respond()
   })

@@ -160,9 +160,9 @@ fn paper_at(manager: TestClient, signer: Str, at: Moment) -> scenarios.Reply {
 
 // Registers TR-1 while the machine's clock is 20 days fast, and puts that back to noon on the 1st.
 fn register_on_fast_clock(quinn: TestClient) {
+  _ = admit(quinn, "wes")
   MachineTime.set(march("21T12:00:00"))
-  expect register(quinn, "TR-1", authors: ["quinn"]).text_at("recorded_at")
-    == "2027-03-21T12:00:00.000Z"
+  expect register(quinn, "TR-1").text_at("recorded_at") == "2027-03-21T12:00:00.000Z"
   MachineTime.set(march("01T12:00:00"))
 }
 
@@ -217,7 +217,7 @@ test "however the clock is set back, a signature may be dated five minutes ahead
   with_stopped_clock(() => {
     quinn = admin()
     (ann, _) = (qualified(quinn, "ann"), admit(quinn, "bo"))
-    _ = register(quinn, "TR-1", authors: ["quinn"])
+    _ = register(admit(quinn, "wes"), "TR-1")
 
     // Either of these takes the records' clock to `ahead`.
     ahead = march("21T12:00:00")
