@@ -1,0 +1,69 @@
+// When a token works.
+import tasks
+import server/scenarios { TestClient, as_user, kill, set_disk_fault, start, wait }
+import ./scene { admin, admit, log_in, qualified, register, set_role, sign, sign_up, with_server }
+
+with scenarios
+
+fn reads(client: TestClient) -> Int { client.get("/reports").status() }
+
+test "an outsider's tokens never work again, but their password does, and their signature stands" {
+  with_server(() => {
+    max = admit(admin(), "max", "manager")
+    (tokens, bo) = ([qualified(max, "ann"), log_in("ann")], qualified(max, "bo"))
+    _ = register(admit(max, "wes"), "A")
+    expect sign(tokens[0], "A").status() == 201
+    for role in ["outsider", "engineer"] {
+      expect set_role(max, "ann", role).status() == 200
+      expect tokens.map(reads) == [401, 401]
+      expect bo.get("/reports/A").text_at("status") == "supported"
+    }
+
+    kill()
+    start([])
+    expect tokens.map(reads) == [401, 401]
+    expect reads(log_in("ann")) == 200
+    expect bo.get("/reports/A").text_at("status") == "supported"
+  })
+}
+
+test "someone who is already an outsider loses their tokens too" {
+  with_server(() => {
+    (max, eve) = (admit(admin(), "max", "manager"), sign_up("eve"))
+    for role in ["outsider", "engineer"] { expect set_role(max, "eve", role).status() == 200 }
+    expect reads(eve) == 401
+  })
+}
+
+test "no other role ends a session, and nor does a refused request" {
+  with_server(() => {
+    (quinn, dee) = (admin(), sign_up("dee"))
+    for role in ["engineer", "manager", "engineer"] {
+      expect set_role(quinn, "dee", role).status() == 200
+      expect reads(dee) == 200
+    }
+
+    expect set_role(admit(quinn, "max", "manager"), "quinn", "outsider").status() == 403
+    expect reads(quinn) == 200
+  })
+}
+
+test "a token can't be traded for a new one while its removal is being saved" {
+  role = each("outsider", "engineer")
+  with_server(() => {
+    quinn = admin()
+    ann = admit(quinn, "ann", role)
+    ann_again = log_in("ann")
+    traded = scene.while_saving(
+      () => set_role(quinn, "ann", "outsider"),
+      () => ann_again.put(
+        "/me/password",
+        `{"old_password":"ann password","new_password":"something else"}`,
+      ),
+    )
+
+    expect scene.refusal(traded) == "403 right_ended"
+    expect set_role(quinn, "ann", "engineer").status() == 200
+    expect reads(ann) == 401 and reads(log_in("ann")) == 200
+  })
+}
