@@ -5,7 +5,7 @@ import server/members { Member, Members }
 import server/saved_state { Tx }
 import server/verbs
 
-const engineer_rank = 1
+pub const engineer_rank = 1
 pub const manager_rank = 2
 pub const admin_rank = 3
 

@@ -1,6 +1,6 @@
 // When a token works.
-import tasks
-import server/scenarios { TestClient, as_user, kill, set_disk_fault, start, wait }
+import server/scenarios { TestClient, kill, power_loss, start }
+import ./access { Role }
 import ./scene { admin, admit, log_in, qualified, register, set_role, sign, sign_up, with_server }
 
 with scenarios
@@ -65,5 +65,41 @@ test "a token can't be traded for a new one while its removal is being saved" {
     expect scene.refusal(traded) == "403 right_ended"
     expect set_role(quinn, "ann", "engineer").status() == 200
     expect reads(ann) == 401 and reads(log_in("ann")) == 200
+  })
+}
+
+type Person = ann | bo
+type Event = logs_in(Person) | is_given(Person, Role) | power_fails
+type Events = List<Event> where it.size <= 16
+
+test "a token works until its account is next set to outsider, and never after" (events: Events) {
+  with_server(() => {
+    quinn = admin()
+    var live = Person.all.map(person => sign_up(person.name)), ended = List<TestClient>()
+    var insiders = Set<Text>()
+    for event in events {
+      match event {
+        :logs_in(person) => live.push(log_in(person.name))
+        :is_given(person, role) => {
+          expect set_role(quinn, person.name, role.name).status() == 200
+          if role is :outsider {
+            ended.append(live.filter(token => token.name == person.name))
+            live.retain(token => token.name != person.name)
+            insiders.retain(name => name != person.name)
+          } else {
+            insiders.add(person.name)
+          }
+        }
+        :power_fails => {
+          power_loss()
+          start([])
+        }
+      }
+
+      for token in ended { expect reads(token) == 401 }
+      for token in live {
+        expect reads(token) == if insiders.has(token.name) { 200 } else { 403 }
+      }
+    }
   })
 }

@@ -287,6 +287,13 @@ pub State is saved_state.Stored {
       tx.keeps_rule("corrected citations are registered, and make no cycle", has_no_cycle)
     proved require kept_has_no_cycle
 
+    // This one is only checked, since a proof can't tell which roles a change has set.
+    signs_out = tx.members.new_roles().all(it => {
+      it.role >= access.engineer_rank or not tx.members.has_session(it.id)
+    })
+
+    tx.guard_rule("whoever is made an outsider has no session left", signs_out)
+
     // Only tests can skip a proof, since package.stet forbids it.
     if not tx.skips_proof {
       proved require if before.is_valid() { after.is_valid() }

@@ -2,8 +2,13 @@
 // would notice if a rule were weakened or removed. The last test is of what it costs to read a
 // State.
 import tasks
+import server/http
 import server/members
+import server/scenarios
+import server/verbs { Verbs }
+import ./accounts
 import ./corrections { Change, Details }
+import ./scene
 
 const start = Moment.epoch() + 24h
 
@@ -219,6 +224,45 @@ test "corrected citations are registered, and make no cycle" {
   expect rule_broken_by_correction(correction_to(Details { cites: ["UNKNOWN"] })) == rule
   expect rule_broken_by_correction(correction_to(Details { cites: ["TR-1"] })) == rule
   expect rule_broken_by_correction(correction_to(Details { cites: ["SIGNED", "WRITTEN"] })) == rule
+}
+
+// Only a login makes a session, so this rule takes a server to break. Its route ends none.
+fn serve_carelessly() {
+  with saved_state.Store = database.open() {
+    members.add_admin_from_env("ADMIN_NAME", "ADMIN_PASSWORD", database, access.admin_rank)
+    http.serve(
+      "127.0.0.1",
+      scenarios.port,
+      http.Config { staff_role: access.manager_rank },
+      request => members.identify_caller(request, database.members()),
+      http.coded_errors,
+      router => {
+        accounts.add_routes(edit router)
+        router.write("POST /ranks/:rank", (manager: access.Manager, rank: Size) => {
+          database.change(manager, (_, tx) => {
+            ann = access.person(tx.members, "ann")
+            members.set_role(edit tx, ann.id, rank, members.as_staff(manager), database)
+          })
+        })
+      },
+      store: database.upkeep(),
+    )
+  }
+}
+
+fn careless_main() -> u8 {
+  serve_carelessly() catch _ { return 1 }
+  0
+}
+
+test "whoever is made an outsider has no session left" with scenarios {
+  scenarios.run(careless_main, settings: scene.settings, () => {
+    (quinn, ann) = (scene.admin(), scene.sign_up("ann"))
+    expect quinn.post("/ranks/1", "").status() == 204
+    expect quinn.post("/ranks/0", "").status() == 500
+    expect ann.post("/logout", "").status() == 204
+    expect quinn.post("/ranks/0", "").status() == 204
+  })
 }
 
 // Adds a record to every table, all under the same engineer and report where that's possible.
