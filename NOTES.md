@@ -29,6 +29,7 @@
 15. A step of the plan has an engineer whenever anyone is eligible. Who gets a step never affects which
     steps there are, their order or their depths.
 16. Nobody records a signature, of any kind, on a report that they're an author of at the time.
+17. Once an account is set to `outsider`, no token that it had then ever works again.
 
 ## Other rules
 - The service is for one supplier, and everyone who's admitted sees every record.
@@ -37,7 +38,8 @@
   about authors and one's own authority go by account. There's no password reset.
 - Accounts are never renamed or removed. A name ignores case, and can't be an email address.
 - Someone who leaves is made an outsider. An outsider can't sign and isn't proposed, but what they
-  signed or recorded stands.
+  signed or recorded stands, and so does their authority until it's withdrawn.
+- A write that's under way when its caller is made an outsider gets 401, and saves nothing.
 - A period includes its `from`, but not its `until`. Either may be in the past or the future.
 - A time is refused unless it falls in the years 0000 to 9999 in UTC. For no end, leave out `until`.
 - Where decisions overlap, the one recorded last wins. So a withdrawal cancels a grant that hasn't

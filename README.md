@@ -42,16 +42,32 @@ api $quinn GET /plan                      # Bo should sign TR-1.
 api $bo POST /reports/TR-1/signatures '{"discipline":"stress"}'
 ```
 
-### If an admin's account is stolen
+### If an account is stolen
 
-Any other admin can make it an outsider, and its tokens then lose their access. If there's no such admin:
+Whatever its role, all that it signed or recorded still stands after it's removed. So:
 
-1. Restart with a new `ADMIN_NAME`, which no account has, and an `ADMIN_PASSWORD`. A name that's already
-   in use is left as it is, so this never gives a removed admin their role back.
-2. Log in as the new admin, and send `PUT /people/:name/role` with `outsider` for the stolen account.
-3. Look in `GET /people` for anyone that the thief promoted, and remove them too.
+1. Make it an outsider, even if it's one already, by `PUT /people/:name/role`. That ends all of its sessions,
+   and their tokens never work again. It takes an admin to remove a manager or another admin.
+2. Withdraw any authority that it has for the time of the theft, in every discipline and family. The lookback then
+   shows what the thief signed. A signature that was made in the service can't be voided.
+3. Check what it recorded in that time, by `recorded_by` and `recorded_at`, and put that right. An engineer
+   can have registered reports. A manager or an admin can also have recorded grants, withdrawals, paper
+   signatures, voids and corrections, and changed roles, so compare `GET /people` with who should be there.
+4. Have its owner log in and change its password, by `PUT /me/password`, before it's admitted again. Until
+   then, a thief who knows the password can log in too. If the thief has changed it, leave the account an
+   outsider, since there's no password reset.
 
-The thief could remove the new admin first, so do this on a `HOST` or `PORT` that they can't reach.
+If it's an admin's and there's no other admin, first restart with a new `ADMIN_NAME`, which no account has, and
+an `ADMIN_PASSWORD`. A name that's already in use is left as it is, so this never gives a removed admin their
+role back. The thief could remove the new admin first, so do this on a `HOST` or `PORT` that they can't reach.
+
+Earlier builds didn't end an outsider's sessions. So if one of them removed an account, set it to `outsider`
+again before you admit it.
+
+### If someone leaves
+
+Make them an outsider, and withdraw their authority from when they left. Until it's withdrawn, a paper signature
+in their name still counts, even one that's dated after they left.
 
 ## API
 
@@ -67,7 +83,7 @@ counting those whose replies it hasn't read, and gets 429 for any more.
 | `POST /logout` | outsider | | Ends the session |
 | `PUT /me/password` | outsider | `old_password`, `new_password` | Returns a new `token` |
 | `GET /people` | engineer | `cursor?` | Lists names and roles |
-| `PUT /people/:name/role` | manager | `role` | Sets someone else's role, from their next request. An admin may give anyone any role. A manager may change only outsiders and engineers, and can't make an admin |
+| `PUT /people/:name/role` | manager | `role` | Sets someone else's role, from their next request. An admin may give anyone any role. A manager may change only outsiders and engineers, and can't make an admin. Setting `outsider` ends all of their sessions, but they can still log in |
 | `POST /people/:name/grants` | manager | `discipline`, `part_family`, `from`, `until?`, `reason` | Grants authority |
 | `POST /people/:name/withdrawals` | manager | `discipline?`, `part_family?`, `from`, `until?`, `reason` | Narrows it. A discipline or family that's left out means all of them |
 | `GET /people/:name/authority` | engineer | `at?`, `as_of?` | Shows the decisions, and what they allow at the time `at` (by default `as_of`, or now) |
@@ -170,6 +186,8 @@ These limits apply to all of the proofs:
 - A report cites only reports that were already registered when it was registered or corrected, and no
   correction leaves its report resting on itself.
 
+**Checked on every change, but not proved:** whoever it makes an outsider has no session left.
+
 **Proved of corrections.** No run of changes leaves any report resting on itself, directly or through
 others. No run of voids makes a lost approval stop being lost, or gives a discipline a valid signature, so
 none takes a step off the plan or makes a report supported.
@@ -214,6 +232,7 @@ and the plan check for a cycle on every call, and would fail if they met one.
 - That data from before there were corrections opens, and gives the same answers and pages.
 - Signing in, giving roles, and that an outsider can't sign or learn anything of the records. Every change
   of role is tried by every role.
+- That the token of a session that was ended never works again, and that no other change of role ends one.
 - That any admin can be removed by another, and that admins who remove each other at once leave one.
 - That the five minutes also hold after a small step back of the clock, and when signing resumes.
 - That every route refuses unknown query parameters.

@@ -77,6 +77,12 @@ fn change_role(manager: Manager, request: Request, name: Str, change: RoleChange
     member = access.person(tx.members, name)
     permission = access.permission_over(tx, manager, member)
     members.set_role(edit tx, member.id, change.role.rank, permission, database)
+
+    // Otherwise a stolen token would work again once they were readmitted.
+    if change.role is :outsider {
+      members.end_sessions(edit tx, member.id, permission, database)
+    }
+
     http.json_of(200, Person { name: member.name, role: change.role })
   })
 }

@@ -12,7 +12,8 @@ test "someone sees the records only from being admitted until they leave" {
     expect set_role(quinn, "ann", "engineer").status() == 200
     expect ann.get("/people").contains(`{"name":"ann","role":"engineer"}`)
     expect set_role(quinn, "ann", "outsider").status() == 200
-    expect ann.get("/people").status() == 403
+    expect ann.get("/people").status() == 401
+    expect scene.log_in("ann").get("/people").status() == 403
   })
 }
 
@@ -35,8 +36,11 @@ test "a removed admin's token stops working, and what they recorded stands" {
     believed = ada.get(question)
 
     expect set_role(quinn, "ada", "outsider").status() == 200
-    expect ada.get("/lookback").status() == 403
-    expect scene.grant(ada, "ann", "fire").status() == 403
+    for (client, status) in [(ada, 401), (scene.log_in("ada"), 403)] {
+      expect client.get("/lookback").status() == status
+      expect scene.grant(client, "ann", "fire").status() == status
+    }
+
     now = quinn.get("/people/ann/authority")
     expect now.json_at("holds") == `[{"discipline":"stress","part_family":"wing"}]`
     expect now.text_at("decisions.0.recorded_by") == "ada"
@@ -78,7 +82,8 @@ test "each role can make just the changes of role that it should, and never its 
   caller_role = each(Role.all)
   with_server(() => {
     quinn = admin()
-    (cy, _) = (admit(quinn, "cy", caller_role.name), sign_up("di"))
+    _ = (admit(quinn, "cy", caller_role.name), sign_up("di"))
+    cy = scene.log_in("cy")
     for from in Role.all {
       for to in Role.all {
         expect set_role(quinn, "di", from.name).status() == 200
@@ -113,7 +118,7 @@ test "of two admins who remove each other at once, one succeeds and stays an adm
       tasks.map_index(2, i => set_role(admins[i], admins[1 - i].name, role.name).status())
     })
 
-    expect statuses.sorted() == [200, 403]
+    expect statuses.sorted() == [200, if role is :outsider { 401 } else { 403 }]
     winner = statuses.find(200) else panic("neither succeeded")
     after = roles(admins[winner])
     expect after.get(admins[winner].name) == :admin and after.get(admins[1 - winner].name) == role
@@ -172,8 +177,9 @@ test "a new password ends the old one and its sessions" {
 test "nothing that an outsider is sent depends on the records, even their own" {
   two_worlds.run(with_server, worlds => {
     quinn = admin()
-    (ann, wes) = (admit(quinn, "ann"), sign_up("wes"))
+    _ = admit(quinn, "ann")
     expect set_role(quinn, "ann", "outsider").status() == 200
+    (ann, wes) = (scene.log_in("ann"), sign_up("wes"))
     _ = worlds.secretly(owner: quinn, outsiders: [ann, wes, anonymous()], () => {
       expect scene.grant(quinn, "ann", "stress").status() == 201
       expect scene.register(quinn, "TR-1").status() == 201

@@ -196,6 +196,9 @@ fn World.leave_or_return(edit self) {
   expect scene.set_role(@quinn, engineer, role).status() == 200
   if is_leaving {
     @model.staff.retain(name => name != engineer)
+    for edit client in @clients {
+      if client.name == engineer { client = scene.log_in(engineer) }
+    }
   } else {
     @model.staff.push(engineer)
   }

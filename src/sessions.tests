@@ -52,17 +52,17 @@ test "a token can't be traded for a new one while its removal is being saved" {
   role = each("outsider", "engineer")
   with_server(() => {
     quinn = admin()
-    ann = admit(quinn, "ann", role)
-    ann_again = log_in("ann")
+    _ = admit(quinn, "ann", role)
+    ann = log_in("ann")
     traded = scene.while_saving(
       () => set_role(quinn, "ann", "outsider"),
-      () => ann_again.put(
+      () => ann.put(
         "/me/password",
         `{"old_password":"ann password","new_password":"something else"}`,
       ),
     )
 
-    expect scene.refusal(traded) == "403 right_ended"
+    expect scene.refusal(traded) == "401 bad_key"
     expect set_role(quinn, "ann", "engineer").status() == 200
     expect reads(ann) == 401 and reads(log_in("ann")) == 200
   })

@@ -148,7 +148,7 @@ test "nobody can slip in a signature while their withdrawal or departure is bein
       () => scene.sign(ann, "TR-1"),
     )
 
-    expect refusal(signed) == if has_left { "403 right_ended" } else { "403 no_authority" }
+    expect refusal(signed) == if has_left { "401 bad_key" } else { "403 no_authority" }
     expect quinn.get("/reports/TR-1").json_at("signatures") == "[]"
   })
 }

@@ -36,12 +36,23 @@ fn past_outlasts_a_full_store(quinn: web.Client, as_of: Str) {
   }
 }
 
+fn remove(quinn: web.Client, name: Str, removed: web.Client) {
+  set_role(quinn, name, "outsider")
+  _ = removed.get("/people") catch e {
+    if e.code == "401" { return }
+    fail e
+  }
+
+  panic("{name}'s token still works")
+}
+
 fn admin_who_fills_the_store_can_be_removed(quinn: web.Client) {
-  ada = client("/join", "ada")
+  (ada, eve) = (client("/join", "ada"), client("/join", "eve"))
   set_role(quinn, "ada", "admin")
   register_large(ada, "FLOOD", 10_000) catch e {
     if e.code != "507" { fail e }
-    return set_role(quinn, "ada", "outsider")
+    remove(quinn, "ada", ada)
+    return remove(quinn, "eve", eve)
   }
 
   panic("the store never filled up")
