@@ -1,8 +1,11 @@
 import tasks
+import time
 import server/scenarios { TestClient, anonymous, kill, move_clock, start }
+import ./authority { Decision }
 import ./scene {
   admin, admit, findings, planned, qualified, register, sign, sign_on_paper, with_server, withdraw,
 }
+import ./support { Signature }
 
 with scenarios
 
@@ -144,4 +147,72 @@ test "a misspelled question is refused, and not answered as another" {
     expect scene.sign_up("wes").get("/lookback?asof=1").status() == 403
     expect scene.refusal(quinn.get("/plan?as_of=2026-06-01")) == "400 bad_as_of"
   })
+}
+
+// The tests below fill a State themselves, since it takes minutes to send a server so many grants.
+
+fn new_year(year: Int) -> Moment {
+  time.Date.of(year, 1, 1)?.start_of_day() else panic("there's no such year")
+}
+
+const today = new_year(2027) + 24h
+
+fn State.grant_year(edit self, engineer: Str, scope: Scope, year: Int) {
+  @decisions.insert((engineer, @decisions.size().zero_pad(9)), Decision {
+    kind: :grant,
+    discipline: scope.discipline,
+    part_family: scope.part_family,
+    from: new_year(year),
+    until: new_year(year + 1),
+    reason: "Renewed",
+    recorded_by: "max",
+    recorded_at: today,
+  })
+}
+
+// Adds a report that `signer` signed for each of its disciplines, before anyone had authority.
+fn State.add_unsupported(edit self, number: Str, family: Code, needs: List<Code>, signer: Str) {
+  @reports.insert(number, Report {
+    title: "Load test",
+    part_family: family,
+    disciplines: needs,
+    authors: ["wes"],
+    cites: [],
+    recorded_by: "max",
+    recorded_at: today,
+  })
+
+  for discipline in needs {
+    @signatures.insert((number, discipline), Signature {
+      signer,
+      discipline,
+      signed_at: new_year(1990),
+      recorded_by: "max",
+      recorded_at: today,
+    })
+  }
+}
+
+test "the plan is quick for 2,000 families, however often their grants have been renewed" {
+  set_time_limit(5m)
+  (block, first_year) = each((100, 2018), (300, 2021))
+  needs: List<Code> = ["stress", "fatigue", "fire", "thermal"]
+  engineers = List.filled_by(300, i => "e{i.zero_pad(3)}")
+  var state = State()
+  for i, engineer in engineers {
+    for year in first_year..=2027 {
+      for offset in 0..block {
+        part_family: Code = "f{(i / 4 * 2_000 / 75 + offset) % 2_000}"
+        state.grant_year(engineer, Scope { discipline: needs[i % 4], part_family }, year)
+      }
+    }
+  }
+
+  for family in 0..2_000 {
+    state.add_unsupported("TR-{family}", "f{family}", needs, "cy")
+  }
+
+  limits = tasks.Limits { cpu: :total(10s), memory: 1 << 30 }
+  steps = tasks.isolated(limits: limits, () => make_plan(state, engineers, today).steps)
+  expect steps.size == 8_000 and steps.all(step => step.engineer is not none)
 }
