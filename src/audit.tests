@@ -157,8 +157,8 @@ fn new_year(year: Int) -> Moment {
 
 const today = new_year(2027) + 24h
 
-fn State.grant_year(edit self, engineer: Str, scope: Scope, year: Int) {
-  @decisions.insert((engineer, @decisions.size().zero_pad(9)), Decision {
+fn yearly_grant(scope: Scope, year: Int) -> Decision {
+  Decision {
     kind: :grant,
     discipline: scope.discipline,
     part_family: scope.part_family,
@@ -167,7 +167,11 @@ fn State.grant_year(edit self, engineer: Str, scope: Scope, year: Int) {
     reason: "Renewed",
     recorded_by: "max",
     recorded_at: today,
-  })
+  }
+}
+
+fn State.add_decision(edit self, engineer: Str, take decision: Decision) {
+  @decisions.insert((engineer, @decisions.size().zero_pad(9)), decision)
 }
 
 // Adds a report that `signer` signed for each of its disciplines, before anyone had authority.
@@ -203,7 +207,8 @@ test "the plan is quick for 2,000 families, however often their grants have been
     for year in first_year..=2027 {
       for offset in 0..block {
         part_family: Code = "f{(i / 4 * 2_000 / 75 + offset) % 2_000}"
-        state.grant_year(engineer, Scope { discipline: needs[i % 4], part_family }, year)
+        scope = Scope { discipline: needs[i % 4], part_family }
+        state.add_decision(engineer, yearly_grant(scope, year))
       }
     }
   }
@@ -215,4 +220,66 @@ test "the plan is quick for 2,000 families, however often their grants have been
   limits = tasks.Limits { cpu: :total(10s), memory: 1 << 30 }
   steps = tasks.isolated(limits: limits, () => make_plan(state, engineers, today).steps)
   expect steps.size == 8_000 and steps.all(step => step.engineer is not none)
+}
+
+// Grants are never removed, so an answer that went through an engineer's whole history for each
+// scope or signature, would one day be out of reach.
+test "an answer's time grows with the records and not with their square, whatever they're about" {
+  set_time_limit(5m)
+  (is_by_family, is_withdrawn) = (each(true, false), each(false, true))
+  count = 5_000
+  var state = State()
+  for i in 0..count {
+    code: Code = "c{i}"
+    scope = if is_by_family {
+      Scope { discipline: "stress", part_family: code }
+    } else {
+      Scope { discipline: code, part_family: "wing" }
+    }
+
+    state.add_decision("ann", yearly_grant(scope, 2027))
+    state.add_unsupported("TR-{i}", scope.part_family, [scope.discipline], "ann")
+    if is_withdrawn {
+      state.add_decision("ann", Decision {
+        ..yearly_grant(scope, 2026),
+        kind: :withdrawal,
+        discipline: if is_by_family { none } else { code },
+        part_family: if is_by_family { code } else { none },
+      })
+    }
+  }
+
+  question = each("plan", "lookback", "authority")
+  found = tasks.isolated(limits: tasks.Limits { cpu: :total(200ms) }, () => match question {
+    "plan" => make_plan(state, ["ann"], today).steps.count(step => step.engineer == "ann")
+    "lookback" => look_back(state, none).findings.size
+    else => authority.held_scopes(Knowledge(state).history("ann"), today).size
+  })
+
+  expect found == count
+}
+
+test "the plan and the lookback don't hold the reasons for everyone's grants" {
+  engineers = List.filled_by(100, i => "e{i}")
+  scope = Scope { discipline: "stress", part_family: "wing" }
+  var state = State()
+  for engineer in engineers {
+    state.add_unsupported(engineer, "wing", ["stress"], engineer)
+    for year in 1998..=2027 {
+      state.add_decision(engineer, Decision {
+        ..yearly_grant(scope, year),
+        reason: "r".repeat(2_000),
+      })
+    }
+  }
+
+  // The reasons come to 6 MB.
+  is_plan = each(true, false)
+  found = tasks.isolated(limits: tasks.Limits { memory: 1 << 20 }, () => if is_plan {
+    make_plan(state, engineers, today).steps.size
+  } else {
+    look_back(state, none).findings.size
+  })
+
+  expect found == engineers.size
 }
