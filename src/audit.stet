@@ -261,6 +261,9 @@ proof fn signer_is_right(
   now: Moment,
 ) {
   require plan.is_step_for(step, assessment, staff, now), stored.bear_out(assessment)
-  require every name in insiders { staff.histories.get(name) == stored.history(name) }
+  require every name in insiders {
+    staff.indexes.get(name) is some(index) and index.history == stored.history(name)
+  }
+
   claim is_sent_back(step, assessment.report, stored, insiders, now)
 }

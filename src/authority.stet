@@ -43,7 +43,8 @@ fn Decision.covers(self, scope: Scope, at: Moment) -> Bool {
 }
 
 // `history` has the decisions about one engineer, in the order that they were recorded. Where
-// several cover the same moment, the last one corrects the others.
+// several cover the same moment, the last one corrects the others. This may read all of them, so
+// make an `Index` to ask many questions.
 pub fn is_authorized(history: [Decision], scope: Scope, at: Moment) -> Bool {
   claim result == has_standing_grant(history, scope, at)
 
@@ -67,20 +68,108 @@ spec fn decides(decision: Decision, kind: Kind, scope: Scope, at: Moment) -> Boo
     and (decision.part_family else scope.part_family) == scope.part_family
 }
 
-// The histories of several engineers, by name.
-pub data Authorities { histories: Map<Text, List<Decision>> = Map() }
+// A decision's discipline and part family.
+data Subject { discipline: Code?, part_family: Code? }
+
+// The rest of what an `Index` needs of a decision, and its position in the history.
+data Term { position: Size, kind: Kind, from: Moment, until: Moment? }
+
+fn Term.includes(self, at: Moment) -> Bool {
+  @from <= at and not (@until is some(until) and until <= at)
+}
+
+// One engineer's history, arranged so that a question reads only the decisions about its scope.
+pub type Index { pub readonly history: ProofOnly<List<Decision>>, terms: Map<Subject, List<Term>> }
+  claim is_index_of(@terms, @history, @history.size)
+
+// It has each of the first `count` decisions under its subject, in order, and nothing else.
+spec fn is_index_of(terms: Map<Subject, List<Term>>, history: [Decision], count: Int) -> Bool {
+  every subject, list in terms {
+    list.strictly_sorted((a, b) => a.position < b.position) and every term in list {
+      term.position < count
+        and history.get(term.position) is some(decision)
+        and subject == decision.subject()
+        and term == decision.term(term.position)
+    }
+  }
+    and every position, decision in history {
+      if position < count {
+        terms.get(decision.subject()) is some(list)
+          and any term in list { term.position == position }
+      }
+    }
+}
+
+fn Decision.subject(self) -> Subject {
+  Subject { discipline: @discipline, part_family: @part_family }
+}
+
+fn Decision.term(self, position: Size) -> Term {
+  Term { position, kind: @kind, from: @from, until: @until }
+}
+
+pub fn Index.new(history: [Decision]) -> Index {
+  claim result.history == history
+
+  var terms = Map<Subject, List<Term>>()
+  for position, decision in history {
+    invariant is_index_of(terms, history, position)
+
+    terms.get_or_insert(decision.subject(), []).push(decision.term(position))
+  }
+
+  Index { history: proof_only(history), terms }
+}
+
+pub fn Index.allows(self, scope: Scope, at: Moment) -> Bool {
+  claim result == has_standing_grant(@history, scope, at)
+
+  // Only a withdrawal can leave out its discipline or its part family.
+  Scope { discipline, part_family } = scope
+  @last_term(Subject { discipline, part_family }, at) is some(last)
+    and last.kind is :grant
+    and not @has_later(last, Subject { discipline, part_family: none }, at)
+    and not @has_later(last, Subject { discipline: none, part_family }, at)
+    and not @has_later(last, Subject { discipline: none, part_family: none }, at)
+}
+
+fn Index.has_later(self, term: Term, subject: Subject, at: Moment) -> Bool {
+  @last_term(subject, at) is some(other) and other.position > term.position
+}
+
+// The last decision with just this subject whose period includes `at`.
+fn Index.last_term(self, subject: Subject, at: Moment) -> Term? {
+  claim if result is some(last) {
+    @history.get(last.position) is some(decision)
+      and decision.subject() == subject
+      and last == decision.term(last.position)
+      and last.includes(at)
+  }
+
+  claim every position, decision in @history {
+    if decision.subject() == subject and decision.term(position).includes(at) {
+      result is some(last) and position <= last.position
+    }
+  }
+
+  (try @terms.get(subject)).last_where(term => term.includes(at))
+}
+
+// The authority of several engineers, by name.
+pub data Authorities { indexes: Map<Text, Index> = Map() }
 
 pub fn Authorities.allow(self, engineer: Str, scope: Scope, at: Moment) -> Bool {
-  claim result == (@histories.get(engineer) is some(own) and has_standing_grant(own, scope, at))
+  claim result
+    == (@indexes.get(engineer) is some(own) and has_standing_grant(own.history, scope, at))
 
-  @histories.get(engineer) is some(history) and is_authorized(history, scope, at)
+  @indexes.get(engineer) is some(index) and index.allows(scope, at)
 }
 
 // Those who may sign for a scope, in the order of their names.
 pub fn Authorities.holders(self, scope: Scope, at: Moment) -> List<Text> {
   claim every name: Text { result.has(name) == @allow(name, scope, at) }
 
-  @histories.keys().filter(engineer => @allow(engineer, scope, at)).sorted()
+  @indexes.keys().filter(engineer => @allow(engineer, scope, at)).sorted()
 }
 
 // Every scope that was ever granted, in alphabetical order.
@@ -105,7 +194,8 @@ pub fn held_scopes(history: [Decision], at: Moment) -> List<Scope> {
   claim every scope: Scope { result.has(scope) == has_standing_grant(history, scope, at) }
   claim result.all_distinct(scope => scope)
 
-  granted_scopes(history).filter(scope => is_authorized(history, scope, at))
+  index = Index(history)
+  granted_scopes(history).filter(scope => index.allows(scope, at))
 }
 
 pub fn was_ever_granted(history: [Decision], withdrawal: Decision) -> Bool {

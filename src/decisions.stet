@@ -56,8 +56,8 @@ fn decide(manager: Manager, request: Request, name: Str, kind: Kind, new: NewDec
     }
 
     // Otherwise a misspelled withdrawal would seem to work, and leave the authority in place.
-    history = Knowledge(state).history(engineer)
-    if kind is :withdrawal and not authority.was_ever_granted(history, decision) {
+    if kind is :withdrawal
+        and not authority.was_ever_granted(Knowledge(state).history(engineer), decision) {
       fail error.conflict("they were never granted that authority", code: "never_granted")
     }
 

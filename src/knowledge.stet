@@ -4,7 +4,7 @@ import time
 import server/http
 import server/store
 import ./access { Insider }
-import ./authority { Authorities, Decision }
+import ./authority { Authorities, Decision, Index }
 import ./citations { Survey }
 import ./corrections { Correction }
 import ./records { Records }
@@ -36,10 +36,10 @@ pub fn Knowledge.history(self, engineer: Str) -> List<Decision> {
 }
 
 pub fn Knowledge.authorities(self, engineers: [Text]) -> Authorities {
-  claim every name: Text { result.histories.has(name) == engineers.has(name) }
-  claim every name, history in result.histories { history == @records().history(name) }
+  claim every name: Text { result.indexes.has(name) == engineers.has(name) }
+  claim every name, index in result.indexes { index.history == @records().history(name) }
 
-  Authorities { histories: Map.of(engineers, engineer => (engineer, @history(engineer))) }
+  Authorities { indexes: Map.of(engineers, engineer => (engineer, Index(@history(engineer)))) }
 }
 
 pub fn Knowledge.report(self, number: Str) -> Report? {
@@ -214,16 +214,16 @@ fn Knowledge.assess_one(
   Entries { standing, voided } = @entries(number)
   signatures = standing.map(row => row.1)
   for at, signature in signatures {
-    invariant every done in 0..at { signers.histories.has(signatures[done].signer) }
+    invariant every done in 0..at { signers.indexes.has(signatures[done].signer) }
 
-    _ = signers.histories.get_or_insert_by(signature.signer, () => @history(signature.signer))
+    _ = signers.indexes.get_or_insert_by(signature.signer, () => Index(@history(signature.signer)))
   }
 
   support.assess(number, report, signatures, voided, signers)
 }
 
 spec fn Knowledge.agrees_with(self, authorities: Authorities) -> Bool {
-  every name, history in authorities.histories { history == @records().history(name) }
+  every name, index in authorities.indexes { index.history == @records().history(name) }
 }
 
 // Assesses every report. Each comes after those that it cites.
