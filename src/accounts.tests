@@ -104,7 +104,7 @@ test "an admin can be removed whatever their name" {
     start(["ADMIN_NAME={name}"])
     quinn = admin()
     expect roles(quinn).get(name) == :admin
-    expect set_role(quinn, name.percent_encode(), "outsider").status() == 200
+    expect set_role(quinn, name, "outsider").status() == 200
     expect roles(quinn).get(name) == :outsider
   })
 }

@@ -8,11 +8,15 @@ import ./scene {
 
 with scenarios
 
-// Returns the admin. Ann, Bo and Cy may sign for these disciplines on wings, and Wes has written
+// Returns the admin. The engineers may sign for these disciplines on wings, and Wes has written
 // these reports, which require them.
-fn set_up(numbers: List<Text>, disciplines: List<Text> = ["stress"]) -> TestClient {
+fn set_up(
+  numbers: List<Text>,
+  disciplines: List<Text> = ["stress"],
+  engineers: List<Text> = ["ann", "bo", "cy"],
+) -> TestClient {
   quinn = admin()
-  for name in ["ann", "bo", "cy"] { _ = qualified(quinn, name, disciplines) }
+  for name in engineers { _ = qualified(quinn, name, disciplines) }
   wes = admit(quinn, "wes")
   for number in numbers { expect register(wes, number, disciplines).status() == 201 }
   quinn
@@ -170,5 +174,35 @@ test "a step never goes back to a signer who has since been named as an author" 
       expect correct(quinn, "A", "\"authors\":{authors}").status() == 201
       expect asked(quinn) == [engineer]
     }
+  })
+}
+
+test "capitals don't decide which earlier signer a step goes back to" {
+  with_server(() => {
+    quinn = set_up(["A"], engineers: ["ann", "Bo", "cy"])
+    for name in ["Bo", "ann"] {
+      signed(quinn, name, ["A"])
+      find_gap(quinn, name)
+    }
+
+    expect asked(quinn) == ["ann"]
+  })
+}
+
+test "capitals don't decide how steps are shared out, and a name keeps its spelling" {
+  with_server(() => {
+    quinn = set_up(["A", "B", "C"], engineers: ["ann", "Bo", "cy"])
+    signed(quinn, "cy", ["A", "B", "C"])
+    withdraw_all(quinn, "cy", "03-01")
+    expect asked(quinn) == ["ann", "Bo", "ann"]
+  })
+}
+
+test "names go by the code points of their lower case, in any script" {
+  with_server(() => {
+    quinn = set_up(["A", "B", "C"], engineers: ["Ann", "Bo", "Cy", "Émile", "éloi", "Zed"])
+    signed(quinn, "Cy", ["A", "B", "C"])
+    for name in ["Ann", "Bo", "Cy"] { withdraw_all(quinn, name, "03-01") }
+    expect asked(quinn) == ["Zed", "éloi", "Émile"]
   })
 }

@@ -22,7 +22,7 @@ pub fn log_in(name: Str) -> TestClient {
 pub fn admin() -> TestClient { log_in("quinn") }
 
 pub fn set_role(manager: TestClient, name: Str, role: Str) -> Reply {
-  manager.put("/people/{name}/role", json.object().put("role", role).finish())
+  manager.put("/people/{name.percent_encode()}/role", json.object().put("role", role).finish())
 }
 
 // Signs someone up, and has `manager` admit them.
@@ -67,7 +67,7 @@ pub fn decision_body(discipline: Str, from: Str) -> Text {
 }
 
 pub fn grant(manager: TestClient, name: Str, discipline: Str, from: Str = "2026-01-01") -> Reply {
-  manager.post("/people/{name}/grants", decision_body(discipline, from))
+  manager.post("/people/{name.percent_encode()}/grants", decision_body(discipline, from))
 }
 
 pub fn withdraw(
