@@ -7,7 +7,9 @@ import time
 import server/scenarios { Reply, TestClient, checkpoint, move_clock, power_loss, start }
 import ./scene { admin, admit, sign, sign_on_paper, with_server }
 
-const engineers: List<Text> = ["ann", "bo", "cy", "di"]
+// These are in the order of their names, which neither their bytes nor ASCII's lower case would
+// give.
+const engineers: List<Text> = ["ann", "Bo", "éloi", "Émile"]
 
 // They record paper signatures, and write some reports.
 const managers: List<Text> = ["max", "mia"]
@@ -124,7 +126,7 @@ fn Model.may_sign(self, paper: Paper, engineer: Str, discipline: Str) -> Bool {
     and @calendar.has((engineer, discipline, paper.family, @today))
 }
 
-// The earlier signer who gets a step back, if any does. `engineers` is in the order of their names.
+// The earlier signer who gets a step back, if any does.
 fn Model.returns_to(self, paper: Paper, discipline: Str) -> Text? {
   theirs = paper.signatures.filter(signed => {
     signed.discipline == discipline and @may_sign(paper, signed.signer, discipline)
@@ -181,7 +183,7 @@ fn World.record(edit self, ruling: Ruling) {
   if ruling.family is some(only) { body = body.put("part_family", only) }
   if ruling.last < last_day { body = body.put("until", midnight(ruling.last + 1)) }
   kind = if ruling.is_grant { "grant" } else { "withdrawal" }
-  reply = @quinn.post("/people/{ruling.engineer}/{kind}s", body.finish())
+  reply = @quinn.post("/people/{ruling.engineer.percent_encode()}/{kind}s", body.finish())
   is_accepted = @model.apply(ruling)
   expect reply.status() == if is_accepted { 201 } else { 409 }
   if is_accepted {
@@ -520,7 +522,7 @@ fn Auditor.ask<T: Json + Owned>(edit self, path: Str, query: Str = "") -> T? {
 }
 
 fn Auditor.check_authority(edit self, model: Model, name: Str) {
-  path = "/people/{name}/authority"
+  path = "/people/{name.percent_encode()}/authority"
   decisions = model.rulings.filter(ruling => ruling.engineer == name).map(ruling => ruling.seen())
   if decisions.is_empty() {
     expect @ask<AuthoritySeen>(path) is none
@@ -589,8 +591,8 @@ test "the server agrees with the model, and never changes a past answer" with sc
         + managers.map(name => admit(quinn, name, "manager")),
     }
 
-    // Di starts with no authority.
-    for engineer in engineers.filter(name => name != "di") {
+    // Émile starts with no authority.
+    for engineer in engineers.filter(name => name != "Émile") {
       for discipline in disciplines {
         for family in families {
           world.record(Ruling {

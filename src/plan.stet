@@ -1,5 +1,6 @@
 // Proposes an order for signing again, and an engineer for each signature.
 import json { Json }
+import unicode
 import ./authority { Authorities, Code, Scope }
 import ./citations { Depths }
 import ./support { Assessment, Report, ReportNumber, Signature, Verdict }
@@ -180,7 +181,13 @@ spec fn goes_back(
 pub spec fn ranks_at_least(own: Signature, other: Signature) -> Bool {
   own.discipline == other.discipline
     and (own.signed_at > other.signed_at
-      or (own.signed_at == other.signed_at and own.signer <= other.signer))
+      or (own.signed_at == other.signed_at and is_first_by_name(own.signer, other.signer)))
+}
+
+// Names are compared as if they were in lower case. Text's order is that of its code points.
+spec fn is_first_by_name(name: Str, other: Str) -> Bool {
+  opaque
+  unicode.lowered(name) <= unicode.lowered(other)
 }
 
 // Someone who is qualified and isn't an author, or none if there's no such person.
