@@ -1,10 +1,7 @@
 # Notes
 
 ## Open questions for the owner
-- Is it right that a step never goes back to an earlier signer who has since been named as one of the
-  report's authors? The ticket on sending steps back makes no exception for them, but rule 5 and SPEC.md
-  forbid proposing an author, and their signature would be refused. So the plan passes them over, for the
-  next earlier signer or else the usual choice.
+None.
 
 ## Rules that must always hold
 1. Asking what was believed at a past time always gives the same answer, whatever follows, whatever the
@@ -71,9 +68,10 @@
   disciplines that were never signed.
 - The plan sends a step back to an eligible person with a signature on its report, for its discipline, that
   hasn't been voided, however many steps they have. Of several, it picks the latest `signed_at`, and then
-  goes by name.
+  goes by name. It never goes back to a signer who is now one of the report's authors.
 - Any other step goes to the eligible person with the fewest steps so far, and then by name. Steps that went
   back count, from their place in the plan on. Someone whose signature was voided may still be picked this way.
+- Two names that are the same in lower case, as `İ` is with an `i` and a combining dot, go by their own code points.
 - The plan is only a proposal, so it isn't stored, has no `as_of`, and doesn't limit who signs or in what order.
 - An `as_of` that isn't over yet, such as today's date, is refused. Asking about a recent time may save
   a marker, so that nothing can be recorded at or before it.

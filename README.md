@@ -129,6 +129,9 @@ report's part family, and aren't one of the report's authors. Steps are given ou
 - **Any other step** goes to the eligible person with the fewest steps so far, counting those that went back,
   and then to the first by name.
 
+Names are compared as if they were in lower case, by Unicode code point, so the order is `ann`, `Bo`, `Zed`,
+`éloi`, `Émile`. A reply spells each as its account does.
+
 The plan is only a proposal, and doesn't limit who signs.
 
 ### Correcting a mistake
@@ -212,8 +215,8 @@ of a report's details is taken from the last stored correction that gives it, if
   even through other reports, and its `depth` is its longest chain of citations. Each step names one of the
   staff who has authority now and didn't write the report, unless the staff has no such person.
 - If any such person has a signature on the step's report, for its discipline, that hasn't been voided, the
-  step goes to the one with the latest `signed_at`, and then to the first by name. The order that's proved
-  puts capitals first, so `Bo` comes before `ann`, though names otherwise ignore case (see REVIEWS.md).
+  step goes to the one with the latest `signed_at`, and then to the first by name. Names are compared in lower
+  case.
 
 What's said of cycles and of repeated steps is for a store that only this service has written. The lookback
 and the plan check for a cycle on every call, and would fail if they met one.

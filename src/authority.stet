@@ -165,13 +165,6 @@ pub fn Authorities.allow(self, engineer: Str, scope: Scope, at: Moment) -> Bool 
   @indexes.get(engineer) is some(index) and index.allows(scope, at)
 }
 
-// Those who may sign for a scope, in the order of their names.
-pub fn Authorities.holders(self, scope: Scope, at: Moment) -> List<Text> {
-  claim every name: Text { result.has(name) == @allow(name, scope, at) }
-
-  @indexes.keys().filter(engineer => @allow(engineer, scope, at)).sorted()
-}
-
 // Every scope that was ever granted, in alphabetical order.
 fn granted_scopes(history: [Decision]) -> List<Scope> {
   claim every scope: Scope {

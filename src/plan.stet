@@ -49,7 +49,8 @@ pub fn propose(
   // No approval is asked for twice.
   claim if support.has_no_repeats(assessments) { has_each_once(result) }
 
-  var steps = List<Step>(), rota = Rota { staff, now }
+  names = staff.indexes.keys().sorted_by(name => name_order(name))
+  var steps = List<Step>(), rota = Rota { staff, names, now }
   for at, assessment in assessments {
     invariant every step in steps {
       any done in 0..at { assessments[done].number == step.report }
@@ -64,10 +65,12 @@ pub fn propose(
 // Shares out the steps of one plan.
 type Rota {
   staff: Authorities,
+  names: List<Text>,  // The staff's, in `name_order`.
   now: Moment,
   workload: Map<Text, Int> = Map(),
   holders: Map<Scope, List<Text>> = Map(),  // A cache, since many reports share a scope.
 }
+  claim every name, _ in @staff.indexes { @names.has(name) }
   claim every scope, names in @holders {
     every name: Text { names.has(name) == @staff.allow(name, scope, @now) }
   }
@@ -107,7 +110,9 @@ fn Rota.assign(edit self, assessment: Assessment, discipline: Code) -> Text? {
   claim goes_back(result, assessment, discipline, @staff, @now)
 
   scope = assessment.report.scope(discipline)
-  qualified = @holders.get_or_insert_by(scope, () => @staff.holders(scope, @now))
+  qualified = @holders.get_or_insert_by(scope, () => {
+    @names.filter(name => @staff.allow(name, scope, @now))
+  })
 
   // A correction can make an earlier signer an author, so they have to pass this test too.
   eligible = qualified.filter(name => not assessment.report.authors.has(name))
@@ -119,11 +124,29 @@ fn Rota.assign(edit self, assessment: Assessment, discipline: Code) -> Text? {
 
 // Whichever of `names` has the latest signature for the discipline, and the first of those by name.
 fn latest_signer(verdicts: [Verdict], discipline: Code, names: [Text]) -> Text? {
+  claim if result is some(chosen) { names.has(chosen) }
+  claim every other in verdicts {
+    if other.signature.discipline == discipline and names.has(other.signature.signer) {
+      any own in verdicts {
+        result == own.signature.signer and ranks_at_least(own.signature, other.signature)
+      }
+    }
+  }
+
   theirs =
     verdicts.filter(it => it.signature.discipline == discipline and names.has(it.signature.signer))
-  latest = try theirs.min_by(it => (-it.signature.signed_at.micros(), it.signature.signer[..]))
+  latest =
+    try theirs.min_by(it => (-it.signature.signed_at.micros(), name_order(it.signature.signer)))
+  prove every other in theirs { ranks_at_least(latest.signature, other.signature) } by {
+    unfold is_first_by_name(latest.signature.signer, other.signature.signer)
+  }
+
   latest.signature.signer
 }
+
+// A name ignores case. Its spelling only parts two accounts whose lower case is the same, which İ
+// makes possible.
+fn name_order(name: Str) -> (Text, Text) { (unicode.lower(name), name) }
 
 spec fn signs_cited_first(steps: [Step], assessments: [Assessment]) -> Bool {
   every at, step in steps {

@@ -206,3 +206,12 @@ test "names go by the code points of their lower case, in any script" {
     expect asked(quinn) == ["Zed", "éloi", "Émile"]
   })
 }
+
+test "names with the same lower case go by their spelling, and not by who joined first" {
+  with_server(() => {
+    quinn = set_up(["A", "B"], engineers: ["cy", "İ", "i\u{307}"])
+    signed(quinn, "cy", ["A", "B"])
+    withdraw_all(quinn, "cy", "03-01")
+    expect asked(quinn) == ["i\u{307}", "İ"]
+  })
+}
