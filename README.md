@@ -113,10 +113,19 @@ Nobody can record a signature on a report that they're an author of. A grant isn
 though, so a backdated grant can still restore a signature on a report that its granter wrote.
 
 A report may have 32 disciplines, 100 authors and 500 citations. The lookback and the plan read every
-report, and may each use 1 GiB and 30 s. With 300 engineers and 100,000 reports, all unsupported, they
-take 1 to 3 s and about 200 MB, and a thousand corrections add nothing noticeable. There's no quota on
-storage, so an archive can outgrow them: where each report cited 500 unsupported ones, today's lookback
-failed at 15,000 reports, and the plan at 25,000.
+report, and may each use 1 GiB and 30 s. This is how long they took on four cores, with the whole server's
+peak memory. There were 300 engineers, and every report had lost all of its disciplines.
+
+| Families | Grants | Reports | Signatures | Citations | The lookback | The plan |
+|-|-|-|-|-|-|-|
+| 1 | 300 | 100,000 | 100,000 | 0 | 0.3 s, 140 MB | 0.6 s, 130 MB |
+| 2,000 | 300,000 | 2,000 | 8,000 | 0 | 0.03 s, 50 MB | 0.3 s, 70 MB |
+| 2,000 | 630,000 | 2,000 | 8,000 | 0 | 0.3 s, 130 MB | 0.7 s, 180 MB |
+| 2,000 | 630,000 | 100,000 | 400,000 | 980,000 | 1.6 s, 620 MB | 1.7 s, 450 MB |
+
+In the second row, the signer had never had a grant. A thousand corrections add nothing noticeable to the
+first. There's no quota on storage, so an archive can outgrow the limits: with 500 unsupported reports, and
+others that each cited all of those, today's lookback failed at 15,000 reports, and the plan at 25,000.
 
 ### Whom the plan asks
 
@@ -241,6 +250,8 @@ and the plan check for a cycle on every call, and would fail if they met one.
 - That every route refuses unknown query parameters.
 - How the plan shares out the steps that don't go back to an earlier signer, and the order of steps of the
   same depth.
+- That the plan, the lookback and an engineer's authority stay quick however many scopes have been granted
+  or withdrawn. The plan is tried with 630,000 grants, and slow/renewals.stet does that on the built program.
 - That later records add nothing to the memory that a past question takes, and the limit on an account's
   requests.
 

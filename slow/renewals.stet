@@ -1,7 +1,10 @@
-// Runs the built server for a large supplier, whose grants are renewed each year. It takes minutes
-// to send them, so the gate doesn't run it. README.md says how to.
+// Runs the built server for a large supplier, whose grants are renewed each year. Sending them
+// takes over a minute, so the gate doesn't run this. After `stet build`, run it from an empty
+// folder:
+//
+//     PROGRAM=$PROJECT/tmp/main PORT=8090 URL=http://127.0.0.1:8090 \
+//       stet run $PROJECT/slow/renewals.stet
 import exec
-import io
 import json { Json }
 import tasks
 import time
@@ -72,8 +75,8 @@ fn is_qualified(step: Step, block: Int) -> Bool {
 }
 
 // Each engineer is granted `block` families, for each of so many years up to this one.
-fn check_plan(block: Int, years: Int) {
-  var server = start(memory: "4G")
+fn check_plan(folder: Setting, block: Int, years: Int) {
+  var server = start(folder: folder)
   var quinn = client("/login", "quinn")
   for name in ["wes", "cy"] + List.filled_by(engineers, name_of) {
     _ = client("/join", name)
@@ -93,10 +96,9 @@ fn check_plan(block: Int, years: Int) {
   Log.line("with {engineers * block * years} grants, the plan took {took}")
   if took > 5s { panic("the plan is too slow") }
   _ = exec.stop(server, :kill, 0s)
-  io.remove_tree("data")
 }
 
 fn main() {
-  check_plan(block: 100, years: 10)
-  check_plan(block: 300, years: 7)
+  check_plan("ten_years", block: 100, years: 10)
+  check_plan("seven_years", block: 300, years: 7)
 }

@@ -149,7 +149,7 @@ test "a misspelled question is refused, and not answered as another" {
   })
 }
 
-// The tests below fill a State themselves, since it takes minutes to send a server so many grants.
+// The tests below fill a State themselves, since it takes a minute to send a server so many grants.
 
 fn new_year(year: Int) -> Moment {
   time.Date.of(year, 1, 1)?.start_of_day() else panic("there's no such year")

@@ -11,7 +11,7 @@ pub data Finding is Json { report: Text, status: Text }
 pub data Lookback is Json { findings: List<Finding> }
 
 // Starts the server with a limit on its memory, and waits until it says that it's ready.
-pub fn start(memory: Setting = "2G") -> exec.Child {
+pub fn start(memory: Setting = "2G", folder: Setting = "data") -> exec.Child {
   program = settings.program("PROGRAM") else panic("PROGRAM isn't set")
   options = exec.Start {
     output: :pipe,
@@ -19,6 +19,7 @@ pub fn start(memory: Setting = "2G") -> exec.Child {
       exec.EnvVar { name: "ADMIN_NAME", value: "quinn" },
       exec.EnvVar { name: "ADMIN_PASSWORD", value: "a long password" },
       exec.EnvVar { name: "STET_MEMORY", value: memory },
+      exec.EnvVar { name: "DATA", value: folder },
     ],
     overrides: exec.any_environment(),
   }
