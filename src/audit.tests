@@ -10,10 +10,9 @@ import ./support { Signature }
 with scenarios
 
 // Ann signed COUPON and WING in September, and Bo signed PANEL and CERT. Each of those cites the
-// one before it: COUPON, PANEL, WING, CERT. Both signed BOLT, which JOINT cites.
-fn set_up_archive(quinn: TestClient) {
-  for name in ["ann", "bo"] { _ = qualified(quinn, name) }
-  wes = admit(quinn, "wes")
+// one before it: COUPON, PANEL, WING, CERT. Both signed BOLT, which JOINT cites. Returns the admin.
+fn set_up_archive() -> TestClient {
+  (quinn, wes) = (scene.set_up_staff(["ann", "bo"]), scene.log_in("wes"))
   for number in ["COUPON", "BOLT"] { expect register(wes, number).status() == 201 }
   for (number, cited) in [
     ("PANEL", "COUPON"),
@@ -26,12 +25,12 @@ fn set_up_archive(quinn: TestClient) {
 
   for number in ["COUPON", "WING", "BOLT"] { _ = sign_on_paper(quinn, "ann", number) }
   for number in ["PANEL", "CERT", "BOLT", "JOINT"] { _ = sign_on_paper(quinn, "bo", number) }
+  quinn
 }
 
 test "a withdrawal is traced through every chain of citations, but not past a covered signature" {
   with_server(() => {
-    quinn = admin()
-    set_up_archive(quinn)
+    quinn = set_up_archive()
     expect findings(quinn) == []
     _ = withdraw(quinn, "ann", "stress")
     expect findings(quinn) == [
@@ -46,8 +45,7 @@ test "a withdrawal is traced through every chain of citations, but not past a co
 
 test "signing again clears the reports that cite it, but not the lookback of an earlier date" {
   with_server(() => {
-    quinn = admin()
-    set_up_archive(quinn)
+    quinn = set_up_archive()
     move_clock(24h)
     _ = withdraw(quinn, "ann", "stress")
     found = quinn.get("/lookback").json_at("findings")
@@ -64,8 +62,7 @@ test "signing again clears the reports that cite it, but not the lookback of an 
 
 test "the plan puts cited reports first, and shares the work" {
   with_server(() => {
-    quinn = admin()
-    set_up_archive(quinn)
+    quinn = set_up_archive()
     _ = qualified(quinn, "cy")
     _ = register(quinn, "AIRFRAME", cites: ["CERT"])
     _ = sign_on_paper(quinn, "ann", "AIRFRAME")
@@ -111,8 +108,7 @@ test "a signature that races a withdrawal is either refused or found" {
 
 test "setting the clock back doesn't get someone proposed whose authority has ended" {
   with_server(() => {
-    quinn = admin()
-    set_up_archive(quinn)
+    quinn = set_up_archive()
     _ = withdraw(quinn, "ann", "stress")
     move_clock(24h)
     _ = withdraw(quinn, "bo", "stress", "2027-03-02")

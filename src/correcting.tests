@@ -1,21 +1,12 @@
 import tasks
 import server/scenarios { TestClient, checkpoint, kill, move_clock, start, stored_rows }
 import ./scene {
-  admin, admit, correct, correct_citations, findings, log_in, planned, qualified, refusal, register,
-  sign, sign_on_paper, void_paper, with_server, withdraw,
+  correct, correct_citations, findings, log_in, planned, refusal, register, set_up_staff, sign,
+  sign_on_paper, void_paper, with_server, withdraw,
 }
 import ./stopped_clock { Dial, MachineTime, with_stopped_clock }
 
 with scenarios, MachineTime = Dial {}
-
-// Returns the admin. Max is a manager, and Ann, Bo and Cy may sign for stress on wings.
-fn set_up_staff() -> TestClient {
-  quinn = admin()
-  _ = admit(quinn, "max", "manager")
-  for name in ["ann", "bo", "cy"] { _ = qualified(quinn, name) }
-  _ = admit(quinn, "wes")
-  quinn
-}
 
 // Returns a moment that's after every record so far, and before any other.
 fn note_moment() -> Moment {

@@ -2,22 +2,20 @@
 import json
 import server/scenarios { TestClient }
 import ./scene {
-  admin, admit, correct, correct_citations, grant, log_in, planned, qualified, register, set_role,
-  sign, sign_on_paper, void_paper, with_server, withdraw,
+  correct, correct_citations, grant, log_in, planned, register, set_role, set_up_staff, sign,
+  sign_on_paper, void_paper, with_server, withdraw,
 }
 
 with scenarios
 
-// Returns the admin. The engineers may sign for these disciplines on wings, and Wes has written
-// these reports, which require them.
-fn set_up(
+// Sets up the staff, and has Wes register reports that require these disciplines. Returns the
+// admin.
+fn set_up_reports(
   numbers: List<Text>,
   disciplines: List<Text> = ["stress"],
   engineers: List<Text> = ["ann", "bo", "cy"],
 ) -> TestClient {
-  quinn = admin()
-  for name in engineers { _ = qualified(quinn, name, disciplines) }
-  wes = admit(quinn, "wes")
+  (quinn, wes) = (set_up_staff(engineers, disciplines), log_in("wes"))
   for number in numbers { expect register(wes, number, disciplines).status() == 201 }
   quinn
 }
@@ -49,7 +47,7 @@ fn asked(client: TestClient) -> List<Text> {
 
 test "steps go back to a signer who had a gap, but anyone qualified may sign" {
   with_server(() => {
-    quinn = set_up(["A", "B", "C"])
+    quinn = set_up_reports(["A", "B", "C"])
     signed(quinn, "cy", ["A", "B", "C"])
     find_gap(quinn, "cy")
     expect planned(quinn) == ["A 0 stress cy", "B 0 stress cy", "C 0 stress cy"]
@@ -61,7 +59,7 @@ test "steps go back to a signer who had a gap, but anyone qualified may sign" {
 
 test "steps go back to their signer only while they have authority and are on the staff" {
   with_server(() => {
-    quinn = set_up(["A", "B", "C"])
+    quinn = set_up_reports(["A", "B", "C"])
     signed(quinn, "cy", ["A", "B", "C"])
     withdraw_all(quinn, "cy", "03-01")
     expect asked(quinn) == ["ann", "bo", "ann"]
@@ -74,7 +72,7 @@ test "steps go back to their signer only while they have authority and are on th
 
 test "a step that went back counts among its signer's when the rest are shared out" {
   with_server(() => {
-    quinn = set_up(["A", "B", "C", "D", "E"])
+    quinn = set_up_reports(["A", "B", "C", "D", "E"])
     signed(quinn, "ann", ["A", "B"])
     find_gap(quinn, "ann")
     signed(quinn, "cy", ["C", "D", "E"])
@@ -85,7 +83,7 @@ test "a step that went back counts among its signer's when the rest are shared o
 
 test "a step that goes back doesn't count against its signer earlier in the plan" {
   with_server(() => {
-    quinn = set_up(["A", "B", "C"])
+    quinn = set_up_reports(["A", "B", "C"])
     signed(quinn, "cy", ["A"])
     withdraw_all(quinn, "cy", "03-01")
     signed(quinn, "ann", ["B", "C"])
@@ -96,7 +94,7 @@ test "a step that goes back doesn't count against its signer earlier in the plan
 
 test "of several earlier signers, the latest to sign is asked, and then the first by name" {
   with_server(() => {
-    quinn = set_up(["A", "B", "C"])
+    quinn = set_up_reports(["A", "B", "C"])
     signed(quinn, "bo", ["A"])
     signed(quinn, "cy", ["A"], on: "05-01")
     signed(quinn, "cy", ["B"])
@@ -112,7 +110,7 @@ test "of several earlier signers, the latest to sign is asked, and then the firs
 
 test "someone who signed twice goes by their later signature, until it's voided" {
   with_server(() => {
-    quinn = set_up(["A"])
+    quinn = set_up_reports(["A"])
     signed(quinn, "cy", ["A"], on: "05-01")
     signed(quinn, "cy", ["A"], on: "03-01")
     signed(quinn, "bo", ["A"])
@@ -125,7 +123,7 @@ test "someone who signed twice goes by their later signature, until it's voided"
 
 test "a step goes back only to someone who signed for its discipline" {
   with_server(() => {
-    quinn = set_up(["A"], ["stress", "fire"])
+    quinn = set_up_reports(["A"], ["stress", "fire"])
     signed(quinn, "cy", ["A"])
     find_gap(quinn, "cy")
     signed(quinn, "bo", ["A"], "fire")
@@ -136,7 +134,7 @@ test "a step goes back only to someone who signed for its discipline" {
 
 test "steps that go back keep their order, and a voided signature brings none back" {
   with_server(() => {
-    quinn = set_up(["A", "B"])
+    quinn = set_up_reports(["A", "B"])
     signed(quinn, "cy", ["A", "B"])
     find_gap(quinn, "cy")
     expect correct_citations(quinn, "A", ["B"]).status() == 201
@@ -148,7 +146,7 @@ test "steps that go back keep their order, and a voided signature brings none ba
 
 test "a signature made in the service brings a step back, going by the corrected part family" {
   with_server(() => {
-    quinn = set_up(["A"])
+    quinn = set_up_reports(["A"])
     expect sign(log_in("cy"), "A").status() == 201
     scenarios.move_clock(24h)
     expect withdraw(quinn, "cy", "stress").status() == 201
@@ -161,7 +159,7 @@ test "a signature made in the service brings a step back, going by the corrected
 
 test "a step never goes back to a signer who has since been named as an author" {
   with_server(() => {
-    quinn = set_up(["A"])
+    quinn = set_up_reports(["A"])
     signed(quinn, "bo", ["A"])
     signed(quinn, "cy", ["A"], on: "05-01")
     for name in ["bo", "cy"] { find_gap(quinn, name) }
@@ -179,7 +177,7 @@ test "a step never goes back to a signer who has since been named as an author" 
 
 test "capitals don't decide which earlier signer a step goes back to" {
   with_server(() => {
-    quinn = set_up(["A"], engineers: ["ann", "Bo", "cy"])
+    quinn = set_up_reports(["A"], engineers: ["ann", "Bo", "cy"])
     for name in ["Bo", "ann"] {
       signed(quinn, name, ["A"])
       find_gap(quinn, name)
@@ -191,7 +189,7 @@ test "capitals don't decide which earlier signer a step goes back to" {
 
 test "capitals don't decide how steps are shared out, and a name keeps its spelling" {
   with_server(() => {
-    quinn = set_up(["A", "B", "C"], engineers: ["ann", "Bo", "cy"])
+    quinn = set_up_reports(["A", "B", "C"], engineers: ["ann", "Bo", "cy"])
     signed(quinn, "cy", ["A", "B", "C"])
     withdraw_all(quinn, "cy", "03-01")
     expect asked(quinn) == ["ann", "Bo", "ann"]
@@ -200,7 +198,7 @@ test "capitals don't decide how steps are shared out, and a name keeps its spell
 
 test "names go by the code points of their lower case, in any script" {
   with_server(() => {
-    quinn = set_up(["A", "B", "C"], engineers: ["Ann", "Bo", "Cy", "Émile", "éloi", "Zed"])
+    quinn = set_up_reports(["A", "B", "C"], engineers: ["Ann", "Bo", "Cy", "Émile", "éloi", "Zed"])
     signed(quinn, "Cy", ["A", "B", "C"])
     for name in ["Ann", "Bo", "Cy"] { withdraw_all(quinn, name, "03-01") }
     expect asked(quinn) == ["Zed", "éloi", "Émile"]
@@ -209,7 +207,7 @@ test "names go by the code points of their lower case, in any script" {
 
 test "names with the same lower case go by their spelling, and not by who joined first" {
   with_server(() => {
-    quinn = set_up(["A", "B"], engineers: ["cy", "İ", "i\u{307}"])
+    quinn = set_up_reports(["A", "B"], engineers: ["cy", "İ", "i\u{307}"])
     signed(quinn, "cy", ["A", "B"])
     withdraw_all(quinn, "cy", "03-01")
     expect asked(quinn) == ["i\u{307}", "İ"]

@@ -109,6 +109,19 @@ pub fn qualified(
   client
 }
 
+// Returns the admin. Max is a manager, the engineers may sign for these disciplines on wings, and
+// Wes writes reports.
+pub fn set_up_staff(
+  engineers: List<Text> = ["ann", "bo", "cy"],
+  disciplines: List<Text> = ["stress"],
+) -> TestClient {
+  quinn = admin()
+  _ = admit(quinn, "max", "manager")
+  for name in engineers { _ = qualified(quinn, name, disciplines) }
+  _ = admit(quinn, "wes")
+  quinn
+}
+
 pub fn sign(engineer: TestClient, number: Str, discipline: Str = "stress") -> Reply {
   engineer.post(
     "/reports/{number}/signatures",

@@ -2,7 +2,8 @@ import tasks
 import time
 import server/scenarios { TestClient, kill, move_clock, start, stored_rows }
 import ./scene {
-  admin, admit, correct, grant, qualified, refusal, register, sign_on_paper, with_server, withdraw,
+  admin, admit, correct, grant, log_in, qualified, refusal, register, set_up_staff, sign_on_paper,
+  with_server, withdraw,
 }
 import ./stopped_clock { Dial, MachineTime, march, with_stopped_clock }
 
@@ -44,17 +45,9 @@ test "a paper signature is someone else's, from the past, and recorded once" {
   })
 }
 
-// Returns the admin and Max, a manager. Ann and Bo may sign for stress, and Wes writes reports.
-fn set_up_managers() -> (TestClient, TestClient) {
-  quinn = admin()
-  for name in ["ann", "bo"] { _ = qualified(quinn, name) }
-  _ = admit(quinn, "wes")
-  (quinn, admit(quinn, "max", "manager"))
-}
-
 test "no manager or admin records a paper signature on a report that they wrote" {
   with_server(() => {
-    (quinn, max) = set_up_managers()
+    (quinn, max) = (set_up_staff(), log_in("max"))
     _ = register(quinn, "A", authors: ["wes", "Max"])
     _ = register(quinn, "B", authors: ["quinn"])
     rows = stored_rows()
@@ -73,7 +66,7 @@ test "no manager or admin records a paper signature on a report that they wrote"
 
 test "an author's paper signature that's wrong anyway gets its usual refusal" {
   with_server(() => {
-    (quinn, max) = set_up_managers()
+    (quinn, max) = (set_up_staff(), log_in("max"))
     _ = register(quinn, "A", authors: ["wes", "max"])
     _ = sign_on_paper(quinn, "ann", "A")
     expect refusal(sign_on_paper(max, "ann", "A", "fire")) == "409 not_required"
@@ -86,7 +79,7 @@ test "an author's paper signature that's wrong anyway gets its usual refusal" {
 
 test "it's the current authors who can't record a signature, and what they recorded before counts" {
   with_server(() => {
-    (quinn, max) = set_up_managers()
+    (quinn, max) = (set_up_staff(), log_in("max"))
     _ = register(quinn, "A")
     expect sign_on_paper(max, "ann", "A").status() == 201
     expect correct(quinn, "A", `"authors":["wes","max"]`).text_at("status") == "supported"
@@ -98,7 +91,7 @@ test "it's the current authors who can't record a signature, and what they recor
 
 test "a manager can't slip in a paper signature while they're being made an author" {
   with_server(() => {
-    (quinn, max) = set_up_managers()
+    (quinn, max) = (set_up_staff(), log_in("max"))
     _ = register(quinn, "A")
     refused = scene.while_saving(
       () => correct(quinn, "A", `"authors":["max"]`),
