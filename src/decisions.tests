@@ -28,8 +28,8 @@ test "a grant needs a well-spelled scope and a period that isn't empty" {
     (quinn, _) = (admin(), sign_up("ann"))
     expect scene.grant(quinn, "ann", "Stress").status() == 400
     expect scene.grant(quinn, "ann", "").status() == 400
-    empty = decision_body("stress", "2026-01-01").replace("\{", `{"until":"2026-01-01T00:00:00Z",`)
-    expect refusal(quinn.post("/people/ann/grants", empty)) == "400 empty_period"
+    empty = scene.grant(quinn, "ann", "stress", from: "2026-01-01", until: "2026-01-01")
+    expect refusal(empty) == "400 empty_period"
   })
 }
 
@@ -50,7 +50,7 @@ test "a withdrawal may cover everything, but a grant may not" {
   with_server(() => {
     (quinn, _) = (admin(), sign_up("ann"))
     for discipline in ["stress", "fatigue"] { _ = scene.grant(quinn, "ann", discipline) }
-    everything = `{"from":"2026-06-01T00:00:00Z","reason":"audit"}`
+    everything = decision_body(none, "2026-06-01")
     expect quinn.post("/people/ann/grants", everything).status() == 400
     expect quinn.post("/people/ann/withdrawals", everything).status() == 201
     expect quinn.get("/people/ann/authority").json_at("holds") == "[]"
@@ -69,7 +69,7 @@ test "a discipline that's put in the query is refused, and doesn't withdraw ever
   with_server(() => {
     quinn = admin()
     _ = scene.qualified(quinn, "ann", ["stress", "fire"])
-    body = `{"from":"2026-06-01T00:00:00Z","reason":"audit"}`
+    body = decision_body(none, "2026-06-01")
     scene.expect_unknown(quinn.post("/people/ann/withdrawals?discipline=fire", body), "discipline")
     after = quinn.get("/people/ann/authority")
     expect after.int_at("decisions.size") == 2 and after.int_at("holds.size") == 2

@@ -1,5 +1,4 @@
 // Whom the plan asks. Dates are in 2026.
-import json
 import server/scenarios { TestClient }
 import ./scene {
   correct, correct_citations, grant, log_in, planned, register, set_role, set_up_staff, sign,
@@ -32,13 +31,10 @@ fn signed(
   }
 }
 
-fn withdraw_all(manager: TestClient, name: Str, from: Str, until: Str? = none) {
-  var body = json.object().put("reason", "audit").put("from", "2026-{from}T00:00:00Z")
-  if until is some(day) { body = body.put("until", "2026-{day}T00:00:00Z") }
-  expect manager.post("/people/{name}/withdrawals", body.finish()).status() == 201
+// Withdraws all of their authority from 03-01, and leaves it in place from 06-01.
+fn find_gap(manager: TestClient, name: Str) {
+  expect withdraw(manager, name, from: "2026-03-01", until: "2026-06-01").status() == 201
 }
-
-fn find_gap(manager: TestClient, name: Str) { withdraw_all(manager, name, "03-01", until: "06-01") }
 
 // Each step's engineer.
 fn asked(client: TestClient) -> List<Text> {
@@ -61,7 +57,7 @@ test "steps go back to their signer only while they have authority and are on th
   with_server(() => {
     quinn = set_up_reports(["A", "B", "C"])
     signed(quinn, "cy", ["A", "B", "C"])
-    withdraw_all(quinn, "cy", "03-01")
+    expect withdraw(quinn, "cy", from: "2026-03-01").status() == 201
     expect asked(quinn) == ["ann", "bo", "ann"]
     expect grant(quinn, "cy", "stress", from: "2026-09-01").status() == 201
     expect asked(quinn) == ["cy", "cy", "cy"]
@@ -76,7 +72,7 @@ test "a step that went back counts among its signer's when the rest are shared o
     signed(quinn, "ann", ["A", "B"])
     find_gap(quinn, "ann")
     signed(quinn, "cy", ["C", "D", "E"])
-    withdraw_all(quinn, "cy", "03-01")
+    expect withdraw(quinn, "cy", from: "2026-03-01").status() == 201
     expect asked(quinn) == ["ann", "ann", "bo", "bo", "ann"]
   })
 }
@@ -85,7 +81,7 @@ test "a step that goes back doesn't count against its signer earlier in the plan
   with_server(() => {
     quinn = set_up_reports(["A", "B", "C"])
     signed(quinn, "cy", ["A"])
-    withdraw_all(quinn, "cy", "03-01")
+    expect withdraw(quinn, "cy", from: "2026-03-01").status() == 201
     signed(quinn, "ann", ["B", "C"])
     find_gap(quinn, "ann")
     expect asked(quinn) == ["ann", "ann", "ann"]
@@ -103,7 +99,7 @@ test "of several earlier signers, the latest to sign is asked, and then the firs
     signed(quinn, "cy", ["C"])
     for name in ["bo", "cy"] { find_gap(quinn, name) }
     expect planned(quinn) == ["A 0 stress cy", "B 0 stress bo", "C 0 stress bo"]
-    withdraw_all(quinn, "cy", "09-01")
+    expect withdraw(quinn, "cy", from: "2026-09-01").status() == 201
     expect asked(quinn) == ["bo", "bo", "bo"]
   })
 }
@@ -127,7 +123,7 @@ test "a step goes back only to someone who signed for its discipline" {
     signed(quinn, "cy", ["A"])
     find_gap(quinn, "cy")
     signed(quinn, "bo", ["A"], "fire")
-    withdraw_all(quinn, "bo", "03-01")
+    expect withdraw(quinn, "bo", from: "2026-03-01").status() == 201
     expect planned(quinn) == ["A 0 stress cy", "A 0 fire ann"]
   })
 }
@@ -191,7 +187,7 @@ test "capitals don't decide how steps are shared out, and a name keeps its spell
   with_server(() => {
     quinn = set_up_reports(["A", "B", "C"], engineers: ["ann", "Bo", "cy"])
     signed(quinn, "cy", ["A", "B", "C"])
-    withdraw_all(quinn, "cy", "03-01")
+    expect withdraw(quinn, "cy", from: "2026-03-01").status() == 201
     expect asked(quinn) == ["ann", "Bo", "ann"]
   })
 }
@@ -200,7 +196,10 @@ test "names go by the code points of their lower case, in any script" {
   with_server(() => {
     quinn = set_up_reports(["A", "B", "C"], engineers: ["Ann", "Bo", "Cy", "Émile", "éloi", "Zed"])
     signed(quinn, "Cy", ["A", "B", "C"])
-    for name in ["Ann", "Bo", "Cy"] { withdraw_all(quinn, name, "03-01") }
+    for name in ["Ann", "Bo", "Cy"] {
+      expect withdraw(quinn, name, from: "2026-03-01").status() == 201
+    }
+
     expect asked(quinn) == ["Zed", "éloi", "Émile"]
   })
 }
@@ -209,7 +208,7 @@ test "names with the same lower case go by their spelling, and not by who joined
   with_server(() => {
     quinn = set_up_reports(["A", "B"], engineers: ["cy", "İ", "i\u{307}"])
     signed(quinn, "cy", ["A", "B"])
-    withdraw_all(quinn, "cy", "03-01")
+    expect withdraw(quinn, "cy", from: "2026-03-01").status() == 201
     expect asked(quinn) == ["i\u{307}", "İ"]
   })
 }

@@ -56,27 +56,40 @@ pub fn expect_unknown(reply: Reply, name: Str) {
   expect reply.text_at("error") == "unknown_name" and reply.text_at("field") == name
 }
 
-// A decision about wings, from the start of a day on.
-pub fn decision_body(discipline: Str, from: Str) -> Text {
-  json.object()
-    .put("discipline", discipline)
-    .put("part_family", "wing")
-    .put("from", "{from}T00:00:00Z")
-    .put("reason", "audit")
-    .finish()
+pub fn midnight(date: Str) -> Text { "{date}T00:00:00Z" }
+
+// A decision about one discipline on wings, or about everything if `discipline` is none.
+pub fn decision_body(discipline: Str?, from: Str, until: Str? = none) -> Text {
+  var body = json.object().put("from", midnight(from)).put("reason", "audit")
+  if discipline is some(only) {
+    body = body.put("discipline", only).put("part_family", "wing")
+  }
+
+  if until is some(date) { body = body.put("until", midnight(date)) }
+  body.finish()
 }
 
-pub fn grant(manager: TestClient, name: Str, discipline: Str, from: Str = "2026-01-01") -> Reply {
-  manager.post("/people/{name.percent_encode()}/grants", decision_body(discipline, from))
+pub fn grant(
+  manager: TestClient,
+  name: Str,
+  discipline: Str,
+  from: Str = "2026-01-01",
+  until: Str? = none,
+) -> Reply {
+  manager.post("/people/{name.percent_encode()}/grants", decision_body(discipline, from, until))
 }
 
 pub fn withdraw(
   manager: TestClient,
   name: Str,
-  discipline: Str,
+  discipline: Str? = none,
   from: Str = "2026-06-01",
+  until: Str? = none,
 ) -> Reply {
-  manager.post("/people/{name}/withdrawals", decision_body(discipline, from))
+  manager.post(
+    "/people/{name.percent_encode()}/withdrawals",
+    decision_body(discipline, from, until),
+  )
 }
 
 // Registers a report about a wing.
@@ -136,11 +149,12 @@ pub fn sign_on_paper(
   discipline: Str = "stress",
   on: Str = "2026-09-01",
 ) -> Reply {
-  body = json.object()
-    .put("signer", signer)
-    .put("discipline", discipline)
-    .put("signed_at", "{on}T00:00:00Z")
-    .finish()
+  paper_at(manager, signer, number, discipline, midnight(on))
+}
+
+pub fn paper_at(manager: TestClient, signer: Str, number: Str, discipline: Str, at: Str) -> Reply {
+  body =
+    json.object().put("signer", signer).put("discipline", discipline).put("signed_at", at).finish()
   manager.post("/reports/{number}/paper-signatures", body)
 }
 
@@ -151,7 +165,7 @@ pub fn void_paper(
   discipline: Str = "stress",
   on: Str = "2026-09-01",
 ) -> Reply {
-  void_at(manager, signer, number, discipline, "{on}T00:00:00Z")
+  void_at(manager, signer, number, discipline, midnight(on))
 }
 
 pub fn void_at(manager: TestClient, signer: Str, number: Str, discipline: Str, at: Str) -> Reply {

@@ -1,9 +1,8 @@
 import tasks
-import time
 import server/scenarios { TestClient, kill, move_clock, start, stored_rows }
 import ./scene {
-  admin, admit, correct, grant, log_in, qualified, refusal, register, set_up_staff, sign_on_paper,
-  with_server, withdraw,
+  admin, admit, correct, grant, log_in, paper_at, qualified, refusal, register, set_up_staff,
+  sign_on_paper, with_server, withdraw,
 }
 import ./stopped_clock { Dial, MachineTime, march, with_stopped_clock }
 
@@ -146,11 +145,6 @@ test "nobody can slip in a signature while their withdrawal or departure is bein
   })
 }
 
-fn paper_at(manager: TestClient, signer: Str, at: Moment) -> scenarios.Reply {
-  paper = PaperSignature { signer, discipline: "stress", signed_at: Timestamp.of(at) }
-  manager.post("/reports/TR-1/paper-signatures", json.encode(paper))
-}
-
 // Registers TR-1 while the machine's clock is 20 days fast, and puts that back to noon on the 1st.
 fn register_on_fast_clock(quinn: TestClient) {
   _ = admit(quinn, "wes")
@@ -195,7 +189,7 @@ test "after the clock has run fast, work goes on by paper, and past answers stan
     expect believed.json_at("findings") == "[]"
 
     expect refusal(sign_on_paper(quinn, "bo", "TR-1", on: "2027-03-15")) == "400 not_past"
-    expect paper_at(quinn, "bo", march("01T11:00:00")).status() == 201
+    expect paper_at(quinn, "bo", "TR-1", "stress", "2027-03-01T11:00:00Z").status() == 201
     expect quinn.get("/reports/TR-1").text_at("status") == "supported"
     expect withdraw(quinn, "bo", "stress", from: "2027-02-01").status() == 201
     expect quinn.get("/reports/TR-1").text_at("status") == "unsupported"
@@ -234,8 +228,8 @@ test "however the clock is set back, a signature may be dated five minutes ahead
     }
 
     latest = min(ahead, now + 5m)
-    expect refusal(paper_at(quinn, "bo", latest + 1us)) == "400 not_past"
-    expect paper_at(quinn, "bo", latest).status() == 201
+    expect refusal(paper_at(quinn, "bo", "TR-1", "stress", "{latest + 1us}")) == "400 not_past"
+    expect paper_at(quinn, "bo", "TR-1", "stress", "{latest}").status() == 201
   })
 }
 
