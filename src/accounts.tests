@@ -163,6 +163,27 @@ test "an email address can't be a name, since nothing would confirm it" {
   })
 }
 
+test "a name is taken whatever its case" {
+  with_server(() => {
+    _ = sign_up("ann")
+    joined = anonymous().post("/join", `{"name":"ANN","password":"other password"}`)
+    expect refusal(joined) == "409 taken"
+  })
+}
+
+test "people are listed 200 at a time, each of them once" {
+  with_server(() => {
+    quinn = scene.set_up_staff()
+    for i in 0..200 { _ = sign_up("person-{i}") }
+    first = json.decode<People>(quinn.get("/people").body)
+    cursor = first.next else panic("there's no second page")
+    second = quinn.get("/people?cursor={cursor.percent_encode()}")
+    rest = json.decode<People>(second.body).people
+    expect first.people.size == 200 and rest.size == 6 and second.json_at("next") == "null"
+    expect Set.of((first.people + rest).map(person => person.name)).size == 206
+  })
+}
+
 test "a new password ends the old one and its sessions" {
   with_server(() => {
     ann = admit(admin(), "ann")

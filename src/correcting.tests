@@ -272,6 +272,43 @@ test "a correction has the limits of registering, and saves nothing if it's refu
   })
 }
 
+test "a correction that's wrong in several ways is refused for the first" {
+  with_server(() => {
+    (quinn, max) = (set_up_staff(), log_in("max"))
+    _ = register(quinn, "A", ["stress", "fire"])
+    expect sign_on_paper(quinn, "max", "A", "fire", on: "2026-04-01").status() == 201
+    expect correct(quinn, "A", `"disciplines":["stress"]`).status() == 201
+
+    // Max is still one of its signers, though his discipline was dropped.
+    all_wrong = `"authors":["zed"],"cites":["A","Z"]`
+    expect refusal(correct(max, "A", all_wrong)) == "403 own_record"
+    expect refusal(correct(quinn, "A", all_wrong)) == "404 unknown_person"
+    expect refusal(correct_citations(quinn, "A", ["A", "Z"])) == "404 unknown_citation"
+    expect refusal(correct_citations(quinn, "A", ["A"])) == "409 citation_cycle"
+    expect refusal(max.post("/reports/Z/corrections", `{"reason":"mistyped"}`))
+      == "400 empty_correction"
+    expect quinn.get("/reports/A/corrections").int_at("corrections.size") == 1
+  })
+}
+
+test "report numbers keep their case, and a correction that changes nothing is listed" {
+  with_server(() => {
+    quinn = set_up_staff()
+    for number in ["tr-1", "TR-1"] { expect register(quinn, number).status() == 201 }
+    page = quinn.get("/reports")
+    expect page.text_at("reports.0.number") == "TR-1" and page.text_at("reports.1.number") == "tr-1"
+
+    expect correct(quinn, "tr-1", `"title":"Load test"`).status() == 201
+    listed = quinn.get("/reports/tr-1/corrections")
+    expect listed.int_at("corrections.size") == 1
+    for side in ["before", "after"] {
+      expect listed.json_at("corrections.0.{side}") == `{"title":"Load test"}`
+    }
+
+    expect quinn.get("/reports/TR-1/corrections").json_at("corrections") == "[]"
+  })
+}
+
 test "nobody can slip in a signature or a correction while they're being made an author" {
   is_signing = each(false, true)
   with_server(() => {

@@ -170,3 +170,43 @@ test "an empty time is never taken to mean now" {
     expect quinn.get("/people/ann/authority?at=").status() == 400
   })
 }
+
+test "a second, shorter grant narrows nothing, but a withdrawal does" {
+  with_server(() => {
+    quinn = scene.set_up_staff()
+    expect scene.grant(quinn, "ann", "stress", until: "2026-03-01").status() == 201
+    _ = scene.register(quinn, "A")
+    expect scene.sign_on_paper(quinn, "ann", "A", on: "2026-04-01").status() == 201
+    expect quinn.get("/reports/A").text_at("status") == "supported"
+    expect scene.withdraw(quinn, "ann", from: "2026-03-01").status() == 201
+    expect quinn.get("/reports/A").text_at("status") == "unsupported"
+  })
+}
+
+test "a manager's grant may restore their own report, but they can't withdraw their own authority" {
+  with_server(() => {
+    (quinn, max) = (scene.set_up_staff(), scene.log_in("max"))
+    _ = scene.register(quinn, "A", authors: ["max"])
+    _ = scene.sign_on_paper(quinn, "ann", "A", on: "2026-04-01")
+    _ = scene.withdraw(quinn, "ann", from: "2026-03-01")
+    expect quinn.get("/reports/A").text_at("status") == "unsupported"
+    expect scene.grant(max, "ann", "stress", from: "2026-03-01").status() == 201
+    expect quinn.get("/reports/A").text_at("status") == "supported"
+    expect scene.findings(quinn) == []
+
+    expect scene.grant(quinn, "max", "stress").status() == 201
+    expect refusal(scene.withdraw(max, "max", "stress")) == "403 own_record"
+  })
+}
+
+test "someone who has left keeps their authority, so their paper signature still counts" {
+  with_server(() => {
+    quinn = scene.set_up_staff()
+    _ = scene.register(quinn, "A")
+    expect scene.set_role(quinn, "ann", "outsider").status() == 200
+    expect scene.sign_on_paper(quinn, "ann", "A", on: "2026-04-01").status() == 201
+    expect quinn.get("/reports/A").text_at("status") == "supported"
+    expect quinn.get("/people/ann/authority").json_at("holds")
+      == `[{"discipline":"stress","part_family":"wing"}]`
+  })
+}

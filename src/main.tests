@@ -148,6 +148,20 @@ test "however a query is spelled, it's understood or refused" with scenarios {
   })
 }
 
+test "a repeat with an unknown parameter is refused, and doesn't spoil its key" with scenarios {
+  with_server(() => {
+    quinn = scene.set_up_staff()
+    max = log_in("max").with_header("idempotency-key", "withdraw")
+    (path, body) = ("/people/ann/withdrawals", scene.decision_body(none, "2026-03-01"))
+    first = max.post(path, body)
+    expect first.status() == 201
+    scene.expect_unknown(max.post("{path}?x=1", body), "x")
+    again = max.post(path, body)
+    expect again.status() == 201 and again.body == first.body
+    expect quinn.get("/people/ann/authority").int_at("decisions.size") == 2
+  })
+}
+
 fn withdraw_once(manager: TestClient, attempt: Int) -> Reply {
   withdraw(manager.with_header("idempotency-key", "key-{attempt}"), "ann", "stress")
 }

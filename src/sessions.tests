@@ -27,6 +27,14 @@ test "an outsider's tokens never work again, but their password does, and their 
   })
 }
 
+test "logging out ends only that session" {
+  with_server(() => {
+    tokens = [admit(admin(), "ann"), log_in("ann")]
+    expect tokens[0].post("/logout", "").status() == 204
+    expect tokens.map(reads) == [401, 200]
+  })
+}
+
 test "someone who is already an outsider loses their tokens too" {
   with_server(() => {
     (max, eve) = (admit(admin(), "max", "manager"), sign_up("eve"))
