@@ -1,3 +1,4 @@
+// Joining, and who may give which role. src/sessions.tests has the tests of tokens.
 import tasks
 import server/scenarios { TestClient, anonymous, start }
 import server/two_worlds
@@ -24,27 +25,6 @@ test "nobody gives a role above their own, or changes a peer's" {
     expect set_role(ann, "ann", "manager").status() == 403
     expect refusal(set_role(max, "ann", "admin")) == "403 outranked"
     expect refusal(set_role(max, "mia", "outsider")) == "403 outranked"
-  })
-}
-
-test "a removed admin's token stops working, and what they recorded stands" {
-  with_server(() => {
-    quinn = admin()
-    (ada, _) = (admit(quinn, "ada", "admin"), admit(quinn, "ann"))
-    granted_at = scene.grant(ada, "ann", "stress").text_at("recorded_at")
-    question = "/people/ann/authority?as_of={granted_at}"
-    believed = ada.get(question)
-
-    expect set_role(quinn, "ada", "outsider").status() == 200
-    for (client, status) in [(ada, 401), (scene.log_in("ada"), 403)] {
-      expect client.get("/lookback").status() == status
-      expect scene.grant(client, "ann", "fire").status() == status
-    }
-
-    now = quinn.get("/people/ann/authority")
-    expect now.json_at("holds") == `[{"discipline":"stress","part_family":"wing"}]`
-    expect now.text_at("decisions.0.recorded_by") == "ada"
-    expect quinn.get(question).body == believed.body
   })
 }
 
@@ -181,17 +161,6 @@ test "people are listed 200 at a time, each of them once" {
     rest = json.decode<People>(second.body).people
     expect first.people.size == 200 and rest.size == 6 and second.json_at("next") == "null"
     expect Set.of((first.people + rest).map(person => person.name)).size == 206
-  })
-}
-
-test "a new password ends the old one and its sessions" {
-  with_server(() => {
-    ann = admit(admin(), "ann")
-    change = `{"old_password":"ann password","new_password":"something else"}`
-    expect ann.put("/me/password", change).status() == 200
-    expect ann.get("/people").status() == 401
-    expect anonymous().post("/login", `{"name":"ann","password":"ann password"}`).status() == 401
-    expect anonymous().post("/login", `{"name":"ann","password":"something else"}`).status() == 200
   })
 }
 

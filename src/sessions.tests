@@ -1,5 +1,5 @@
 // When a token works.
-import server/scenarios { TestClient, kill, power_loss, start }
+import server/scenarios { TestClient, anonymous, kill, power_loss, start }
 import ./access { Role }
 import ./scene { admin, admit, log_in, qualified, register, set_role, sign, sign_up, with_server }
 
@@ -27,11 +27,43 @@ test "an outsider's tokens never work again, but their password does, and their 
   })
 }
 
+test "a new password ends the old one and its sessions" {
+  with_server(() => {
+    ann = admit(admin(), "ann")
+    change = `{"old_password":"ann password","new_password":"something else"}`
+    expect ann.put("/me/password", change).status() == 200
+    expect ann.get("/people").status() == 401
+    expect anonymous().post("/login", `{"name":"ann","password":"ann password"}`).status() == 401
+    expect anonymous().post("/login", `{"name":"ann","password":"something else"}`).status() == 200
+  })
+}
+
 test "logging out ends only that session" {
   with_server(() => {
     tokens = [admit(admin(), "ann"), log_in("ann")]
     expect tokens[0].post("/logout", "").status() == 204
     expect tokens.map(reads) == [401, 200]
+  })
+}
+
+test "a removed admin's token stops working, and what they recorded stands" {
+  with_server(() => {
+    quinn = admin()
+    (ada, _) = (admit(quinn, "ada", "admin"), admit(quinn, "ann"))
+    granted_at = scene.grant(ada, "ann", "stress").text_at("recorded_at")
+    question = "/people/ann/authority?as_of={granted_at}"
+    believed = ada.get(question)
+
+    expect set_role(quinn, "ada", "outsider").status() == 200
+    for (client, status) in [(ada, 401), (log_in("ada"), 403)] {
+      expect client.get("/lookback").status() == status
+      expect scene.grant(client, "ann", "fire").status() == status
+    }
+
+    now = quinn.get("/people/ann/authority")
+    expect now.json_at("holds") == `[{"discipline":"stress","part_family":"wing"}]`
+    expect now.text_at("decisions.0.recorded_by") == "ada"
+    expect quinn.get(question).body == believed.body
   })
 }
 
