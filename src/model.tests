@@ -53,7 +53,7 @@ data Signed {
   recorded_at: Text = "",
 }
 
-data Paper {
+data Report {
   title: Text = "Load test",
   family: Text,
   needs: List<Text>,
@@ -71,7 +71,7 @@ data Model {
   calendar: Set<(Text, Text, Text, Int)> = Set(),  // Engineer, discipline, family and day.
   ever_granted: Set<(Text, Text, Text)> = Set(),
   rulings: List<Ruling> = [],
-  papers: Map<Text, Paper> = Map(),
+  reports: Map<Text, Report> = Map(),
 }
 
 // Returns false if the ruling should be refused.
@@ -89,47 +89,47 @@ fn Model.apply(edit self, ruling: Ruling) -> Bool {
   is_accepted
 }
 
-fn Model.counts(self, paper: Paper, signed: Signed) -> Bool {
-  not paper.authors.has(signed.signer)
-    and @calendar.has((signed.signer, signed.discipline, paper.family, signed.day))
+fn Model.counts(self, report: Report, signed: Signed) -> Bool {
+  not report.authors.has(signed.signer)
+    and @calendar.has((signed.signer, signed.discipline, report.family, signed.day))
 }
 
-fn Model.is_covered(self, paper: Paper, discipline: Str) -> Bool {
-  paper.signatures.any(signed => signed.discipline == discipline and @counts(paper, signed))
+fn Model.is_covered(self, report: Report, discipline: Str) -> Bool {
+  report.signatures.any(signed => signed.discipline == discipline and @counts(report, signed))
 }
 
-fn Model.lost(self, paper: Paper) -> List<Text> {
-  paper.needs.filter(need => paper.ever_signed.has(need) and not @is_covered(paper, need))
+fn Model.lost(self, report: Report) -> List<Text> {
+  report.needs.filter(need => report.ever_signed.has(need) and not @is_covered(report, need))
 }
 
-fn Model.status(self, paper: Paper) -> Text {
-  if paper.needs.all(need => @is_covered(paper, need)) { return "supported" }
-  if @lost(paper).is_empty() { "awaiting_signatures" } else { "unsupported" }
+fn Model.status(self, report: Report) -> Text {
+  if report.needs.all(need => @is_covered(report, need)) { return "supported" }
+  if @lost(report).is_empty() { "awaiting_signatures" } else { "unsupported" }
 }
 
-fn Model.paper(self, number: Str) -> Paper { @papers.get(number) else panic("no such report") }
+fn Model.report(self, number: Str) -> Report { @reports.get(number) else panic("no such report") }
 
 // A report, and all that it cites directly or through others.
 fn Model.sources(self, number: Str) -> List<Text> {
-  var found = @paper(number).cites.flat_map(cited => @sources(cited))
+  var found = @report(number).cites.flat_map(cited => @sources(cited))
   found.push(number)
   found
 }
 
 fn Model.depth(self, number: Str) -> Int {
-  @paper(number).cites.map(cited => @depth(cited) + 1).max() else 0
+  @report(number).cites.map(cited => @depth(cited) + 1).max() else 0
 }
 
-fn Model.may_sign(self, paper: Paper, engineer: Str, discipline: Str) -> Bool {
+fn Model.may_sign(self, report: Report, engineer: Str, discipline: Str) -> Bool {
   @staff.has(engineer)
-    and not paper.authors.has(engineer)
-    and @calendar.has((engineer, discipline, paper.family, @today))
+    and not report.authors.has(engineer)
+    and @calendar.has((engineer, discipline, report.family, @today))
 }
 
 // The earlier signer who gets a step back, if any does.
-fn Model.returns_to(self, paper: Paper, discipline: Str) -> Text? {
-  theirs = paper.signatures.filter(signed => {
-    signed.discipline == discipline and @may_sign(paper, signed.signer, discipline)
+fn Model.returns_to(self, report: Report, discipline: Str) -> Text? {
+  theirs = report.signatures.filter(signed => {
+    signed.discipline == discipline and @may_sign(report, signed.signer, discipline)
   })
 
   latest = try theirs.map(signed => signed.seen().signed_at).max()
@@ -138,17 +138,17 @@ fn Model.returns_to(self, paper: Paper, discipline: Str) -> Text? {
   })
 }
 
-fn Model.accepts(self, paper: Paper, signed: Signed) -> Bool {
+fn Model.accepts(self, report: Report, signed: Signed) -> Bool {
   Signed { signer, discipline, recorded_by, .. } = signed
-  if paper.authors.has(recorded_by) { return false }
+  if report.authors.has(recorded_by) { return false }
   if signed.is_on_paper {
-    return not paper.authors.has(signer) and not paper.signatures.any(earlier => {
+    return not report.authors.has(signer) and not report.signatures.any(earlier => {
       Signed { ..earlier, recorded_by, recorded_at: "" } == signed
     })
   }
 
-  @may_sign(paper, signer, discipline) and not paper.signatures.any(earlier => {
-    earlier.signer == signer and earlier.discipline == discipline and @counts(paper, earlier)
+  @may_sign(report, signer, discipline) and not report.signatures.any(earlier => {
+    earlier.signer == signer and earlier.discipline == discipline and @counts(report, earlier)
   })
 }
 
@@ -206,33 +206,33 @@ fn World.leave_or_return(edit self) {
   }
 }
 
-fn World.random_paper(edit self) -> Paper {
+fn World.random_report(edit self) -> Report {
   needs: List<Text> = if @rng.below(2) == 0 { disciplines } else { [@pick(disciplines)] }
-  cites = @model.papers.keys().filter(_ => @rng.below(3) == 0)
+  cites = @model.reports.keys().filter(_ => @rng.below(3) == 0)
   var authors: List<Text> = [@pick(engineers)]
   if @rng.below(2) == 0 { authors.push_unique(@pick(engineers + managers)) }
-  Paper { family: @pick(families), needs, authors, cites }
+  Report { family: @pick(families), needs, authors, cites }
 }
 
 fn World.register(edit self) {
   // The random part keeps the numbers' order apart from the citations'.
-  number = "TR-{@rng.below(10)}-{@model.papers.size}"
-  paper = @random_paper()
+  number = "TR-{@rng.below(10)}-{@model.reports.size}"
+  report = @random_report()
   body = json.object()
     .put("number", number)
     .put("title", "Load test")
-    .put("part_family", paper.family)
-    .put("disciplines", paper.needs)
-    .put("authors", paper.authors)
-    .put("cites", paper.cites)
+    .put("part_family", report.family)
+    .put("disciplines", report.needs)
+    .put("authors", report.authors)
+    .put("cites", report.cites)
     .finish()
   reply = @quinn.post("/reports", body)
   expect reply.status() == 201
-  @model.papers[number] = Paper { ..paper, recorded_at: stamp(reply) }
+  @model.reports[number] = Report { ..report, recorded_at: stamp(reply) }
 }
 
 fn World.add_signature(edit self, number: Str, signed: Signed) {
-  paper = @model.paper(number)
+  report = @model.report(number)
   client = @clients.first_where(it => it.name == signed.recorded_by) else panic("no such person")
   reply = if signed.is_on_paper {
     sign_on_paper(client, signed.signer, number, signed.discipline, date(signed.day))
@@ -240,29 +240,33 @@ fn World.add_signature(edit self, number: Str, signed: Signed) {
     sign(client, number, signed.discipline)
   }
 
-  is_accepted = @model.accepts(paper, signed)
+  is_accepted = @model.accepts(report, signed)
   expect if is_accepted { reply.status() == 201 } else { reply.status() is 403 | 409 }
   if is_accepted {
     stamped = Signed { ..signed, recorded_at: stamp(reply) }
-    ever_signed = paper.ever_signed.union(Set.of([signed.discipline]))
-    @model.papers[number] = Paper { ..paper, signatures: paper.signatures + [stamped], ever_signed }
+    ever_signed = report.ever_signed.union(Set.of([signed.discipline]))
+    @model.reports[number] = Report {
+      ..report,
+      signatures: report.signatures + [stamped],
+      ever_signed,
+    }
   }
 }
 
 fn World.void(edit self) {
-  number = @pick(@model.papers.keys())
-  var paper = @model.paper(number)
-  if paper.signatures.is_empty() { return }
-  at = @rng.below(paper.signatures.size)
-  signed = paper.signatures.remove(at)
-  (plan, status) = (@checked_plan(), @model.status(@model.paper(number)))
+  number = @pick(@model.reports.keys())
+  var report = @model.report(number)
+  if report.signatures.is_empty() { return }
+  at = @rng.below(report.signatures.size)
+  signed = report.signatures.remove(at)
+  (plan, status) = (@checked_plan(), @model.status(@model.report(number)))
   reply = scene.void_at(@quinn, signed.signer, number, signed.discipline, signed.seen().signed_at)
   if not signed.is_on_paper {
     expect scene.refusal(reply) == "409 not_paper"
     return
   }
 
-  @keep_correction(number, paper, CorrectionSeen { kind: "void", signature: signed.seen() }, reply)
+  @keep_correction(number, report, CorrectionSeen { kind: "void", signature: signed.seen() }, reply)
   steps = @checked_plan().map(step => (step.report, step.discipline))
   expect plan.all(step => steps.has((step.report, step.discipline)))
   expect status == "supported" or reply.text_at("status") != "supported"
@@ -270,59 +274,59 @@ fn World.void(edit self) {
 
 // Corrects a random few of a report's fields.
 fn World.correct(edit self) {
-  number = @pick(@model.papers.keys())
-  var paper = @model.paper(number), before = DetailsSeen {}, after = DetailsSeen {}
-  wanted = @random_paper()
+  number = @pick(@model.reports.keys())
+  var report = @model.report(number), before = DetailsSeen {}, after = DetailsSeen {}
+  wanted = @random_report()
   if @rng.below(3) == 0 {
-    after.title = "Test {paper.corrections.size}"
-    before.title = replace(edit paper.title, "Test {paper.corrections.size}")
+    after.title = "Test {report.corrections.size}"
+    before.title = replace(edit report.title, "Test {report.corrections.size}")
   }
 
   if @rng.below(3) == 0 {
     (before.part_family, after.part_family) =
-      (replace(edit paper.family, wanted.family), wanted.family)
+      (replace(edit report.family, wanted.family), wanted.family)
   }
 
   if @rng.below(3) == 0 {
     (before.disciplines, after.disciplines) =
-      (replace(edit paper.needs, wanted.needs), wanted.needs)
+      (replace(edit report.needs, wanted.needs), wanted.needs)
   }
 
   if @rng.below(3) == 0 {
-    (before.authors, after.authors) = (replace(edit paper.authors, wanted.authors), wanted.authors)
+    (before.authors, after.authors) = (replace(edit report.authors, wanted.authors), wanted.authors)
   }
 
   if @rng.below(2) == 0 or after == DetailsSeen {} {
-    (before.cites, after.cites) = (replace(edit paper.cites, wanted.cites), wanted.cites)
+    (before.cites, after.cites) = (replace(edit report.cites, wanted.cites), wanted.cites)
   }
 
   reply = scene.correct(@quinn, number, json.encode(after).trim_chars(ascii_set("\{}")))
-  if paper.cites.any(cited => @model.sources(cited).has(number)) {
+  if report.cites.any(cited => @model.sources(cited).has(number)) {
     expect scene.refusal(reply) == "409 citation_cycle"
   } else {
-    @keep_correction(number, paper, CorrectionSeen { kind: "details", before, after }, reply)
+    @keep_correction(number, report, CorrectionSeen { kind: "details", before, after }, reply)
   }
 }
 
 fn World.keep_correction(
   edit self,
   number: Str,
-  take paper: Paper,
+  take report: Report,
   made: CorrectionSeen,
   reply: Reply,
 ) {
   expect reply.status() == 201
   listed = @quinn.get("/reports/{number}/corrections")
-  recorded_at = stamp(listed, "corrections.{paper.corrections.size}.recorded_at")
-  paper.corrections.push(CorrectionSeen {
+  recorded_at = stamp(listed, "corrections.{report.corrections.size}.recorded_at")
+  report.corrections.push(CorrectionSeen {
     ..made,
     reason: "mistyped",
     recorded_by: "quinn",
     recorded_at,
   })
 
-  @model.papers[number] = paper
-  expect json.decode_strict<ReportSeen>(reply.body) == @model.report(number)
+  @model.reports[number] = report
+  expect json.decode_strict<ReportSeen>(reply.body) == @model.report_seen(number)
 }
 
 fn World.take_random_step(edit self) {
@@ -341,8 +345,8 @@ fn World.take_random_step(edit self) {
     14..=16 => @void()
     17..=21 => @correct()
     else => {
-      number = @pick(@model.papers.keys())
-      discipline = @pick(@model.paper(number).needs)
+      number = @pick(@model.reports.keys())
+      discipline = @pick(@model.report(number).needs)
       is_on_paper = @rng.below(3) != 0
       day = if is_on_paper { @rng.below(@model.today + 1) } else { @model.today }
       signer = @pick(engineers)
@@ -452,41 +456,41 @@ fn Signed.seen(self) -> SignatureSeen {
   }
 }
 
-fn Model.report(self, number: Str) -> ReportSeen {
-  paper = @paper(number)
+fn Model.report_seen(self, number: Str) -> ReportSeen {
+  report = @report(number)
   ReportSeen {
     number,
-    title: paper.title,
-    part_family: paper.family,
-    disciplines: paper.needs,
-    authors: paper.authors,
-    cites: paper.cites,
+    title: report.title,
+    part_family: report.family,
+    disciplines: report.needs,
+    authors: report.authors,
+    cites: report.cites,
     recorded_by: "quinn",
-    recorded_at: paper.recorded_at,
-    status: @status(paper),
-    lost: @lost(paper),
-    unsigned: paper.needs.filter(need => not paper.ever_signed.has(need)),
-    signatures: paper.signatures.map(signed => {
-      SignatureSeen { ..signed.seen(), is_valid: @counts(paper, signed) }
+    recorded_at: report.recorded_at,
+    status: @status(report),
+    lost: @lost(report),
+    unsigned: report.needs.filter(need => not report.ever_signed.has(need)),
+    signatures: report.signatures.map(signed => {
+      SignatureSeen { ..signed.seen(), is_valid: @counts(report, signed) }
     }),
   }
 }
 
 fn Model.finding(self, number: Str) -> FindingSeen? {
-  paper = @paper(number)
-  invalid = paper.signatures.filter(signed => not @counts(paper, signed))
-  affected_citations = paper.cites.filter(cited => {
-    @sources(cited).any(source => @status(@paper(source)) == "unsupported")
+  report = @report(number)
+  invalid = report.signatures.filter(signed => not @counts(report, signed))
+  affected_citations = report.cites.filter(cited => {
+    @sources(cited).any(source => @status(@report(source)) == "unsupported")
   })
 
-  if @lost(paper).is_empty() and invalid.is_empty() and affected_citations.is_empty() {
+  if @lost(report).is_empty() and invalid.is_empty() and affected_citations.is_empty() {
     return none
   }
 
   FindingSeen {
     report: number,
-    status: @status(paper),
-    lost: @lost(paper),
+    status: @status(report),
+    lost: @lost(report),
     unsupported_signatures: invalid.map(signed => signed.seen()),
     affected_citations,
   }
@@ -500,14 +504,14 @@ data Auditor { client: TestClient, as_of: Moment?, answers: List<Text> = [] }
 fn checked_answers(client: TestClient, model: Model, as_of: Moment?) -> List<Text> {
   var auditor = Auditor { client, as_of }
   for engineer in engineers { auditor.check_authority(model, engineer) }
-  for number in model.papers.keys() {
-    expect auditor.ask<ReportSeen>("/reports/{number}") == model.report(number)
+  for number in model.reports.keys() {
+    expect auditor.ask<ReportSeen>("/reports/{number}") == model.report_seen(number)
     expect auditor.ask<CorrectionsSeen>("/reports/{number}/corrections")?.corrections
-      == model.paper(number).corrections
+      == model.report(number).corrections
   }
 
   auditor.check_pages(model)
-  in_order = model.papers.keys().sorted_by(number => (model.depth(number), number[..]))
+  in_order = model.reports.keys().sorted_by(number => (model.depth(number), number[..]))
   findings = in_order.filter_map(number => model.finding(number))
   expect auditor.ask<LookbackSeen>("/lookback") == LookbackSeen { as_of, findings }
   auditor.answers
@@ -546,7 +550,7 @@ fn Auditor.check_authority(edit self, model: Model, name: Str) {
 const page_size = 3
 
 fn Auditor.check_pages(edit self, model: Model) {
-  reports = model.papers.keys().sorted().map(number => model.report(number))
+  reports = model.reports.keys().sorted().map(number => model.report_seen(number))
   var cursor = ""
   for first in 0..reports.size by page_size {
     page = @ask<PageSeen>("/reports", "limit={page_size}&cursor={cursor}")
@@ -559,17 +563,17 @@ fn Auditor.check_pages(edit self, model: Model) {
 
 fn World.checked_plan(self) -> List<StepSeen> {
   steps = json.decode_strict<List<StepSeen>>(@quinn.get("/plan").json_at("steps"))
-  in_order = @model.papers.keys().sorted_by(number => (@model.depth(number), number[..]))
+  in_order = @model.reports.keys().sorted_by(number => (@model.depth(number), number[..]))
   expect steps.map(step => (step.report, step.discipline))
-    == in_order.flat_map(number => @model.lost(@model.paper(number)).map(lost => (number, lost)))
+    == in_order.flat_map(number => @model.lost(@model.report(number)).map(lost => (number, lost)))
 
   for at, step in steps {
-    paper = @model.paper(step.report)
-    eligible = engineers.filter(engineer => @model.may_sign(paper, engineer, step.discipline))
+    report = @model.report(step.report)
+    eligible = engineers.filter(engineer => @model.may_sign(report, engineer, step.discipline))
     least_busy = eligible.min_by(name => steps[..at].count(earlier => earlier.engineer == name))
-    expect step.engineer == (@model.returns_to(paper, step.discipline) else least_busy)
+    expect step.engineer == (@model.returns_to(report, step.discipline) else least_busy)
     expect step.depth == @model.depth(step.report)
-    cited = paper.cites.flat_map(number => @model.sources(number))
+    cited = report.cites.flat_map(number => @model.sources(number))
     expect not steps[at..].any(later => cited.has(later.report))
   }
 
@@ -645,7 +649,8 @@ test "the server agrees with the model, and never changes a past answer" with sc
     for belief in beliefs {
       answers = checked_answers(quinn, belief.model, belief.as_of)
       if belief.answers is some(earlier) { expect answers == earlier }
-      for later in world.model.papers.keys().filter(number => not belief.model.papers.has(number)) {
+      for later in world.model.reports.keys()
+          .filter(number => not belief.model.reports.has(number)) {
         expect quinn.get("/reports/{later}?as_of={belief.as_of}").status() == 404
         expect quinn.get("/reports/{later}/corrections?as_of={belief.as_of}").status() == 404
       }
