@@ -5,11 +5,11 @@
 //     PROGRAM=$PROJECT/tmp/main PORT=8090 URL=http://127.0.0.1:8090 \
 //       stet run $PROJECT/slow/renewals.stet
 import exec
-import json { Json }
+import json
 import tasks
 import time
 import web
-import ../test/built { client, set_role, start }
+import ../test/built { Plan, Recorded, Step, client, set_role, start }
 
 const engineers = 300
 const families = 2_000
@@ -17,10 +17,6 @@ const disciplines: List<Text> = ["stress", "fatigue", "fire", "thermal"]
 
 // An account may have 32 requests under way.
 const lanes = 30
-
-data Recorded is Json { recorded_at: Text }
-data Step is Json { report: Text, discipline: Text, engineer: Text? }
-data Plan is Json { steps: List<Step> }
 
 fn name_of(engineer: Int) -> Text { "e{engineer.zero_pad(3)}" }
 

@@ -1,16 +1,14 @@
 // Runs the built server on a large archive.
 import exec
-import json { Json }
 import tasks
 import web
-import ./built { Lookback, admit, client, correct_citations, decide, register, sign, start }
+import ./built {
+  Lookback, Plan, Step, admit, client, correct_citations, decide, register, sign, start,
+}
 
 // The archive is made of chains, in which each report cites the one before it.
 const chains = 20
 const chain_length = 1_000
-
-data Step is Json { report: Text, depth: Int, engineer: Text? }
-data Plan is Json { steps: List<Step> }
 
 fn report_number(chain: Int, link: Int) -> Text { "TR-{chain}-{link}".pad_end(64, '_') }
 

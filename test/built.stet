@@ -6,9 +6,11 @@ import settings
 import web
 
 data Session is Json { token: Text }
-data Recorded is Json { recorded_at: Text }
+pub data Recorded is Json { recorded_at: Text }
 pub data Finding is Json { report: Text, status: Text }
 pub data Lookback is Json { findings: List<Finding> }
+pub data Step is Json { report: Text, depth: Int, discipline: Text, engineer: Text? }
+pub data Plan is Json { steps: List<Step> }
 
 // Starts the server with a limit on its memory, and waits until it says that it's ready.
 pub fn start(memory: Setting = "2G", folder: Setting = "data") -> exec.Child {
