@@ -1,7 +1,7 @@
 import tasks
-import time
 import server/scenarios { TestClient, anonymous, kill, move_clock, start }
 import ./authority { Decision }
+import ./samples { new_year, today }
 import ./scene {
   admin, admit, findings, planned, qualified, register, sign, sign_on_paper, with_server, withdraw,
 }
@@ -147,22 +147,13 @@ test "a misspelled question is refused, and not answered as another" {
 
 // The tests below fill a State themselves, since it takes a minute to send a server so many grants.
 
-fn new_year(year: Int) -> Moment {
-  time.Date.of(year, 1, 1)?.start_of_day() else panic("there's no such year")
-}
-
-const today = new_year(2027) + 24h
-
 fn yearly_grant(scope: Scope, year: Int) -> Decision {
   Decision {
-    kind: :grant,
+    ..samples.decision(),
     discipline: scope.discipline,
     part_family: scope.part_family,
     from: new_year(year),
     until: new_year(year + 1),
-    reason: "Renewed",
-    recorded_by: "max",
-    recorded_at: today,
   }
 }
 
@@ -172,24 +163,10 @@ fn State.add_decision(edit self, engineer: Str, take decision: Decision) {
 
 // Adds a report that `signer` signed for each of its disciplines, before anyone had authority.
 fn State.add_unsupported(edit self, number: Str, family: Code, needs: List<Code>, signer: Str) {
-  @reports.insert(number, Report {
-    title: "Load test",
-    part_family: family,
-    disciplines: needs,
-    authors: ["wes"],
-    cites: [],
-    recorded_by: "max",
-    recorded_at: today,
-  })
-
+  @reports.insert(number, Report { ..samples.report(), part_family: family, disciplines: needs })
   for discipline in needs {
-    @signatures.insert((number, discipline), Signature {
-      signer,
-      discipline,
-      signed_at: new_year(1990),
-      recorded_by: "max",
-      recorded_at: today,
-    })
+    signature = Signature { ..samples.signature(), signer, discipline, signed_at: new_year(1990) }
+    @signatures.insert((number, discipline), signature)
   }
 }
 

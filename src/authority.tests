@@ -1,3 +1,5 @@
+import ./samples
+
 const wing_stress = Scope { discipline: "stress", part_family: "wing" }
 const gear_stress = Scope { discipline: "stress", part_family: "gear" }
 
@@ -5,14 +7,12 @@ fn day(number: Int) -> Moment { Moment.epoch() + 24h * number }
 
 fn decided(kind: Kind, from: Int, until: Int? = none, scope: Scope = wing_stress) -> Decision {
   Decision {
+    ..samples.decision(),
     kind,
     discipline: scope.discipline,
     part_family: scope.part_family,
     from: day(from),
     until: until.map(day),
-    reason: "audit",
-    recorded_by: "max",
-    recorded_at: day(0),
   }
 }
 

@@ -1,15 +1,7 @@
-fn report(number: Text, cites: List<Text>) -> (Text, Report) {
-  details = Report {
-    title: "Load test",
-    part_family: "wing",
-    disciplines: ["stress"],
-    authors: ["wes"],
-    cites: cites.map(cited => support.ReportNumber.of(cited) else panic("it isn't a number")),
-    recorded_by: "wes",
-    recorded_at: Moment.epoch(),
-  }
+import ./samples
 
-  (number, details)
+fn report(number: Text, cites: List<support.ReportNumber>) -> (Text, Report) {
+  (number, Report { ..samples.report(), cites })
 }
 
 test "a depth is the longest chain of citations, whatever order the reports come in" {

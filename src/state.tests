@@ -8,9 +8,10 @@ import server/scenarios
 import server/verbs { Verbs }
 import ./accounts
 import ./corrections { Change, Details }
+import ./samples { correction, decision, report, signature }
 import ./scene
 
-const start = Moment.epoch() + 24h
+const start = samples.today
 
 // Returns the rule that Max would break by this edit, or "" if it's allowed.
 fn broken_rule(
@@ -38,46 +39,7 @@ fn broken_rule(
   tx.broken_rule?.text() else ""
 }
 
-fn decision() -> Decision {
-  Decision {
-    kind: :grant,
-    discipline: "stress",
-    part_family: "wing",
-    from: start,
-    until: start + 24h,
-    reason: "trained",
-    recorded_by: "max",
-    recorded_at: start,
-  }
-}
-
-fn report() -> Report {
-  Report {
-    title: "Load test",
-    part_family: "wing",
-    disciplines: ["stress"],
-    authors: ["wes"],
-    cites: [],
-    recorded_by: "max",
-    recorded_at: start,
-  }
-}
-
-fn signature() -> Signature {
-  Signature {
-    signer: "ann",
-    discipline: "stress",
-    signed_at: start - 1h,
-    recorded_by: "max",
-    recorded_at: start,
-  }
-}
-
 fn signed_here() -> Signature { Signature { ..signature(), recorded_by: "ann" } }
-
-fn correction(take change: Change = :void("1", signature())) -> Correction {
-  Correction { change, reason: "mistyped", recorded_by: "max", recorded_at: start }
-}
 
 fn correction_to(take after: Details) -> Correction { correction(Change.to(after, report())) }
 
