@@ -23,8 +23,6 @@ pub type State {
 
 pub State is store.Tables
 
-pub fn State.new() -> State { State {} }
-
 pub const database = saved_state.Database<State>.new()
 
 // The time by the records' own clock.

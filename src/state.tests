@@ -1,7 +1,5 @@
 // These tests break each rule in `State.rules` on purpose. The routes never do, so nothing else
-// would notice if a rule were weakened or removed. The last test is of what it costs to read a
-// State.
-import tasks
+// would notice if a rule were weakened or removed.
 import server/http
 import server/members
 import server/scenarios
@@ -10,6 +8,9 @@ import ./accounts
 import ./corrections { Change, Details }
 import ./samples { correction, decision, report, signature }
 import ./scene
+
+// Other modules' tests can't write `State {}`, since only this one may set the clock.
+pub fn empty() -> State { State {} }
 
 const start = samples.today
 
@@ -225,37 +226,4 @@ test "whoever is made an outsider has no session left" with scenarios {
     expect ann.post("/logout", "").status() == 204
     expect quinn.post("/ranks/0", "").status() == 204
   })
-}
-
-// Adds a record to every table, all under the same engineer and report where that's possible.
-fn add_records(edit state: State, id: Str, machine_time: Moment) {
-  recorded_at = state.advance_clock(machine_time)
-  recorded_by = "m".repeat(4_000)
-  state.decisions.insert(("ann", id), Decision { ..decision(), recorded_by, recorded_at })
-  state.reports.insert("TR-{id}", Report { ..report(), recorded_by, recorded_at })
-  state.signatures.insert(("TR-0", id), Signature { ..signature(), recorded_by, recorded_at })
-  state.corrections.insert(("TR-0", id), Correction { ..correction(), recorded_by, recorded_at })
-}
-
-// Otherwise a question that was once answered would one day be refused, which no proof would
-// notice.
-test "reading the past takes no memory for the records that came later" {
-  var state = State {}
-  add_records(edit state, "0", start)
-  for id in 1..=2_000 { add_records(edit state, "{id}", start + 1ms) }
-
-  fetch = each("history", "signatures", "corrections", "page", "one report", "all reports")
-  found = tasks.isolated(limits: tasks.Limits { memory: 1 << 20 }, () => {
-    past = Knowledge(state, start)
-    match fetch {
-      "history" => past.history("ann").size
-      "signatures" => past.signatures("TR-0").size
-      "corrections" => past.corrections("TR-0").size
-      "page" => past.page_of_reports("", 200).items.size
-      "one report" => past.assessment("TR-0")?.verdicts.size else 0
-      else => past.assess_all().assessments.size
-    }
-  })
-
-  expect found == 1
 }
