@@ -8,8 +8,9 @@ import ./authority { Authorities, Decision, Index }
 import ./citations { Survey }
 import ./corrections { Correction }
 import ./records { Records }
-import ./state { database, kept_rows, rows_under, values_under, State }
+import ./state { database, State }
 import ./support { Assessment, Report, Signature }
+import ./tables { kept_rows, rows_under, values_under }
 
 // The records that had been made by `as_of`, or all of them if that's none.
 pub type Knowledge { state: read State, as_of: Moment? }
