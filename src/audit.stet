@@ -262,7 +262,7 @@ proof fn signer_is_right(
 ) {
   require plan.is_step_for(step, assessment, staff, now), stored.bear_out(assessment)
   require every name in insiders {
-    staff.indexes.get(name) is some(index) and index.history == stored.history(name)
+    staff.history(name) is some(history) and history == stored.history(name)
   }
 
   claim is_sent_back(step, assessment.report, stored, insiders, now)

@@ -1,5 +1,10 @@
 // Who may sign what, and when. An engineer's authority is never stored as such. It's worked out
 // from the decisions that quality managers have recorded about them.
+//
+// There's one rule, `has_standing_grant`, and two ways to run it that are both proved to follow it.
+// `is_authorized` scans a history, which is quicker than indexing it for the few questions that one
+// request to sign asks. Anything that asks about many scopes or signatures uses an `Index`, since a
+// scan for each would take time in the square of the records.
 
 import json { Json }
 
@@ -37,14 +42,20 @@ fn Decision.is_about(self, scope: Scope) -> Bool {
     and (@part_family is none or @part_family == scope.part_family)
 }
 
+data Period { from: Moment, until: Moment? }
+
+fn Decision.period(self) -> Period { Period { from: @from, until: @until } }
+
+fn Period.includes(self, at: Moment) -> Bool {
+  @from <= at and not (@until is some(until) and until <= at)
+}
+
 fn Decision.covers(self, scope: Scope, at: Moment) -> Bool {
-  has_ended = @until is some(until) and until <= at
-  @from <= at and not has_ended and @is_about(scope)
+  @period().includes(at) and @is_about(scope)
 }
 
 // `history` has the decisions about one engineer, in the order that they were recorded. Where
-// several cover the same moment, the last one corrects the others. This may read all of them, so
-// make an `Index` to ask many questions.
+// several cover the same moment, the last one corrects the others.
 pub fn is_authorized(history: [Decision], scope: Scope, at: Moment) -> Bool {
   claim result == has_standing_grant(history, scope, at)
 
@@ -59,7 +70,7 @@ pub spec fn has_standing_grant(history: [Decision], scope: Scope, at: Moment) ->
   }
 }
 
-// This checks `covers`, so it mustn't call it.
+// This checks `covers` and `Period.includes`, so it mustn't call them.
 spec fn decides(decision: Decision, kind: Kind, scope: Scope, at: Moment) -> Bool {
   decision.kind == kind
     and decision.from <= at
@@ -72,14 +83,10 @@ spec fn decides(decision: Decision, kind: Kind, scope: Scope, at: Moment) -> Boo
 data Subject { discipline: Code?, part_family: Code? }
 
 // The rest of what an `Index` needs of a decision, and its position in the history.
-data Term { position: Size, kind: Kind, from: Moment, until: Moment? }
-
-fn Term.includes(self, at: Moment) -> Bool {
-  @from <= at and not (@until is some(until) and until <= at)
-}
+data Term { position: Size, kind: Kind, period: Period }
 
 // One engineer's history, arranged so that a question reads only the decisions about its scope.
-pub type Index { pub readonly history: ProofOnly<List<Decision>>, terms: Map<Subject, List<Term>> }
+type Index { history: ProofOnly<List<Decision>>, terms: Map<Subject, List<Term>> }
   claim is_index_of(@terms, @history, @history.size)
 
 // It has each of the first `count` decisions under its subject, in order, and nothing else.
@@ -104,11 +111,9 @@ fn Decision.subject(self) -> Subject {
   Subject { discipline: @discipline, part_family: @part_family }
 }
 
-fn Decision.term(self, position: Size) -> Term {
-  Term { position, kind: @kind, from: @from, until: @until }
-}
+fn Decision.term(self, position: Size) -> Term { Term { position, kind: @kind, period: @period() } }
 
-pub fn Index.new(history: [Decision]) -> Index {
+fn Index.new(history: [Decision]) -> Index {
   claim result.history == history
 
   var terms = Map<Subject, List<Term>>()
@@ -121,7 +126,7 @@ pub fn Index.new(history: [Decision]) -> Index {
   Index { history: proof_only(history), terms }
 }
 
-pub fn Index.allows(self, scope: Scope, at: Moment) -> Bool {
+fn Index.holds(self, scope: Scope, at: Moment) -> Bool {
   claim result == has_standing_grant(@history, scope, at)
 
   // Only a withdrawal can leave out its discipline or its part family.
@@ -143,26 +148,50 @@ fn Index.last_term(self, subject: Subject, at: Moment) -> Term? {
     @history.get(last.position) is some(decision)
       and decision.subject() == subject
       and last == decision.term(last.position)
-      and last.includes(at)
+      and last.period.includes(at)
   }
 
   claim every position, decision in @history {
-    if decision.subject() == subject and decision.term(position).includes(at) {
+    if decision.subject() == subject and decision.period().includes(at) {
       result is some(last) and position <= last.position
     }
   }
 
-  (try @terms.get(subject)).last_where(term => term.includes(at))
+  (try @terms.get(subject)).last_where(term => term.period.includes(at))
 }
 
-// The authority of several engineers, by name.
-pub data Authorities { indexes: Map<Text, Index> = Map() }
+// The authority of several engineers, with an `Index` for each.
+pub type Authorities { indexes: Map<Text, Index> }
 
-pub fn Authorities.allow(self, engineer: Str, scope: Scope, at: Moment) -> Bool {
-  claim result
-    == (@indexes.get(engineer) is some(own) and has_standing_grant(own.history, scope, at))
+pub fn Authorities.new() -> Authorities {
+  claim every engineer: Text { result.history(engineer) is none }
 
-  @indexes.get(engineer) is some(index) and index.allows(scope, at)
+  Authorities { indexes: Map() }
+}
+
+// The history that they were added with, or none if they haven't been added.
+pub spec fn Authorities.history(self, engineer: Str) -> [Decision]? {
+  (try @indexes.get(engineer)).history
+}
+
+pub fn Authorities.has(self, engineer: Str) -> Bool { @indexes.has(engineer) }
+
+pub fn Authorities.engineers(self) -> List<Text> { @indexes.keys() }
+
+pub fn Authorities.add(edit self, engineer: Str, history: [Decision]) {
+  claim @history(engineer) is some(own) and own == history
+  claim every other: Text {
+    other == engineer or @history(other) == (old self).history(other)
+  }
+
+  @indexes[engineer] = Index(history)
+}
+
+// Someone who hasn't been added has no authority.
+pub fn Authorities.is_authorized(self, engineer: Str, scope: Scope, at: Moment) -> Bool {
+  claim result == (@history(engineer) is some(own) and has_standing_grant(own, scope, at))
+
+  @indexes.get(engineer) is some(index) and index.holds(scope, at)
 }
 
 // Every scope that was ever granted, in alphabetical order.
@@ -188,7 +217,7 @@ pub fn held_scopes(history: [Decision], at: Moment) -> List<Scope> {
   claim result.all_distinct(scope => scope)
 
   index = Index(history)
-  granted_scopes(history).filter(scope => index.allows(scope, at))
+  granted_scopes(history).filter(scope => index.holds(scope, at))
 }
 
 pub fn was_ever_granted(history: [Decision], withdrawal: Decision) -> Bool {

@@ -26,7 +26,7 @@ test "a period includes its start, but not its end" {
   expect authorized_days([decided(:grant, 1), decided(:withdrawal, 2, 4)]) == [1, 4, 5]
 }
 
-test "the decision that was recorded last wins, whichever starts later" {
+test "of a grant and a withdrawal, the one recorded later decides, whichever starts later" {
   expect authorized_days([decided(:grant, 4), decided(:withdrawal, 2)]) == []
   expect authorized_days([decided(:grant, 0), decided(:withdrawal, 2), decided(:grant, 1, 4)])
     == [0, 1, 2, 3]

@@ -4,7 +4,7 @@ import time
 import server/http
 import server/store
 import ./access { Insider }
-import ./authority { Authorities, Decision, Index }
+import ./authority { Authorities, Decision }
 import ./citations { Survey }
 import ./corrections { Correction }
 import ./records { Records }
@@ -37,10 +37,23 @@ pub fn Knowledge.history(self, engineer: Str) -> List<Decision> {
 }
 
 pub fn Knowledge.authorities(self, engineers: [Text]) -> Authorities {
-  claim every name: Text { result.indexes.has(name) == engineers.has(name) }
-  claim every name, index in result.indexes { index.history == @records().history(name) }
+  claim every name: Text { result.has(name) == engineers.has(name) }
+  claim @agrees_with(result)
 
-  Authorities { indexes: Map.of(engineers, engineer => (engineer, Index(@history(engineer)))) }
+  var authorities = Authorities()
+  for at, engineer in engineers {
+    invariant every name: Text { authorities.has(name) == engineers[..at].has(name) }
+
+    authorities.add(engineer, @history(engineer))
+  }
+
+  authorities
+}
+
+spec fn Knowledge.agrees_with(self, authorities: Authorities) -> Bool {
+  every name: Text {
+    if authorities.history(name) is some(history) { history == @records().history(name) }
+  }
 }
 
 pub fn Knowledge.report(self, number: Str) -> Report? {
@@ -179,7 +192,7 @@ pub fn Knowledge.assessment(self, number: Str) -> Assessment? {
   claim result?.report == @report(number)
   claim if result is some(found) { found.number == number and @records().bear_out(found) }
 
-  var signers = Authorities {}
+  var signers = Authorities()
   @assess_one(number, try @report(number), edit signers)
 }
 
@@ -192,7 +205,7 @@ pub fn Knowledge.assess(self, take reports: List<(Text, Report)>) -> List<Assess
 
   claim every assessment in result { @records().bear_out(assessment) }
 
-  var signers = Authorities {}, assessments = List<Assessment>()
+  var signers = Authorities(), assessments = List<Assessment>()
   for (number, report) in take reports {
     assessments.push(@assess_one(number, report, edit signers))
   }
@@ -200,7 +213,7 @@ pub fn Knowledge.assess(self, take reports: List<(Text, Report)>) -> List<Assess
   assessments
 }
 
-// `signers` is a cache of the histories that have been fetched so far.
+// Adds the report's signers to `signers`, so that each is indexed once however many they signed.
 fn Knowledge.assess_one(
   self,
   number: Str,
@@ -215,16 +228,13 @@ fn Knowledge.assess_one(
   Entries { standing, voided } = @entries(number)
   signatures = standing.map(row => row.1)
   for at, signature in signatures {
-    invariant every done in 0..at { signers.indexes.has(signatures[done].signer) }
+    invariant every done in 0..at { signers.has(signatures[done].signer) }
 
-    _ = signers.indexes.get_or_insert_by(signature.signer, () => Index(@history(signature.signer)))
+    signer = signature.signer
+    if not signers.has(signer) { signers.add(signer, @history(signer)) }
   }
 
   support.assess(number, report, signatures, voided, signers)
-}
-
-spec fn Knowledge.agrees_with(self, authorities: Authorities) -> Bool {
-  every name, index in authorities.indexes { index.history == @records().history(name) }
 }
 
 // Assesses every report. Each comes after those that it cites.

@@ -49,7 +49,7 @@ pub fn propose(
   // No approval is asked for twice.
   claim if support.has_no_repeats(assessments) { has_each_once(result) }
 
-  names = staff.indexes.keys().sorted_by(name => name_order(name))
+  names = staff.engineers().sorted_by(name => name_order(name))
   var steps = List<Step>(), rota = Rota { staff, names, now }
   for at, assessment in assessments {
     invariant every step in steps {
@@ -70,9 +70,11 @@ type Rota {
   workload: Map<Text, Int> = Map(),
   holders: Map<Scope, List<Text>> = Map(),  // A cache, since many reports share a scope.
 }
-  claim every name, _ in @staff.indexes { @names.has(name) }
+  claim every name: Text {
+    if @staff.has(name) { @names.has(name) }
+  }
   claim every scope, names in @holders {
-    every name: Text { names.has(name) == @staff.allow(name, scope, @now) }
+    every name: Text { names.has(name) == @staff.is_authorized(name, scope, @now) }
   }
 
 fn Rota.steps_for(edit self, assessment: Assessment, depth: Int) -> List<Step> {
@@ -111,7 +113,7 @@ fn Rota.assign(edit self, assessment: Assessment, discipline: Code) -> Text? {
 
   scope = assessment.report.scope(discipline)
   qualified = @holders.get_or_insert_by(scope, () => {
-    @names.filter(name => @staff.allow(name, scope, @now))
+    @names.filter(name => @staff.is_authorized(name, scope, @now))
   })
 
   // A correction can make an earlier signer an author, so they have to pass this test too.
@@ -191,7 +193,7 @@ spec fn goes_back(
   scope = Scope { discipline, part_family: assessment.report.part_family }
   every other in assessment.verdicts {
     if other.signature.discipline == discipline
-        and staff.allow(other.signature.signer, scope, now)
+        and staff.is_authorized(other.signature.signer, scope, now)
         and not assessment.report.authors.has(other.signature.signer) {
       any own in assessment.verdicts {
         engineer == own.signature.signer and ranks_at_least(own.signature, other.signature)
@@ -222,10 +224,10 @@ spec fn is_fit_choice(
   now: Moment,
 ) -> Bool {
   if engineer is some(chosen) {
-    staff.allow(chosen, scope, now) and not authors.has(chosen)
+    staff.is_authorized(chosen, scope, now) and not authors.has(chosen)
   } else {
     every name: Text {
-      if staff.allow(name, scope, now) { authors.has(name) }
+      if staff.is_authorized(name, scope, now) { authors.has(name) }
     }
   }
 }

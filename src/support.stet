@@ -131,7 +131,7 @@ pub fn assess(
   verdicts = signatures.map(signature => {
     scope = report.scope(signature.discipline)
     is_valid = not report.authors.has(signature.signer)
-      and authorities.allow(signature.signer, scope, signature.signed_at)
+      and authorities.is_authorized(signature.signer, scope, signature.signed_at)
     Verdict { signature, is_valid }
   })
 
@@ -175,8 +175,8 @@ fn is_approved(verdicts: [Verdict], discipline: Str) -> Bool {
 spec fn counts(signature: Signature, report: Report, authorities: Authorities) -> Bool {
   scope = Scope { discipline: signature.discipline, part_family: report.part_family }
   not report.authors.has(signature.signer)
-    and authorities.indexes.get(signature.signer) is some(index)
-    and authority.has_standing_grant(index.history, scope, signature.signed_at)
+    and authorities.history(signature.signer) is some(history)
+    and authority.has_standing_grant(history, scope, signature.signed_at)
 }
 
 spec fn is_covered(
