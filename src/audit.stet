@@ -6,10 +6,12 @@ import server/http { Request, Response }
 import server/verbs { Verbs }
 import ./access { Insider }
 import ./authority { Authorities, Code, Scope }
+import ./chain_lemmas
 import ./citations { Survey }
 import ./knowledge { AsOfQuery, Knowledge }
 import ./lookback { Finding }
 import ./plan { Step }
+import ./record_lemmas
 import ./records { Records }
 import ./state { database, State }
 import ./support { Assessment, Report }
@@ -83,7 +85,7 @@ fn look_back(state: State, as_of: Moment?) -> LookbackReply {
 
   assessments = Knowledge(state, as_of).assess_all().assessments
   prove every it in assessments { known.give_status(it.number, it.report, it.status) } by {
-    records.status_is_right(known, it)
+    record_lemmas.status_is_right(known, it)
   }
 
   findings = lookback.findings(assessments)
@@ -106,10 +108,10 @@ pub proof fn past_lookback_stands(earlier: State, later: State, as_of: Moment) {
     first == second
   }
 
-  records.past_is_fixed(earlier, later, as_of)
+  record_lemmas.past_is_fixed(earlier, later, as_of)
   if Knowledge(earlier, as_of).assess_all() returns were
       and Knowledge(later, as_of).assess_all() returns are {
-    records.same_assessments(records.made_by(earlier, as_of), were, are)
+    record_lemmas.same_assessments(records.made_by(earlier, as_of), were, are)
   }
 }
 
@@ -173,7 +175,7 @@ fn make_plan(state: State, insiders: [Text], now: Moment) -> PlanReply {
       it.lost.has(discipline) == stored.show_lost(it.number, it.report, discipline)
     }
   } by {
-    records.status_is_right(stored, it)
+    record_lemmas.status_is_right(stored, it)
   }
 
   prove plan.is_by_depth(assessments, depths)
@@ -205,7 +207,7 @@ fn make_plan(state: State, insiders: [Text], now: Moment) -> PlanReply {
       }
     }
   } by {
-    records.sources_are_shallower(stored, depths, step.report, source.report, links)
+    chain_lemmas.sources_are_shallower(stored, depths, step.report, source.report, links)
   }
 
   PlanReply { steps }

@@ -10,6 +10,7 @@ import ./audit
 import ./authority { Code, Reason }
 import ./corrections { Change, Correction, Details }
 import ./knowledge { AsOfQuery, Knowledge }
+import ./record_lemmas
 import ./records
 import ./reports { Authors, Citations, Disciplines }
 import ./state { database, State }
@@ -176,5 +177,5 @@ pub proof fn past_corrections_stand(earlier: State, later: State, number: Str, a
     first == second
   }
 
-  records.past_is_fixed(earlier, later, as_of)
+  record_lemmas.past_is_fixed(earlier, later, as_of)
 }

@@ -7,6 +7,7 @@ import server/verbs { Verbs }
 import ./access { Insider, Manager }
 import ./authority { Code, Decision, Kind, Reason, Scope }
 import ./knowledge { AsOfQuery, Knowledge }
+import ./record_lemmas
 import ./records
 import ./state { database, State }
 
@@ -134,5 +135,5 @@ pub proof fn past_authority_stands(
     first == second
   }
 
-  records.past_is_fixed(earlier, later, as_of)
+  record_lemmas.past_is_fixed(earlier, later, as_of)
 }

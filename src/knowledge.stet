@@ -5,8 +5,10 @@ import server/http
 import server/store
 import ./access { Insider }
 import ./authority { Authorities, Decision }
+import ./chain_lemmas
 import ./citations { Survey }
 import ./corrections { Correction }
+import ./record_lemmas
 import ./records { Records }
 import ./state { database, State }
 import ./support { Assessment, Report, Signature }
@@ -103,7 +105,7 @@ pub fn Knowledge.rests_on_itself(self, number: Str) -> Bool {
   prove every links: Int {
     if @records().rests_on(number, number, links) { sources.has(number) }
   } by {
-    records.stays_within(@records(), sources, number, number, links)
+    chain_lemmas.stays_within(@records(), sources, number, number, links)
   }
 
   sources.has(number)
@@ -134,7 +136,7 @@ fn Knowledge.page_item(self, number: Text, report: Report) -> (Text, Report, Int
     @records().reports.has((item.0, item.1))
   }
 
-  proof records.lists_report(@state, @as_of, number)
+  proof record_lemmas.lists_report(@state, @as_of, number)
   (number, try @as_known(number, report), 0)
 }
 
@@ -150,18 +152,19 @@ data Entries { standing: List<((Text, Text), Signature)>, voided: List<Signature
 
 fn Knowledge.entries(self, number: Str) -> Entries {
   spec known = @records()
-  claim result.standing == known.entered_on(number).filter(row => not known.void(number, row.0.1))
+  claim result.standing
+    == known.entered_on(number).filter(row => not known.show_voided(number, row.0.1))
   claim result.voided == known.voided_on(number)
 
   voided_ids = Set.of(@corrections(number).filter_map(correction => correction.voided_id()))
   var rows = rows_under(@state.signatures, number, signature => @includes(signature.recorded_at))
   prove identical(rows, known.entered_on(number))
-  prove every id: Text { voided_ids.has(id) == known.void(number, id) }
-  proof filter_same(rows, row => voided_ids.has(row.0.1), row => known.void(number, row.0.1))
+  prove every id: Text { voided_ids.has(id) == known.show_voided(number, id) }
+  proof filter_same(rows, row => voided_ids.has(row.0.1), row => known.show_voided(number, row.0.1))
   proof filter_same(
     rows,
     row => not voided_ids.has(row.0.1),
-    row => not known.void(number, row.0.1),
+    row => not known.show_voided(number, row.0.1),
   )
   voided = rows.filter(row => voided_ids.has(row.0.1)).map(row => row.1)
   rows.retain(row => not voided_ids.has(row.0.1))
@@ -246,10 +249,10 @@ pub fn Knowledge.assess_all(self) -> Survey {
   var reports = @reports()
   depths = citations.sort_by_depth(edit reports)
   survey = Survey { assessments: @assess(reports), depths }
-  proof records.is_in_order(@records(), survey)
+  proof record_lemmas.survey_has_cited_first(@records(), survey)
   prove if @is_of_valid_state() { support.has_no_repeats(survey.assessments) } by {
-    records.disciplines_are_distinct(@state, @as_of)
-    records.has_no_repeats(@records(), survey)
+    record_lemmas.disciplines_are_distinct(@state, @as_of)
+    record_lemmas.survey_has_no_repeats(@records(), survey)
   }
 
   survey

@@ -6,6 +6,7 @@ import server/verbs { Verbs }
 import ./access { Insider }
 import ./authority { Code }
 import ./knowledge { AsOfQuery, Knowledge }
+import ./record_lemmas
 import ./records { Records }
 import ./state { database, State }
 import ./support { Assessment, Report, ReportNumber, Status, Title, Verdict }
@@ -90,7 +91,7 @@ proof fn reply_is_true(known: Records, assessment: Assessment) {
   require known.reports.has((assessment.number, assessment.report)), known.bear_out(assessment)
   claim if ReportReply.of(assessment) returns reply { reply.is_true_to(known) }
 
-  records.status_is_right(known, assessment)
+  record_lemmas.status_is_right(known, assessment)
 }
 
 pub fn describe(state: State, number: Str, as_of: Moment? = none) -> ReportReply? {
@@ -115,10 +116,10 @@ pub proof fn past_report_stands(earlier: State, later: State, number: Str, as_of
     first == second
   }
 
-  records.past_is_fixed(earlier, later, as_of)
+  record_lemmas.past_is_fixed(earlier, later, as_of)
   if Knowledge(earlier, as_of).assessment(number) returns some(was)
       and Knowledge(later, as_of).assessment(number) returns some(now) {
-    records.same_assessment(records.made_by(earlier, as_of), was, now)
+    record_lemmas.same_assessment(records.made_by(earlier, as_of), was, now)
   }
 }
 

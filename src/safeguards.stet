@@ -1,7 +1,9 @@
 // Proofs that corrections do no harm, however many are made. Nothing here runs.
 import ./authority { Code }
+import ./chain_lemmas
 import ./corrections { Correction, Details }
-import ./records { made_by, Records }
+import ./record_lemmas
+import ./records { made_by }
 import ./state { State }
 import ./support { Report }
 
@@ -13,7 +15,7 @@ pub proof fn no_change_makes_a_cycle(before: State, after: State) {
 
   spec was = made_by(before, none)
   spec now = made_by(after, none)
-  prove every number: Text { is_safe(was, now, number) } by {
+  prove every number: Text { chain_lemmas.is_safe(was, now, number) } by {
     report_is_safe(before, after, number)
   }
 
@@ -22,21 +24,13 @@ pub proof fn no_change_makes_a_cycle(before: State, after: State) {
       if now.rests_on(number, number, links) { was.rests_on(number, number, links) }
     }
   } by {
-    cycle_is_old(was, now, number, number, links, links)
-  }
-}
-
-// The report has no new citations, or else it isn't on a cycle.
-spec fn is_safe(was: Records, now: Records, number: Text) -> Bool {
-  opaque
-  now.have_no_cycle_through(number) or every cited: Text {
-    if now.cite(number, cited) { was.cite(number, cited) }
+    chain_lemmas.cycle_is_old(was, now, number, number, links, links)
   }
 }
 
 proof fn report_is_safe(before: State, after: State, number: Text) {
   require before.is_valid(), after.follows(before), after.cites_soundly(before)
-  claim is_safe(made_by(before, none), made_by(after, none), number)
+  claim chain_lemmas.is_safe(made_by(before, none), made_by(after, none), number)
 
   spec now = made_by(after, none)
   if before.reports.row(number) is none {
@@ -45,7 +39,7 @@ proof fn report_is_safe(before: State, after: State, number: Text) {
     }
 
     prove every links: Int { not now.rests_on(number, number, links) } by {
-      is_uncited(now, number, number, links)
+      chain_lemmas.is_uncited(now, number, number, links)
     }
   } else if not now.have_no_cycle_through(number) {
     same_latest(before, after, number, it => it.cites is not none)
@@ -65,7 +59,7 @@ proof fn citations_of(state: State, number: Text, cited: Text) {
     == (state.reports.row(number) is some(report)
       and any it in last?.cites else report.cites { it == cited })
 
-  records.lists_report(state, none, number)
+  record_lemmas.lists_report(state, none, number)
 }
 
 proof fn cites_old_reports(before: State, after: State, citing: Text, cited: Text) {
@@ -73,74 +67,7 @@ proof fn cites_old_reports(before: State, after: State, citing: Text, cited: Tex
   claim if made_by(after, none).cite(citing, cited) { before.reports.row(cited) is not none }
 
   citations_of(after, citing, cited)
-  records.corrections_are_stored(after, none, citing)
-}
-
-proof fn is_uncited(known: Records, number: Text, source: Text, links: Int) {
-  require every citing: Text { not known.cite(citing, source) }
-  decreases max(links, 0)
-  claim not known.rests_on(number, source, links)
-
-  if links > 0 {
-    prove every next: Text { not known.rests_on(next, source, links - 1) } by {
-      is_uncited(known, next, source, links - 1)
-    }
-  }
-}
-
-// Each report on a cycle has no new citations. This goes round one of `whole` links, from `start`.
-// It has reached `number`, and has `links` to go.
-proof fn cycle_is_old(
-  was: Records,
-  now: Records,
-  start: Text,
-  number: Text,
-  links: Int,
-  whole: Int,
-) {
-  require every it: Text { is_safe(was, now, it) }
-  require now.rests_on(number, start, links), links <= whole <= Int.max_value()
-  require number == start or now.rests_on(start, number, whole - links)
-  decreases max(links, 0)
-  claim was.rests_on(number, start, links)
-
-  if number != start {
-    chains_join(now, number, start, number, links, whole - links)
-  }
-
-  prove every next: Text {
-    if now.cite(number, next) and next != start and now.rests_on(next, start, links - 1) {
-      was.rests_on(next, start, links - 1)
-    }
-  } by {
-    if number != start { chains_join(now, start, number, next, whole - links, 1) }
-    cycle_is_old(was, now, start, next, links - 1, whole)
-  }
-}
-
-proof fn chains_join(known: Records, top: Text, middle: Text, foot: Text, upper: Int, lower: Int) {
-  require known.rests_on(top, middle, upper), known.rests_on(middle, foot, lower)
-  decreases max(upper, 0)
-  claim known.rests_on(top, foot, upper + lower)
-
-  more_links(known, middle, foot, lower, upper + lower - 1)
-  prove every next: Text {
-    if known.rests_on(next, middle, upper - 1) { known.rests_on(next, foot, upper + lower - 1) }
-  } by {
-    chains_join(known, next, middle, foot, upper - 1, lower)
-  }
-}
-
-proof fn more_links(known: Records, number: Text, source: Text, links: Int, more: Int) {
-  require known.rests_on(number, source, links), links <= more
-  decreases max(links, 0)
-  claim known.rests_on(number, source, more)
-
-  prove every next: Text {
-    if known.rests_on(next, source, links - 1) { known.rests_on(next, source, more - 1) }
-  } by {
-    more_links(known, next, source, links - 1, more - 1)
-  }
+  record_lemmas.corrections_are_stored(after, none, citing)
 }
 
 // The plan has a step for each lost approval, and a report is supported if all are covered. So no
@@ -177,11 +104,11 @@ pub proof fn voids_mend_nothing(
       == corrections.corrected(registered, was.corrections_to(number))
   }
 
-  records.lists_report(before, none, number)
-  records.lists_report(after, none, number)
+  record_lemmas.lists_report(before, none, number)
+  record_lemmas.lists_report(after, none, number)
   prove every row in was.corrections { now.corrections.has(row) }
   prove every id: Text {
-    if was.void(number, id) { now.void(number, id) }
+    if was.show_voided(number, id) { now.show_voided(number, id) }
   }
 
   prove every signature in now.signatures_on(number) { was.signatures_on(number).has(signature) }
@@ -200,8 +127,8 @@ proof fn same_latest(before: State, after: State, number: Text, gives: fn(Detail
 
   spec were = made_by(before, none).corrections
   spec are = made_by(after, none).corrections
-  claim corrections.latest(records.under(are, number), gives)
-    == corrections.latest(records.under(were, number), gives)
+  claim corrections.latest(records.corrections_under(are, number), gives)
+    == corrections.latest(records.corrections_under(were, number), gives)
 
   spec old_rows = were.filter(row => row.0.0 == number and is_giving(row.1, gives))
   spec new_rows = are.filter(row => row.0.0 == number and is_giving(row.1, gives))
@@ -239,7 +166,7 @@ proof fn latest_is_last(
   decreases rows.size
 
   spec last = rows.filter(row => row.0.0 == number and is_giving(row.1, gives)).last()
-  claim corrections.latest(records.under(rows, number), gives)
+  claim corrections.latest(records.corrections_under(rows, number), gives)
     == if last is some(row) and row.1.change is :details(_, after) {
       some(after.value)
     } else {
