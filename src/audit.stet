@@ -5,10 +5,12 @@ import json { Json }
 import server/http { Request, Response }
 import server/verbs { Verbs }
 import ./access { Insider }
+import ./as_of_query { AsOfQuery }
 import ./authority { Authorities, Code, Scope }
+import ./budgets
 import ./chain_lemmas
 import ./citations { Survey }
-import ./knowledge { AsOfQuery, Knowledge }
+import ./knowledge { Knowledge }
 import ./lookback { Finding }
 import ./plan { Step }
 import ./record_lemmas
@@ -16,10 +18,9 @@ import ./records { Records }
 import ./state { database, State }
 import ./support { Assessment, Report }
 
-pub const whole_archive = http.Options { cpu: 30s, time_limit: 60s, memory: 1 << 30 }
-
 pub fn add_routes(edit router: http.Router<Text>) {
-  router.with(whole_archive, group => {
+  router.with(budgets.whole_archive, group => {
+    // The lookback is a write, since settling an `as_of` may move the records' clock.
     group.write("GET /lookback", show_lookback)
     group.read("GET /plan", show_plan)
   })

@@ -5,8 +5,9 @@ import time { Timestamp }
 import server/http { Created, Reply, Request, Response }
 import server/verbs { Verbs }
 import ./access { Insider, Manager }
+import ./as_of_query { AsOfQuery }
 import ./authority { Code, Decision, Kind, Reason, Scope }
-import ./knowledge { AsOfQuery, Knowledge }
+import ./knowledge { Knowledge }
 import ./record_lemmas
 import ./records
 import ./state { database, State }
@@ -14,6 +15,8 @@ import ./state { database, State }
 pub fn add_routes(edit router: http.Router<Text>) {
   router.write("POST /people/:name/grants", grant)
   router.write("POST /people/:name/withdrawals", withdraw)
+
+  // This is a write, since settling an `as_of` may move the records' clock.
   router.write("GET /people/:name/authority", show)
 }
 

@@ -17,7 +17,7 @@ import server/saved_state
 import ./access
 import ./accounts
 import ./audit
-import ./correcting
+import ./correction_routes
 import ./decisions
 import ./queries
 import ./reports
@@ -30,7 +30,7 @@ fn add_routes(edit router: http.Router<Text>) {
   decisions.add_routes(edit router)
   reports.add_routes(edit router)
   signing.add_routes(edit router)
-  correcting.add_routes(edit router)
+  correction_routes.add_routes(edit router)
   audit.add_routes(edit router)
   router.health("/healthz", () => true)
 }

@@ -4,8 +4,9 @@ import json { Json }
 import server/http { Created, Reply, Request, Response }
 import server/verbs { Verbs }
 import ./access { Insider }
+import ./as_of_query { AsOfQuery }
 import ./authority { Code }
-import ./knowledge { AsOfQuery, Knowledge }
+import ./knowledge { Knowledge }
 import ./record_lemmas
 import ./records { Records }
 import ./state { database, State }
@@ -13,6 +14,8 @@ import ./support { Assessment, Report, ReportNumber, Status, Title, Verdict }
 
 pub fn add_routes(edit router: http.Router<Text>) {
   router.write("POST /reports", register)
+
+  // These are writes, since settling an `as_of` may move the records' clock.
   router.write("GET /reports", list)
   router.write("GET /reports/:number", show)
 }

@@ -1,5 +1,5 @@
 import tasks
-import server/scenarios { TestClient, checkpoint, kill, move_clock, start, stored_rows }
+import server/scenarios { checkpoint, kill, move_clock, start, stored_rows }
 import ./scene {
   correct, correct_citations, findings, log_in, planned, refusal, register, set_up_staff, sign,
   sign_on_paper, void_paper, with_server, withdraw,

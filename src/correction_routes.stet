@@ -6,10 +6,11 @@ import server/http { Created, Reply, Request, Response }
 import server/saved_state { Tx }
 import server/verbs { Verbs }
 import ./access { Insider, Manager }
-import ./audit
+import ./as_of_query { AsOfQuery }
 import ./authority { Code, Reason }
+import ./budgets
 import ./corrections { Change, Correction, Details }
-import ./knowledge { AsOfQuery, Knowledge }
+import ./knowledge { Knowledge }
 import ./record_lemmas
 import ./records
 import ./reports { Authors, Citations, Disciplines }
@@ -20,8 +21,10 @@ pub fn add_routes(edit router: http.Router<Text>) {
   router.write("POST /reports/:number/voids", void)
 
   // Looking for a cycle may read every report, and the list has no pages.
-  router.with(audit.whole_archive, group => {
+  router.with(budgets.whole_archive, group => {
     group.write("POST /reports/:number/corrections", correct_details)
+
+    // This is a write, since settling an `as_of` may move the records' clock.
     group.write("GET /reports/:number/corrections", list)
   })
 }
