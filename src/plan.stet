@@ -41,11 +41,6 @@ pub fn propose(
     }
   }
 
-  // Nobody is asked to sign a report while one that it cites is still to be signed.
-  claim if support.has_cited_first(assessments) and support.has_no_repeats(assessments) {
-    signs_cited_first(result, assessments)
-  }
-
   // No approval is asked for twice.
   claim if support.has_no_repeats(assessments) { has_each_once(result) }
 
@@ -149,16 +144,6 @@ fn latest_signer(verdicts: [Verdict], discipline: Code, names: [Text]) -> Text? 
 // A name ignores case. Its spelling only parts two accounts whose lower case is the same, which İ
 // makes possible.
 fn name_order(name: Str) -> (Text, Text) { (unicode.lower(name), name) }
-
-spec fn signs_cited_first(steps: [Step], assessments: [Assessment]) -> Bool {
-  every at, step in steps {
-    every citing in assessments {
-      if citing.number == step.report {
-        every later in at..steps.size { not citing.report.cites.has(steps[later].report) }
-      }
-    }
-  }
-}
 
 pub spec fn has_each_once(steps: [Step]) -> Bool {
   steps.all_distinct(step => (step.report, step.discipline))

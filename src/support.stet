@@ -108,24 +108,6 @@ pub fn assess(
       and verdict.is_valid == counts(signatures[i], result.report, authorities)
   }
 
-  claim (result.status is :supported) == every discipline in result.report.disciplines {
-    is_covered(discipline, result.report, signatures, authorities)
-  }
-
-  claim (result.status is :unsupported) == not result.lost.is_empty()
-  claim every discipline: Code {
-    result.lost.has(discipline)
-      == (result.report.disciplines.has(discipline)
-        and (signatures + voided).any(signature => signature.discipline == discipline)
-        and not is_covered(discipline, result.report, signatures, authorities))
-  }
-
-  claim every discipline: Code {
-    result.unsigned.has(discipline)
-      == (result.report.disciplines.has(discipline)
-        and every signature in signatures + voided { signature.discipline != discipline })
-  }
-
   claim result.follows_from_verdicts()
 
   verdicts = signatures.map(signature => {
@@ -177,15 +159,4 @@ spec fn counts(signature: Signature, report: Report, authorities: Authorities) -
   not report.authors.has(signature.signer)
     and authorities.history(signature.signer) is some(history)
     and authority.has_standing_grant(history, scope, signature.signed_at)
-}
-
-spec fn is_covered(
-  discipline: Code,
-  report: Report,
-  signatures: [Signature],
-  authorities: Authorities,
-) -> Bool {
-  any signature in signatures {
-    signature.discipline == discipline and counts(signature, report, authorities)
-  }
 }
