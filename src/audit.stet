@@ -6,17 +6,14 @@ import server/http { Request, Response }
 import server/verbs { Verbs }
 import ./access { Insider }
 import ./as_of_query { AsOfQuery }
-import ./authority { Authorities, Code, Scope }
 import ./budgets
-import ./chain_lemmas
-import ./citations { Survey }
 import ./knowledge { Knowledge }
 import ./lookback { Finding }
 import ./plan { Step }
+import ./plan_terms
 import ./record_lemmas
-import ./records { Records }
+import ./records
 import ./state { database, State }
-import ./support { Assessment, Report }
 
 pub fn add_routes(edit router: http.Router<Text>) {
   router.with(budgets.whole_archive, group => {
@@ -131,37 +128,10 @@ fn show_plan(_: Insider, request: Request, asked: AsOfQuery) -> Response {
 
 fn make_plan(state: State, insiders: [Text], now: Moment) -> PlanReply {
   spec stored = records.made_by(state, none)
-
-  // Each step is for a lost approval, and names someone who may sign it unless there's nobody.
-  // It goes back to an earlier signer whenever one of them may.
-  claim every step in result.steps {
-    any (number, report) in stored.reports {
-      step.report == number
-        and stored.show_lost(number, report, step.discipline)
-        and is_well_staffed(step, report, stored, insiders, now)
-        and is_sent_back(step, report, stored, insiders, now)
-    }
-  }
-
-  // Each lost approval has one step.
-  claim every (number, report) in stored.reports {
-    every discipline in report.disciplines {
-      if stored.show_lost(number, report, discipline) {
-        plan.has_step(result.steps, number, discipline)
-      }
-    }
-  }
-
-  claim if state.is_valid() { plan.has_each_once(result.steps) }
-
-  // No report is signed before one that it rests on, even through reports that have no step.
-  claim every at, step in result.steps {
-    every later in at..result.steps.size {
-      every links: Int {
-        not stored.rests_on(step.report, result.steps[later].report, links)
-      }
-    }
-  }
+  claim plan_terms.are_right_steps(result.steps, stored, insiders, now)
+  claim plan_terms.has_every_lost_approval(result.steps, stored)
+  claim if state.is_valid() { plan_terms.has_each_once(result.steps) }
+  claim plan_terms.signs_sources_first(result.steps, stored)
 
   // Each step has the depth that `Knowledge.assess_all` is proved to find.
   claim if Knowledge(state).assess_all() returns all {
@@ -170,103 +140,7 @@ fn make_plan(state: State, insiders: [Text], now: Moment) -> PlanReply {
 
   known = Knowledge(state)
   staff = known.authorities(insiders)
-  Survey { assessments, depths } = known.assess_all()
-  prove every it in assessments {
-    every discipline: Code {
-      it.lost.has(discipline) == stored.show_lost(it.number, it.report, discipline)
-    }
-  } by {
-    record_lemmas.status_is_right(stored, it)
-  }
-
-  prove plan.is_by_depth(assessments, depths)
-  steps = plan.propose(assessments, depths, staff, now)
-  prove every step in steps {
-    every it in assessments {
-      if plan.is_step_for(step, it, staff, now) {
-        stored.show_lost(it.number, it.report, step.discipline)
-          and is_well_staffed(step, it.report, stored, insiders, now)
-          and is_sent_back(step, it.report, stored, insiders, now)
-      }
-    }
-  } by {
-    signer_is_right(step, it, staff, stored, insiders, now)
-  }
-
-  prove every it in assessments {
-    every discipline in it.report.disciplines {
-      if stored.show_lost(it.number, it.report, discipline) {
-        plan.has_step(steps, it.number, discipline)
-      }
-    }
-  }
-
-  prove every step in steps {
-    every source in steps {
-      every links: Int {
-        if stored.rests_on(step.report, source.report, links) { source.depth < step.depth }
-      }
-    }
-  } by {
-    chain_lemmas.sources_are_shallower(stored, depths, step.report, source.report, links)
-  }
-
-  PlanReply { steps }
-}
-
-spec fn is_well_staffed(
-  step: Step,
-  report: Report,
-  stored: Records,
-  insiders: [Text],
-  now: Moment,
-) -> Bool {
-  scope = Scope { discipline: step.discipline, part_family: report.part_family }
-  if step.engineer is some(name) {
-    insiders.has(name)
-      and not report.authors.has(name)
-      and authority.has_standing_grant(stored.history(name), scope, now)
-  } else {
-    every name in insiders {
-      report.authors.has(name) or not authority.has_standing_grant(stored.history(name), scope, now)
-    }
-  }
-}
-
-// If anyone who may sign it has a signature for it that hasn't been voided, the step goes to them,
-// or to someone whose signature comes ahead of theirs.
-spec fn is_sent_back(
-  step: Step,
-  report: Report,
-  stored: Records,
-  insiders: [Text],
-  now: Moment,
-) -> Bool {
-  scope = Scope { discipline: step.discipline, part_family: report.part_family }
-  every other in stored.signatures_on(step.report) {
-    if other.discipline == step.discipline
-        and insiders.has(other.signer)
-        and not report.authors.has(other.signer)
-        and authority.has_standing_grant(stored.history(other.signer), scope, now) {
-      any own in stored.signatures_on(step.report) {
-        step.engineer == own.signer and plan.ranks_at_least(own, other)
-      }
-    }
-  }
-}
-
-proof fn signer_is_right(
-  step: Step,
-  assessment: Assessment,
-  staff: Authorities,
-  stored: Records,
-  insiders: [Text],
-  now: Moment,
-) {
-  require plan.is_step_for(step, assessment, staff, now), stored.bear_out(assessment)
-  require every name in insiders {
-    staff.history(name) is some(history) and history == stored.history(name)
-  }
-
-  claim is_sent_back(step, assessment.report, stored, insiders, now)
+  survey = known.assess_all()
+  proof plan_terms.proposal_is_right(survey, staff, stored, insiders, now)
+  PlanReply { steps: plan.propose(survey.assessments, survey.depths, staff, now) }
 }

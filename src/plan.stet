@@ -1,9 +1,14 @@
-// Proposes an order for signing again, and an engineer for each signature.
+// Proposes an order for signing again, and an engineer for each signature. The terms of its claims
+// are in src/plan_terms.stet.
 import json { Json }
 import unicode
 import ./authority { Authorities, Code, Scope }
 import ./citations { Depths }
-import ./support { Assessment, Report, ReportNumber, Signature, Verdict }
+import ./plan_terms {
+  goes_back, has_each_once, has_step, is_by_depth, is_eligible, is_first_by_name, is_right_choice,
+  is_step_for, ranks_at_least,
+}
+import ./support { Assessment, ReportNumber, Verdict }
 
 pub data Step {
   report: ReportNumber,
@@ -96,15 +101,7 @@ fn Rota.steps_for(edit self, assessment: Assessment, depth: Int) -> List<Step> {
 // picks whoever has the fewest steps so far, and the first of those by name.
 fn Rota.assign(edit self, assessment: Assessment, discipline: Code) -> Text? {
   claim identical(@staff, old @staff) and @now == old @now
-  claim is_fit_choice(
-    result,
-    assessment.report.scope(discipline),
-    assessment.report.authors,
-    @staff,
-    @now,
-  )
-
-  claim goes_back(result, assessment, discipline, @staff, @now)
+  claim is_right_choice(result, assessment, discipline, @staff, @now)
 
   scope = assessment.report.scope(discipline)
   qualified = @holders.get_or_insert_by(scope, () => {
@@ -113,6 +110,11 @@ fn Rota.assign(edit self, assessment: Assessment, discipline: Code) -> Text? {
 
   // A correction can make an earlier signer an author, so they have to pass this test too.
   eligible = qualified.filter(name => not assessment.report.authors.has(name))
+  prove every name: Text {
+    eligible.has(name)
+      == is_eligible(name, assessment.report, discipline, it => @staff.history(it), @now)
+  }
+
   chosen = latest_signer(assessment.verdicts, discipline, eligible)
     else try eligible.min_by(name => @workload.get(name) else 0)
   @workload.increment(chosen)
@@ -121,14 +123,9 @@ fn Rota.assign(edit self, assessment: Assessment, discipline: Code) -> Text? {
 
 // Whichever of `names` has the latest signature for the discipline, and the first of those by name.
 fn latest_signer(verdicts: [Verdict], discipline: Code, names: [Text]) -> Text? {
+  spec signatures = verdicts.map(verdict => verdict.signature)
   claim if result is some(chosen) { names.has(chosen) }
-  claim every other in verdicts {
-    if other.signature.discipline == discipline and names.has(other.signature.signer) {
-      any own in verdicts {
-        result == own.signature.signer and ranks_at_least(own.signature, other.signature)
-      }
-    }
-  }
+  claim goes_back(result, discipline, signatures, name => names.has(name))
 
   theirs =
     verdicts.filter(it => it.signature.discipline == discipline and names.has(it.signature.signer))
@@ -144,84 +141,3 @@ fn latest_signer(verdicts: [Verdict], discipline: Code, names: [Text]) -> Text? 
 // A name ignores case. Its spelling only parts two accounts whose lower case is the same, which İ
 // makes possible.
 fn name_order(name: Str) -> (Text, Text) { (unicode.lower(name), name) }
-
-pub spec fn has_each_once(steps: [Step]) -> Bool {
-  steps.all_distinct(step => (step.report, step.discipline))
-}
-
-pub spec fn has_step(steps: [Step], report: Str, discipline: Str) -> Bool {
-  any step in steps { step.report == report and step.discipline == discipline }
-}
-
-pub spec fn is_step_for(
-  step: Step,
-  assessment: Assessment,
-  staff: Authorities,
-  now: Moment,
-) -> Bool {
-  report = assessment.report
-  scope = Scope { discipline: step.discipline, part_family: report.part_family }
-  step.report == assessment.number
-    and assessment.lost.has(step.discipline)
-    and is_fit_choice(step.engineer, scope, report.authors, staff, now)
-    and goes_back(step.engineer, assessment, step.discipline, staff, now)
-}
-
-// No eligible earlier signer is passed over, except for one whose signature comes ahead of theirs.
-spec fn goes_back(
-  engineer: Text?,
-  assessment: Assessment,
-  discipline: Code,
-  staff: Authorities,
-  now: Moment,
-) -> Bool {
-  scope = Scope { discipline, part_family: assessment.report.part_family }
-  every other in assessment.verdicts {
-    if other.signature.discipline == discipline
-        and staff.is_authorized(other.signature.signer, scope, now)
-        and not assessment.report.authors.has(other.signature.signer) {
-      any own in assessment.verdicts {
-        engineer == own.signature.signer and ranks_at_least(own.signature, other.signature)
-      }
-    }
-  }
-}
-
-// Of two signatures for one discipline, the later comes ahead, and then the first by name.
-pub spec fn ranks_at_least(own: Signature, other: Signature) -> Bool {
-  own.discipline == other.discipline
-    and (own.signed_at > other.signed_at
-      or (own.signed_at == other.signed_at and is_first_by_name(own.signer, other.signer)))
-}
-
-// Names are compared as if they were in lower case. Text's order is that of its code points.
-spec fn is_first_by_name(name: Str, other: Str) -> Bool {
-  opaque
-  unicode.lowered(name) <= unicode.lowered(other)
-}
-
-// Someone who is qualified and isn't an author, or none if there's no such person.
-spec fn is_fit_choice(
-  engineer: Text?,
-  scope: Scope,
-  authors: [Text],
-  staff: Authorities,
-  now: Moment,
-) -> Bool {
-  if engineer is some(chosen) {
-    staff.is_authorized(chosen, scope, now) and not authors.has(chosen)
-  } else {
-    every name: Text {
-      if staff.is_authorized(name, scope, now) { authors.has(name) }
-    }
-  }
-}
-
-pub spec fn is_by_depth(assessments: [Assessment], depths: Depths) -> Bool {
-  every i in 0..assessments.size {
-    every later in i..assessments.size {
-      citations.depth(depths, assessments[i].number)
-        <= citations.depth(depths, assessments[later].number)
-    }
-  }
-}
