@@ -99,7 +99,7 @@ pub proof fn same_depths(reports: [(Text, Report)], first: Depths, second: Depth
 
   // The same goes the other way round.
   prove every row in reports { depth(second, row.0) <= depth(first, row.0) } by {
-    is_no_deeper(reports, second, first, row.0)
+    is_no_deeper(reports, second, first, row.0)  // The same lemma, with the two swapped.
   }
 }
 

@@ -39,12 +39,7 @@ pub fn Knowledge.authorities(self, engineers: [Text]) -> Authorities {
   claim @agrees_with(result)
 
   var authorities = Authorities()
-  for at, engineer in engineers {
-    invariant every name: Text { authorities.has(name) == engineers[..at].has(name) }
-
-    authorities.add(engineer, @history(engineer))
-  }
-
+  for engineer in engineers { authorities.add(engineer, @history(engineer)) }
   authorities
 }
 

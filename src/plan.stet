@@ -5,8 +5,7 @@ import unicode
 import ./authority { Authorities, Code, Scope }
 import ./citations { Depths }
 import ./plan_terms {
-  goes_back, has_each_once, has_step, is_by_depth, is_eligible, is_first_by_name, is_right_choice,
-  is_step_for, ranks_at_least,
+  goes_back, has_each_once, has_step, is_by_depth, is_eligible, is_right_choice, is_step_for,
 }
 import ./support { Assessment, ReportNumber, Verdict }
 
@@ -131,10 +130,6 @@ fn latest_signer(verdicts: [Verdict], discipline: Code, names: [Text]) -> Text? 
     verdicts.filter(it => it.signature.discipline == discipline and names.has(it.signature.signer))
   latest =
     try theirs.min_by(it => (-it.signature.signed_at.micros(), name_order(it.signature.signer)))
-  prove every other in theirs { ranks_at_least(latest.signature, other.signature) } by {
-    unfold is_first_by_name(latest.signature.signer, other.signature.signer)
-  }
-
   latest.signature.signer
 }
 

@@ -65,14 +65,14 @@ pub spec fn goes_back(
 }
 
 // Of two signatures for one discipline, the later comes ahead, and then the first by name.
-pub spec fn ranks_at_least(own: Signature, other: Signature) -> Bool {
+spec fn ranks_at_least(own: Signature, other: Signature) -> Bool {
   own.discipline == other.discipline
     and (own.signed_at > other.signed_at
       or (own.signed_at == other.signed_at and is_first_by_name(own.signer, other.signer)))
 }
 
 // Names are compared as if they were in lower case. Text's order is that of its code points.
-pub spec fn is_first_by_name(name: Str, other: Str) -> Bool {
+spec fn is_first_by_name(name: Str, other: Str) -> Bool {
   opaque
   unicode.lowered(name) <= unicode.lowered(other)
 }

@@ -135,11 +135,6 @@ pub fn assess(
     it => not is_signed(signatures, voided, it),
     it => not has_any(verdicts, voided, it),
   )
-  proof filter_same(
-    report.disciplines,
-    it => is_signed(signatures, voided, it) and not is_approved(verdicts, it),
-    it => has_any(verdicts, voided, it) and not has_valid(verdicts, it),
-  )
   Assessment { number, report, verdicts, voided, status, lost, unsigned }
 }
 
