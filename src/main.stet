@@ -1,10 +1,17 @@
 // Signature Authority Lookback records who may sign which test reports, and traces what has to be
 // signed again when that authority is withdrawn retroactively. NOTES.md lists its rules.
 //
-// authority, support, corrections, citations, lookback and plan have the logic, as pure functions.
-// state stores the records, knowledge reads them as of a time, and access says who may do what.
-// records has the terms that claims use, safeguards has proofs about corrections, and queries lists
-// each route's parameters. The other modules are routes.
+// Routes: accounts, decisions, reports, signing, correction_routes and audit, which has the
+// lookback and the plan. access says who may call them, queries lists their parameters, as_of_query
+// settles the time that one asks about, and budgets says what the largest may use.
+//
+// Logic, as pure functions: authority, support, corrections, citations, lookback and plan.
+//
+// Storage: state holds the records, and its part store_rules checks each change to them. knowledge
+// reads them as of a time, with the help of tables.
+//
+// Proofs, which never run: records and plan_terms define the terms that claims use, record_lemmas
+// and chain_lemmas reason about them, and safeguards shows that corrections do no harm.
 
 import cores
 import settings
@@ -21,7 +28,7 @@ import ./correction_routes
 import ./decisions
 import ./queries
 import ./reports
-import ./safeguards
+import ./safeguards  // Nothing calls it, but this has it proved.
 import ./signing
 import ./state { database }
 
