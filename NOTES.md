@@ -24,7 +24,6 @@
 
 ## Other rules
 Accounts
-- The service is for one supplier, and everyone who's admitted sees every record.
 - The manager who admits an account vouches that it's the person it names, and their only one.
 - Accounts are never renamed or removed. A name ignores case, and can't be an email address.
 - A write that's under way when its caller is made an outsider gets 401, and saves nothing.
@@ -59,16 +58,13 @@ Corrections
 
 The lookback and the plan
 - An unsupported signature stays in the lookback after its report is signed again.
-- A report that only cites an unsupported one stays supported, and has no step in the plan.
-- A report that's only awaiting signatures doesn't affect those that cite it, and the plan leaves out
-  disciplines that were never signed.
 - Two names that are the same in lower case, as `İ` is with an `i` and a combining dot, go by their own code points.
 
 Times and queries
 - A time is refused unless it falls in the years 0000 to 9999 in UTC. For no end, leave out `until`.
 - An empty `as_of` or `at` is refused, and so is an `as_of` that isn't over yet, such as today's date. Asking
   about a recent time may save a marker, so that nothing can be recorded at or before it.
-- While the machine's clock is behind the records', new records keep the latest time so far. A request to sign
-  is judged by that time, so a grant may be used up to five minutes early. A paper signature is never dated after it.
+- A request to sign is judged by the records' clock, so while that's ahead, a grant may be used up to five minutes
+  early. A paper signature can't be dated after that clock.
 - An unknown query parameter is refused before the body or any value is looked at, even if the request
   repeats an `idempotency-key`.
