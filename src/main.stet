@@ -28,7 +28,7 @@ import ./correction_routes
 import ./decisions
 import ./queries
 import ./reports
-import ./safeguards  // Nothing calls it, but this has it proved.
+import ./safeguards
 import ./signing
 import ./state { database }
 
