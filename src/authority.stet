@@ -174,7 +174,11 @@ pub spec fn Authorities.history(self, engineer: Str) -> [Decision]? {
   (try @indexes.get(engineer)).history
 }
 
-pub fn Authorities.has(self, engineer: Str) -> Bool { @indexes.has(engineer) }
+pub fn Authorities.has(self, engineer: Str) -> Bool {
+  claim result == (@history(engineer) is not none)
+
+  @indexes.has(engineer)
+}
 
 pub fn Authorities.engineers(self) -> List<Text> { @indexes.keys() }
 
